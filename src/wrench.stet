@@ -1,0 +1,93 @@
+// Torque wrenches, and the settings that they have.
+import json { Json }
+
+// A torque in thousandths of a wrench's unit. Torques are whole numbers so that a setting such as
+// 2.3 is exactly the mark on the wrench, however many steps up the scale it is.
+pub type Torque = Int where 0 <= it <= 1_000_000_000_000_000_000
+
+pub type Mark = Decimal(3) where 0.001 <= it <= 1_000_000
+pub type Percent = Decimal(2) where 0 <= it <= 50
+
+pub table Unit | symbol: Str | newton_mm: F64 {
+  nm           | "N·m"       | 1000.0
+  lbf_ft       | "lbf·ft"    | 1355.8179483314004
+  lbf_in       | "lbf·in"    | 112.9848290276167
+}
+
+// The marks `from`, `from + step` and so on, as far as `to`.
+pub data Scale { from: Mark, to: Mark, step: Mark } where from <= to, "has `from` above `to`"
+
+pub data Wrench {
+  name: Text,
+  unit: Unit,
+  scatter_percent: Percent,  // how far the torque that it gives may be from its setting, either way
+  scale: Scale? = none,
+  presets: List<Mark> = [],
+} where scale is not none or presets.size > 0, "needs a scale or presets"
+
+pub Wrench is Json
+
+pub spec fn Scale.has(self, torque: Int) -> Bool {
+  @from.units <= torque <= @to.units and (torque - @from.units) % @step.units == 0
+}
+
+pub spec fn Wrench.has(self, torque: Int) -> Bool {
+  (@scale is some(scale) and scale.has(torque)) or any mark in @presets { mark.units == torque }
+}
+
+fn Scale.at_or_below(self, limit: Torque) -> Torque? {
+  claim if result is some(found) { @has(found) and found <= limit }
+  claim every other: Int {
+    if @has(other) and other <= limit { result is some(found) and other <= found }
+  }
+
+  if limit < @from.units { return none }
+  steps = (min(limit, @to.units) - @from.units) / @step.units
+  @from.units + steps * @step.units
+}
+
+fn Scale.at_or_above(self, limit: Torque) -> Torque? {
+  claim if result is some(found) { @has(found) and found >= limit }
+  claim every other: Int {
+    if @has(other) and other >= limit { result is some(found) and other >= found }
+  }
+
+  steps = max(limit - @from.units, 0).ceil_div(@step.units)
+  mark = @from.units + steps * @step.units
+  if mark <= @to.units { mark } else { none }
+}
+
+// Returns the highest setting that isn't above `limit`.
+pub fn Wrench.at_or_below(self, limit: Torque) -> Torque? {
+  claim if result is some(found) { @has(found) and found <= limit }
+  claim every other: Int {
+    if @has(other) and other <= limit { result is some(found) and other <= found }
+  }
+
+  var best: Torque? = if @scale is some(scale) { scale.at_or_below(limit) } else { none }
+  for mark in @presets {
+    if mark.units <= limit { best = max(mark.units, best else mark.units) }
+  }
+
+  best
+}
+
+// Returns the lowest setting that isn't below `limit`.
+pub fn Wrench.at_or_above(self, limit: Torque) -> Torque? {
+  claim if result is some(found) { @has(found) and found >= limit }
+  claim every other: Int {
+    if @has(other) and other >= limit { result is some(found) and other >= found }
+  }
+
+  var best: Torque? = if @scale is some(scale) { scale.at_or_above(limit) } else { none }
+  for mark in @presets {
+    if mark.units >= limit { best = min(mark.units, best else mark.units) }
+  }
+
+  best
+}
+
+// Writes a setting with all of its digits, since a rounded one might not be on the wrench.
+pub fn Wrench.show(self, setting: Torque) -> Text {
+  "{Mark.units(setting).text().without_trailing_zeros()} {@unit.symbol}"
+}
