@@ -1,0 +1,126 @@
+// Decides which of a wrench's settings pass. The arithmetic here is exact, so that rounding can't
+// let a setting through.
+import ./wrench { Torque, Wrench }
+
+// A clamping force, in newtons for one bolt.
+pub type Force = Int where 0 <= it <= 1_000_000_000_000
+
+// The clamping force that one unit of torque makes, in millinewtons. It's rounded down, so the true
+// figure is below `gain + 1`.
+pub type Gain = Int where 10 <= it <= 1_000_000_000
+
+// What a joint does at one extreme of friction, and the least and most force that's safe there.
+pub data Extreme { gain: Gain, least: Force, most: Force }
+
+// The torques that pass. There are none if `low` is above `high`.
+pub data Window { low: Torque, high: Torque }
+
+// The lowest and highest settings that pass, and the one for the manual.
+pub data Choice { lowest: Torque, chosen: Torque, highest: Torque }
+
+// All of a setting, in the hundredths of a percent that scatter is counted in.
+const whole = 10_000
+
+// A torque, times a part of `whole`, times a gain, has this many units in a newton.
+const newton = 1000 * whole * 1000
+
+// A setting passes if it clamps enough when the wrench falls short, and not too much when the
+// wrench overshoots, at every extreme of friction.
+pub spec fn passes(wrench: Wrench, extremes: [Extreme], torque: Int) -> Bool {
+  every extreme in extremes {
+    torque * (whole - wrench.scatter_percent.units) * extreme.gain >= extreme.least * newton
+      and torque * (whole + wrench.scatter_percent.units) * (extreme.gain + 1)
+        <= extreme.most * newton
+  }
+}
+
+pub spec fn is_printable(wrench: Wrench, extremes: [Extreme], torque: Int) -> Bool {
+  wrench.has(torque) and passes(wrench, extremes, torque)
+}
+
+fn Extreme.weak_gain(self, wrench: Wrench) -> Int { (whole - wrench.scatter_percent.units) * @gain }
+
+fn Extreme.strong_gain(self, wrench: Wrench) -> Int {
+  (whole + wrench.scatter_percent.units) * (@gain + 1)
+}
+
+pub fn Extreme.lowest_torque(self, wrench: Wrench) -> Torque {
+  claim every torque: Int {
+    (torque >= result) == (torque * @weak_gain(wrench) >= @least * newton)
+  }
+
+  gain = i128(@weak_gain(wrench))
+  Int((i128(@least) * newton + gain - 1) / gain)
+}
+
+pub fn Extreme.highest_torque(self, wrench: Wrench) -> Torque {
+  claim every torque: Int {
+    (torque <= result) == (torque * @strong_gain(wrench) <= @most * newton)
+  }
+
+  Int(i128(@most) * newton / i128(@strong_gain(wrench)))
+}
+
+// Returns the least clamping force that a setting may give here, in newtons.
+pub fn Extreme.weakest_clamp(self, wrench: Wrench, setting: Torque) -> F64 {
+  F64(setting) * F64(@weak_gain(wrench)) / F64(newton)
+}
+
+// Returns the greatest clamping force that a setting may give here, in newtons.
+pub fn Extreme.strongest_clamp(self, wrench: Wrench, setting: Torque) -> F64 {
+  F64(setting) * F64(@strong_gain(wrench)) / F64(newton)
+}
+
+pub fn of(wrench: Wrench, extremes: [Extreme]) -> Window {
+  require extremes.size > 0
+  claim every torque: Int {
+    (result.low <= torque <= result.high) == passes(wrench, extremes, torque)
+  }
+
+  low = extremes.map(extreme => extreme.lowest_torque(wrench)).max() else panic("it isn't empty")
+  high = extremes.map(extreme => extreme.highest_torque(wrench)).min() else panic("it isn't empty")
+  Window { low, high }
+}
+
+// Chooses the setting nearest the middle of the window, which leaves a margin on both sides.
+pub fn choose(wrench: Wrench, extremes: [Extreme]) -> Choice? {
+  require extremes.size > 0
+  claim if result is some(choice) {
+    is_printable(wrench, extremes, choice.lowest)
+      and is_printable(wrench, extremes, choice.chosen)
+      and is_printable(wrench, extremes, choice.highest)
+  }
+
+  // No passing setting is overlooked.
+  claim every torque: Int {
+    if is_printable(wrench, extremes, torque) {
+      result is some(choice) and choice.lowest <= torque <= choice.highest
+    }
+  }
+
+  Window { low, high } = of(wrench, extremes)
+  lowest = try wrench.at_or_above(low)
+  highest = try wrench.at_or_below(high)
+  if lowest > highest { return none }
+
+  below = wrench.at_or_below((low + high) / 2) else lowest
+  above = wrench.at_or_above((low + high + 1) / 2) else highest
+  nearest = if below + above > low + high { below } else { above }
+  Choice { lowest, chosen: nearest, highest }
+}
+
+// A real joint's friction is somewhere between the extremes, and a real wrench's error is somewhere
+// within its scatter. The force that they give doesn't escape the extremes' limits.
+pub proof fn holds_between_extremes(
+  wrench: Wrench,
+  sticky: Extreme,
+  slippery: Extreme,
+  setting: Torque,
+  gain: Gain,
+  error: Int,
+) {
+  require passes(wrench, [sticky, slippery], setting)
+  require sticky.gain <= gain <= slippery.gain + 1
+  require -wrench.scatter_percent.units <= error <= wrench.scatter_percent.units
+  claim sticky.least * newton <= setting * (whole + error) * gain <= slippery.most * newton
+}

@@ -1,0 +1,41 @@
+import ./wrench { Mark, Percent, Scale }
+
+fn with_presets(presets: List<Mark>, scatter_percent: Percent = 0) -> Wrench {
+  Wrench { name: "W", unit: :nm, scatter_percent, presets }
+}
+
+// With no scatter, 20 to 40 N·m pass.
+const extremes: List<Extreme> = [
+  Extreme { gain: 500_000, least: 10_000, most: 28_000 },
+  Extreme { gain: 749_999, least: 10_000, most: 30_000 },
+]
+
+test "high friction sets the low end, and low friction the high end" {
+  expect of(with_presets([1]), extremes) == Window { low: 20_000, high: 40_000 }
+}
+
+test "scatter narrows the window from both ends, and they're rounded inward" {
+  expect of(with_presets([1], 10), extremes) == Window { low: 22_223, high: 36_363 }
+}
+
+test "a setting on either limit passes, and one just outside doesn't" {
+  expect choose(with_presets([19.999, 20]), extremes)?.chosen == 20_000
+  expect choose(with_presets([40, 40.001]), extremes)?.chosen == 40_000
+  expect choose(with_presets([19.999, 40.001]), extremes) is none
+}
+
+test "the setting nearest the middle is chosen, and the higher one in a tie" {
+  expect choose(with_presets([39, 28, 33, 21]), extremes)
+    == Choice { lowest: 21_000, chosen: 28_000, highest: 39_000 }
+  expect choose(with_presets([28, 32]), extremes)?.chosen == 32_000
+}
+
+test "a wrench that covers one end of the window gives its setting nearest the middle" {
+  small = Wrench { ..with_presets([1]), scale: Scale { from: 5, to: 25, step: 0.5 } }
+  expect choose(small, extremes) == Choice { lowest: 20_000, chosen: 25_000, highest: 25_000 }
+}
+
+test "nothing is chosen if the extremes leave no window" {
+  fine = Wrench { ..with_presets([1], 35), scale: Scale { from: 1, to: 100, step: 0.001 } }
+  expect choose(fine, extremes) is none
+}
