@@ -1,0 +1,108 @@
+// Shares a load among a joint's bolts, as a rigid part on equal springs would.
+//
+// The joint's face is the plane z = 0, and a force along +z pulls the joint apart. Lengths are in
+// millimetres and forces in newtons.
+
+pub data Point { x: F64, y: F64 }
+pub data Vector { x: F64 = 0.0, y: F64 = 0.0, z: F64 = 0.0 }
+
+// A force through the pattern's centre, and a moment about that centre in N·mm.
+pub data Resultant { force: Vector, moment: Vector }
+
+// One bolt's part of a load. Its tension is negative where the load presses the faces together.
+pub data Share { tension: F64, shear: Point }
+
+// The ways that a load can turn a joint without any bolt resisting it.
+pub type Unresisted = tips_about_row | tips_about_bolt | spins_about_bolt
+
+// Drawings round their coordinates, so a point that's this near a line is taken to be on it.
+const drawing_tolerance = 0.01
+
+pub fn Point.minus(self, other: Point) -> Point { Point { x: @x - other.x, y: @y - other.y } }
+pub fn Point.dot(self, other: Point) -> F64 { @x * other.x + @y * other.y }
+pub fn Point.length(self) -> F64 { @dot(self).sqrt() }
+pub fn Point.distance(self, other: Point) -> F64 { @minus(other).length() }
+
+fn Vector.length(self) -> F64 { (@x * @x + @y * @y + @z * @z).sqrt() }
+
+// Moves a force that acts at the end of `arm` to the centre, where `arm` starts.
+pub fn resultant(force: Vector, arm: Vector, couple: Vector) -> Resultant {
+  moment = Vector {
+    x: couple.x + arm.y * force.z - arm.z * force.y,
+    y: couple.y + arm.z * force.x - arm.x * force.z,
+    z: couple.z + arm.x * force.y - arm.y * force.x,
+  }
+
+  Resultant { force, moment }
+}
+
+// One of a pattern's two principal directions. Tipping along one puts no moment along the other,
+// which is what lets an unsymmetrical pattern be worked out one direction at a time.
+type Axis {
+  direction: Point,
+  spread: F64,  // the sum of the squares of the bolts' offsets along it
+  has_leverage: Bool,
+}
+
+fn Axis.new(direction: Point, offsets: [Point]) -> Axis {
+  Axis {
+    direction,
+    spread: offsets.sum(offset => offset.dot(direction).powi(2)),
+    has_leverage: offsets.any(offset => offset.dot(direction).abs() > drawing_tolerance),
+  }
+}
+
+pub type Pattern {
+  pub readonly centre: Point,
+  pub readonly offsets: List<Point>,  // each bolt's position, measured from the centre
+  axes: [Axis; 2],
+}
+
+pub fn Pattern.new(positions: [Point]) -> Pattern {
+  require positions.size > 0
+  claim result.offsets.size == positions.size
+
+  count = F64(positions.size)
+  centre = Point { x: positions.sum(at => at.x) / count, y: positions.sum(at => at.y) / count }
+  offsets = positions.map(at => at.minus(centre))
+  skew = offsets.sum(at => 2.0 * at.x * at.y)
+  angle = skew.atan2(offsets.sum(at => at.x * at.x - at.y * at.y)) / 2.0
+  major = Axis(Point { x: angle.cos(), y: angle.sin() }, offsets)
+  minor = Axis(Point { x: -angle.sin(), y: angle.cos() }, offsets)
+  Pattern { centre, offsets, axes: [major, minor] }
+}
+
+// Returns each bolt's share, in the order of the positions.
+pub fn Pattern.share(self, load: Resultant) -> List<Share> {
+  claim if succeeds { result.size == @offsets.size }
+
+  Resultant { force, moment } = load
+  count = F64(@offsets.size)
+  is_single = @offsets.size == 1
+
+  // The moment that rounded coordinates could account for: they move the force's line by up to the
+  // tolerance, and turn a row of bolts by up to the tolerance over its length.
+  polar_spread = @axes.sum(axis => axis.spread)
+  slant = if is_single { 0.0 } else { drawing_tolerance / polar_spread.sqrt() }
+  negligible = force.length() * drawing_tolerance + moment.x.hypot(moment.y) * slant
+
+  // Tension rises by `slope` for each millimetre across the face.
+  var slope = Point { x: 0.0, y: 0.0 }
+  for axis in @axes {
+    tipping = Point { x: -moment.y, y: moment.x }.dot(axis.direction)
+    if axis.has_leverage {
+      slope.x += axis.direction.x * tipping / axis.spread
+      slope.y += axis.direction.y * tipping / axis.spread
+    } else if tipping.abs() > negligible {
+      fail if is_single { Unresisted.tips_about_bolt } else { Unresisted.tips_about_row }
+    }
+  }
+
+  if is_single and moment.z.abs() > negligible { fail Unresisted.spins_about_bolt }
+  twist = if is_single { 0.0 } else { moment.z / polar_spread }
+
+  @offsets.map(at => Share {
+    tension: force.z / count + slope.dot(at),
+    shear: Point { x: force.x / count - twist * at.y, y: force.y / count + twist * at.x },
+  })
+}
