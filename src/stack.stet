@@ -1,0 +1,74 @@
+// One bolt and the layers that it clamps, as two springs that pull against each other.
+import math { pi }
+import ./fastener { Diameter, Fastener, circle_area }
+import ./material { Celsius, Material }
+
+pub type Thickness = F64 where 0.01 <= it <= 10_000.0, "must be from 0.01 to 10000"
+
+pub data Layer { material: Material, thickness: Thickness }
+
+pub data Stack {
+  bolt: Fastener,
+  bolt_material: Material,
+  layers: List<Layer>,  // from the head to the nut
+  hole: Diameter,
+  outer: F64,  // the diameter of the material around the bolt, which may be infinite
+} where layers.size > 0 and hole < bolt.head_mm <= outer
+
+// How far a newton stretches the bolt and squeezes the layers, in millimetres.
+pub data Springs { bolt: F64, layers: F64 }
+
+pub fn Springs.total(self) -> F64 { @bolt + @layers }
+
+// Returns the part of a pull under the head that goes into the bolt. The rest unloads the layers.
+pub fn Springs.bolt_part(self) -> F64 { @layers / @total() }
+
+// Pressure spreads from the head and the nut in cones of 30°, which widen by 2 tan 30°.
+const widening = 1.1547005383792515
+
+pub fn Stack.grip(self) -> F64 { @layers.sum(layer => layer.thickness) }
+
+// Returns the diameter that's under pressure at a distance from the head or the nut.
+fn Stack.cone(self, distance: F64) -> F64 { min(@bolt.head_mm + widening * distance, @outer) }
+
+fn Stack.ring_area(self, diameter: F64) -> F64 { circle_area(diameter) - circle_area(@hole) }
+
+// Integrates 1 / area along a cone, from its narrow end. Past `outer` it goes on as a sleeve.
+fn Stack.cone_integral(self, distance: F64) -> F64 {
+  narrow = @bolt.head_mm
+  wide = @cone(distance)
+  ratio = (narrow + @hole) * (wide - @hole) / ((narrow - @hole) * (wide + @hole))
+  sleeve = distance - (wide - narrow) / widening
+  2.0 * ratio.ln() / (pi * @hole * widening) + sleeve / @ring_area(wide)
+}
+
+// Integrates 1 / area from the head down to a depth, through both cones.
+fn Stack.depth_integral(self, depth: F64) -> F64 {
+  grip = @grip()
+  if depth <= grip / 2.0 { return @cone_integral(depth) }
+  2.0 * @cone_integral(grip / 2.0) - @cone_integral(grip - depth)
+}
+
+pub fn Stack.springs(self, celsius: Celsius) -> Springs {
+  var layers = 0.0, top = 0.0
+  for layer in @layers {
+    bottom = top + layer.thickness
+    layers += (@depth_integral(bottom) - @depth_integral(top)) / layer.material.at(celsius).modulus
+    top = bottom
+  }
+
+  Springs { bolt: @bolt.compliance(@grip(), @bolt_material.at(celsius).modulus), layers }
+}
+
+// Returns how much more the layers grow than the bolt does when they're warmed by `degrees`.
+pub fn Stack.thermal_stretch(self, degrees: F64) -> F64 {
+  layers = @layers.sum(layer => layer.material.growth(layer.thickness, degrees))
+  layers - @bolt_material.growth(@grip(), degrees)
+}
+
+// Returns the least area that carries the bolt's force through a layer.
+pub fn Stack.bearing_area(self, index: Size) -> F64 {
+  above = @layers[..index].sum(layer => layer.thickness)
+  below = @layers[index + 1..].sum(layer => layer.thickness)
+  @ring_area(@cone(min(above, below)))
+}
