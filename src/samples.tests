@@ -1,7 +1,9 @@
 // Parts that the tests of several modules use.
 import ./fastener { Fastener }
+import ./joint { Assumptions, Bolt, Friction, Joint, Load, Range, Temperatures }
 import ./material { Material, Row }
 import ./stack { Layer, Stack, Thickness }
+import ./wrench { Scale, Wrench }
 
 // A material that's the same at every temperature up to 300 °C.
 pub fn uniform(modulus_gpa: F64, strength_mpa: F64, expansion_ppm_per_c: F64 = 11.5) -> Material {
@@ -28,4 +30,30 @@ pub fn m10_through(layers: List<Layer>) -> Stack {
     hole: 11.0,
     outer: F64.infinity(),
   }
+}
+
+// Four M10 bolts on a 100 by 60 mm rectangle, through two steel plates, at room temperature.
+pub fn plate(load: Load) -> Joint {
+  scale = Scale { from: 10, to: 100, step: 1 }
+  range = Range { min: 0.12, max: 0.16 }
+  Joint {
+    name: "Plate",
+    wrench: Wrench { name: "W", unit: :nm, scatter_percent: 4, scale },
+    stack: m10_through([steel(15.0), steel(15.0)]),
+    bolts: [
+      Bolt { name: "A", x_mm: 0.0, y_mm: 0.0 },
+      Bolt { name: "B", x_mm: 100.0, y_mm: 0.0 },
+      Bolt { name: "C", x_mm: 100.0, y_mm: 60.0 },
+      Bolt { name: "D", x_mm: 0.0, y_mm: 60.0 },
+    ],
+    friction: Friction { thread: range, head: range, faces: Range { min: 0.2, max: 0.3 } },
+    loads: [load],
+    temperatures: Temperatures { assembly: 20.0, min: 20.0, max: 20.0 },
+    assumptions: Assumptions {},
+  }
+}
+
+// A force through the centre of the bolts.
+pub fn central(shear: F64, pull: F64) -> Load {
+  Load { name: "Service", force_n: [shear, 0.0, pull] }
 }
