@@ -1,0 +1,144 @@
+// Works out the least and the greatest clamping force that a bolt may be tightened to. Every force
+// here is for one bolt, in newtons, at the moment when the wrench lets go.
+import ./joint { Demand, Joint }
+import ./material { Celsius }
+
+// Where a failure would come first. `load` and `bolt` are positions in the joint's lists.
+pub data Case { load: Size, bolt: Size, celsius: Celsius }
+
+pub type Failure =
+  | slips(Case)
+  | opens(Case)
+  | yields_on_tightening
+  | yields_in_service(Case)
+  | crushes(layer: Size, Case)
+
+// A limit is a whole number of newtons, rounded to the safe side.
+pub data Limit { force: F64, failure: Failure }
+
+fn floor_of(force: F64, failure: Failure) -> Limit { Limit { force: force.ceil(), failure } }
+
+// A ceiling of zero means that the joint fails however lightly it's tightened.
+fn ceiling_of(force: F64, failure: Failure) -> Limit {
+  Limit { force: max(force, 0.0).floor(), failure }
+}
+
+// The joint at one temperature. A bolt that was tightened to a force f then clamps with
+// `kept * f + thermal - settled`.
+pub data State {
+  celsius: Celsius,
+  kept: F64,     // below 1 where heat has softened the springs
+  thermal: F64,  // negative where the bolt has grown more than the layers
+  settled: F64,
+  bolt_part: F64,  // the part of a pull that goes into the bolt
+}
+
+pub fn state_at(joint: Joint, celsius: Celsius) -> State {
+  assembly = joint.temperatures.assembly
+  springs = joint.stack.springs(celsius)
+  State {
+    celsius,
+    kept: joint.stack.springs(assembly).total() / springs.total(),
+    thermal: joint.stack.thermal_stretch(celsius - assembly) / springs.total(),
+    settled: joint.settling_um() / 1000.0 / springs.total(),
+    bolt_part: joint.assumptions.load_introduction * springs.bolt_part(),
+  }
+}
+
+// The worst temperature needn't be the hottest or the coldest, since a plastic swells and softens
+// at once, so every whole degree is tried. The ends come first, so that they're named in a tie.
+pub fn states(joint: Joint) -> List<State> {
+  range = joint.temperatures
+  var states = [range.assembly, range.min, range.max].map(celsius => state_at(joint, celsius))
+  var celsius = range.coldest().ceil()
+  while celsius < range.hottest() {
+    states.push(state_at(joint, celsius))
+    celsius += 1.0
+  }
+
+  states
+}
+
+fn State.case(self, demand: Demand) -> Case {
+  Case { load: demand.load, bolt: demand.bolt, celsius: @celsius }
+}
+
+// Returns the force to tighten to, so that `clamp` is left on the faces after settling and a pull.
+fn State.force_to_keep(self, clamp: F64, tension: F64) -> F64 {
+  (clamp + (1.0 - @bolt_part) * tension + @settled - @thermal) / @kept
+}
+
+// Returns what heat and a pull add to the bolt's force. Settling may not have happened yet.
+fn State.added(self, tension: F64) -> F64 { @thermal + @bolt_part * tension }
+
+// Returns the least force that keeps the joint from opening, and from slipping at any one bolt.
+pub fn least(joint: Joint, states: [State], demands: [Demand]) -> Limit {
+  require states.size > 0, demands.size > 0
+
+  seal = joint.assumptions.seal_n
+  hold = joint.friction.faces.min * F64(joint.assumptions.slip_faces)
+  var worst = floor_of(-F64.infinity(), :opens(states[0].case(demands[0])))
+  for state in states {
+    for demand in demands {
+      grip = demand.shear / hold
+      case = state.case(demand)
+      limit = floor_of(
+        state.force_to_keep(max(grip, seal), demand.tension),
+        if grip > seal + negligible_force { :slips(case) } else { :opens(case) },
+      )
+
+      if limit.force > worst.force { worst = limit }
+    }
+  }
+
+  worst
+}
+
+// Rounding leaves a trace of shear in a load that has none, and that shouldn't be called slip.
+const negligible_force = 1e-3
+
+// Half of the twist from tightening is taken to stay in the bolt, as in VDI 2230.
+const twist_kept = 0.5
+
+// Returns the largest f for which a pull of `kept * f + added` and a twist that's worth `twist * f`
+// combine, by von Mises, to no more than `capacity`.
+fn yield_force(capacity: F64, twist: F64, kept: F64 = 1.0, added: F64 = 0.0) -> F64 {
+  if added >= capacity { return 0.0 }
+
+  // A bolt that has gone slack isn't pushed on, and has only its twist.
+  if kept * capacity / twist + added <= 0.0 { return capacity / twist }
+
+  squares = kept * kept + twist * twist
+  ((squares * capacity * capacity - (twist * added).powi(2)).sqrt() - kept * added) / squares
+}
+
+// Returns the greatest force that neither overstretches a bolt nor crushes a layer. More friction
+// in the thread twists the bolt harder, and so lowers it.
+pub fn most(joint: Joint, states: [State], demands: [Demand], thread_friction: F64) -> Limit {
+  stack = joint.stack
+  area = stack.bolt.stress_area()
+  twist = F64.sqrt(3.0) * stack.bolt.torsion(thread_friction) * area
+  strength = stack.bolt_material.at(joint.temperatures.assembly).strength
+  capacity = joint.assumptions.yield_use * strength * area
+  var worst = ceiling_of(yield_force(capacity, twist), :yields_on_tightening)
+
+  pulled = demands.max_by(demand => demand.tension) else panic("a joint has a load")
+  for state in states {
+    case = state.case(pulled)
+    added = state.added(pulled.tension)
+    in_service = stack.bolt_material.at(state.celsius).strength * area
+    force = yield_force(in_service, twist_kept * twist, state.kept, added)
+    worst = lower(worst, ceiling_of(force, :yields_in_service(case)))
+
+    for index, layer in stack.layers {
+      crushing = layer.material.at(state.celsius).strength * stack.bearing_area(index)
+      worst = lower(worst, ceiling_of((crushing - added) / state.kept, :crushes(index, case)))
+    }
+  }
+
+  worst
+}
+
+fn lower(first: Limit, second: Limit) -> Limit {
+  if second.force < first.force { second } else { first }
+}

@@ -1,0 +1,93 @@
+import ./fastener { Fastener }
+import ./joint { Load, Temperatures }
+import ./material { Row }
+import ./samples { aluminium, central, m10, plate, steel, uniform }
+
+fn least_of(joint: Joint) -> Limit { least(joint, states(joint), joint.demands()) }
+
+fn most_of(joint: Joint, friction: F64 = 0.12) -> Limit {
+  most(joint, states(joint), joint.demands(), friction)
+}
+
+// The plate with no margin, no settling, and all of a pull taken from the faces.
+fn bare(load: Load) -> Joint {
+  var joint = plate(load)
+  joint.assumptions.load_factor = 1.0
+  joint.assumptions.settling_um = 0.0
+  joint.assumptions.load_introduction = 0.0
+  joint
+}
+
+const first = Case { load: 0, bolt: 0, celsius: 20.0 }
+
+test "a pull opens the joint, and a seal adds to what's needed" {
+  var joint = bare(central(0.0, 8000.0))
+  expect least_of(joint) == Limit { force: 2000.0, failure: :opens(first) }
+  joint.assumptions.seal_n = 500.0
+  expect least_of(joint) == Limit { force: 2500.0, failure: :opens(first) }
+}
+
+test "shear needs friction at its lowest, on top of the pull" {
+  var joint = bare(central(4000.0, 8000.0))
+  expect least_of(joint) == Limit { force: 7000.0, failure: :slips(first) }
+  joint.assumptions.slip_faces = 2
+  expect least_of(joint).force == 4500.0
+}
+
+test "the worst load and the worst bolt are named" {
+  var joint = bare(central(100.0, 0.0))
+  joint.loads.push(Load { name: "Corner", force_n: [0.0, 0.0, 4000.0], at_mm: [100.0, 60.0, 0.0] })
+  expect least_of(joint).failure == :opens(Case { load: 1, bolt: 2, celsius: 20.0 })
+}
+
+test "settling costs its length over the springs' compliance" {
+  joint = plate(central(0.0, 0.0))
+  expect least_of(joint).force == (0.0145 / joint.stack.springs(20.0).total()).ceil()
+}
+
+test "aluminium is loosest when cold, and is crushed when hot" {
+  var joint = plate(central(0.0, 0.0))
+  joint.stack.layers = [steel(15.0), aluminium(15.0)]
+  joint.temperatures = Temperatures { assembly: 20.0, min: -40.0, max: 120.0 }
+  expect least_of(joint).failure == :opens(Case { ..first, celsius: -40.0 })
+  expect most_of(joint).failure == :crushes(1, Case { ..first, celsius: 120.0 })
+}
+
+test "a plastic that swells and then softens is worst between the ends of the range" {
+  var joint = plate(central(0.0, 0.0))
+  joint.stack.layers[0].material = uniform(3.0, 100.0, 90.0)
+  joint.stack.layers[0].material.properties = [
+    Row { at_c: 20.0, modulus_gpa: 3.0, strength_mpa: 100.0 },
+    Row { at_c: 60.0, modulus_gpa: 3.0, strength_mpa: 100.0 },
+    Row { at_c: 100.0, modulus_gpa: 0.5, strength_mpa: 100.0 },
+  ]
+  joint.temperatures.max = 100.0
+  expect most_of(joint).failure == :crushes(0, Case { ..first, celsius: 60.0 })
+}
+
+// These are from VDI 2230's formula for the force at which tightening uses 90% of the yield
+// strength: 0.9 Rp As / sqrt(1 + 3 (1.5 d2 / ds (P / (pi d2) + 1.155 mu))²).
+test "the limit on tightening matches the standard's formula" {
+  (diameter_mm, pitch_mm, strength, friction, kilonewtons) = each(
+    (8.0, 1.25, 640.0, 0.10, "19.1"),
+    (10.0, 1.5, 640.0, 0.12, "29.6"),
+    (10.0, 1.5, 940.0, 0.14, "42.3"),
+  )
+
+  var joint = plate(central(0.0, 0.0))
+  joint.stack.bolt = Fastener { ..m10(), diameter_mm, pitch_mm }
+  joint.stack.bolt_material = uniform(205.0, strength)
+  limit = most_of(joint, friction)
+  expect limit.failure == :yields_on_tightening
+  expect (limit.force / 1000.0).to_fixed(1) == kilonewtons
+}
+
+test "a hard pull moves the limit to service, and a huge one leaves nothing" {
+  expect most_of(plate(central(0.0, 400_000.0))).failure == :yields_in_service(first)
+  expect most_of(plate(central(0.0, 1e8))).force == 0.0
+}
+
+test "a bolt that has gone slack has only its twist" {
+  expect yield_force(100.0, 0.5, added: -1000.0) == 200.0
+  expect yield_force(500.0, 0.6, added: -100.0).is_near(500.0, 1e-9)  // 400² + 300² = 500²
+}
