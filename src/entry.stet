@@ -1,0 +1,138 @@
+// Makes a joint's entry for the manual: its torque and tightening rounds, or why it has none.
+import ./crosswise
+import ./joint { Coefficient, Demand, Joint, UnresistedLoad }
+import ./limits { Limit }
+import ./window { Choice, Extreme, Force, Gain, is_printable }
+import ./wrench { Torque }
+
+// One extreme of friction. The thread's and the head's vary separately, so a joint has four.
+pub data Corner { thread: Coefficient, head: Coefficient, gain: Gain, most: Limit }
+
+pub data Analysis { demands: List<Demand>, least: Limit, corners: List<Corner> }
+  where corners.size == 4
+
+pub type Step = snug | tighten(Torque) | check(Torque)
+
+// `bolts` are positions in the joint's list.
+pub data Round { step: Step, bolts: List<Size> }
+
+pub type Conflict =
+  | no_safe_force  // the least safe force is above the greatest
+  | too_scattered  // friction and the wrench spread the force wider than its safe range
+  | no_setting     // some torques pass, but the wrench has none of them
+
+pub type Verdict = given(Choice, rounds: List<Round>) | withheld(Conflict)
+
+pub type Entry = analysed(Analysis, Verdict) | unresisted(UnresistedLoad)
+
+fn gain(joint: Joint, thread: Coefficient, head: Coefficient) -> Gain {
+  bolt = joint.stack.bolt
+  lever = bolt.thread_lever(thread) + bolt.head_lever(head, joint.stack.hole)
+  millinewtons = (joint.wrench.unit.newton_mm / lever * 1000.0).floor().to_int()
+  Gain.of(millinewtons else panic("a lever isn't zero"))
+    else panic("a bolt's size bounds its lever")
+}
+
+fn analyse(joint: Joint, take demands: List<Demand>) -> Analysis {
+  claim result.has_every_corner(joint)
+
+  states = limits.states(joint)
+  var corners = List<Corner>()
+  for thread in [joint.friction.thread.min, joint.friction.thread.max] {
+    most = limits.most(joint, states, demands, thread)
+    for head in [joint.friction.head.min, joint.friction.head.max] {
+      corners.push(Corner { thread, head, gain: gain(joint, thread, head), most })
+    }
+  }
+
+  Analysis { least: limits.least(joint, states, demands), demands, corners }
+}
+
+spec fn Analysis.has_corner(self, thread: F64, head: F64) -> Bool {
+  any corner in @corners {
+    identical(corner.thread, thread) and identical(corner.head, head)
+  }
+}
+
+spec fn Analysis.has_every_corner(self, joint: Joint) -> Bool {
+  @has_corner(joint.friction.thread.min, joint.friction.head.min)
+    and @has_corner(joint.friction.thread.min, joint.friction.head.max)
+    and @has_corner(joint.friction.thread.max, joint.friction.head.min)
+    and @has_corner(joint.friction.thread.max, joint.friction.head.max)
+}
+
+pub fn Analysis.has_safe_force(self) -> Bool {
+  @corners.all(corner => @least.force <= corner.most.force)
+}
+
+fn whole_newtons(limit: Limit) -> Force {
+  limit.force.to_int(0, 1_000_000_000_000) else panic("a safe force is within a bolt's strength")
+}
+
+// Call this only if there's a safe force. Otherwise the least may be too large to count.
+pub fn Analysis.extremes(self) -> List<Extreme> {
+  claim result.size == @corners.size
+
+  @corners.map(corner => Extreme {
+    gain: corner.gain,
+    least: whole_newtons(@least),
+    most: whole_newtons(corner.most),
+  })
+}
+
+// Even the first torque is one that passes, so a joint whose last rounds are skipped still holds.
+fn rounds(joint: Joint, choice: Choice) -> List<Round> {
+  bolts = crosswise.order(joint.pattern().offsets)
+  var rounds: List<Round> = [Round { step: :snug, bolts }]
+  if choice.lowest < choice.chosen { rounds.push(Round { step: :tighten(choice.lowest), bolts }) }
+  rounds.push(Round { step: :tighten(choice.chosen), bolts })
+  rounds.push(Round { step: :check(choice.chosen), bolts })
+  rounds
+}
+
+fn decide(joint: Joint, analysis: Analysis) -> Verdict {
+  if not analysis.has_safe_force() { return :withheld(:no_safe_force) }
+
+  extremes = analysis.extremes()
+  if window.choose(joint.wrench, extremes) is some(choice) {
+    return :given(choice, rounds(joint, choice))
+  }
+
+  passing = window.of(joint.wrench, extremes)
+  :withheld(if passing.low > passing.high { :too_scattered } else { :no_setting })
+}
+
+pub fn of(joint: Joint) -> Entry {
+  // Both extremes of friction are tried, in the thread and under the head.
+  claim if result is :analysed(analysis, _) { analysis.has_every_corner(joint) }
+
+  // Every torque in an entry is a setting of the joint's wrench, and passes at every extreme.
+  claim if result is :analysed(analysis, :given(choice, rounds)) {
+    (every torque in [choice.lowest, choice.chosen, choice.highest] {
+      is_printable(joint.wrench, analysis.extremes(), torque)
+    })
+      and every round in rounds {
+        if round.step is :tighten(torque) | :check(torque) {
+          is_printable(joint.wrench, analysis.extremes(), torque)
+        }
+      }
+  }
+
+  // An entry with a safe force is withheld only if no setting passes.
+  claim if result is :analysed(analysis, :withheld(_)) and analysis.has_safe_force() {
+    every torque: Int { not is_printable(joint.wrench, analysis.extremes(), torque) }
+  }
+
+  // Each round has every bolt exactly once, and the last leaves them at the chosen torque.
+  claim if result is :analysed(_, :given(choice, rounds)) {
+    rounds.last()?.step == :check(choice.chosen) and every round in rounds {
+      round.bolts.size == joint.bolts.size
+        and every bolt in 0..joint.bolts.size { round.bolts.count_of(bolt) == 1 }
+    }
+  }
+
+  demands = joint.demands() catch load { return :unresisted(load) }
+  analysis = analyse(joint, demands)
+  verdict = decide(joint, analysis)
+  :analysed(analysis, verdict)
+}

@@ -1,0 +1,55 @@
+import ./joint { Load }
+import ./samples { central, plate }
+
+fn verdict_of(joint: Joint) -> Verdict {
+  :analysed(_, verdict) = of(joint) else panic("the load is resisted")
+  verdict
+}
+
+// At a friction of 0.12, the lever is 0.239 + 0.625 + 0.768 = 1.632 mm, and 29.6 kN takes 48.3 N·m,
+// which is 46.4 with 4% over. At 0.16 it's 2.097 mm. The load needs 1.2 * 1500 / 0.2 = 9 kN, and
+// settling 3.2 kN more, which takes 25.6 N·m, or 26.7 with 4% under.
+test "a plate in shear gets the torque that's worked out by hand" {
+  bolts: List<Size> = [0, 2, 3, 1]
+  expect verdict_of(plate(central(6000.0, 0.0)))
+    == :given(Choice { lowest: 27_000, chosen: 37_000, highest: 46_000 }, [
+      Round { step: :snug, bolts },
+      Round { step: :tighten(27_000), bolts },
+      Round { step: :tighten(37_000), bolts },
+      Round { step: :check(37_000), bolts },
+    ])
+}
+
+test "a wrench in pounds gets the same range in its own unit" {
+  var joint = plate(central(6000.0, 0.0))
+  joint.wrench.unit = :lbf_ft
+  expect verdict_of(joint) is :given(Choice { lowest: 20_000, chosen: 27_000, highest: 34_000 }, _)
+}
+
+test "a wrench with one passing setting has one tightening round" {
+  var joint = plate(central(6000.0, 0.0))
+  joint.wrench.presets = [20, 30, 50]
+  joint.wrench.scale = none
+  expect verdict_of(joint) is :given(_, rounds)
+    and rounds.map(round => round.step) == [:snug, :tighten(30_000), :check(30_000)]
+}
+
+test "each kind of conflict withholds the entry" {
+  expect verdict_of(plate(central(20_000.0, 0.0))) == :withheld(:no_safe_force)
+  expect verdict_of(plate(central(14_000.0, 0.0))) == :withheld(:too_scattered)
+
+  var joint = plate(central(6000.0, 0.0))
+  joint.wrench.presets = [26, 47]
+  joint.wrench.scale = none
+  expect verdict_of(joint) == :withheld(:no_setting)
+
+  joint.bolts.truncate(1)
+  joint.loads = [Load { name: "Spin", moment_nm: [0.0, 0.0, 5.0] }]
+  expect of(joint) == :unresisted(UnresistedLoad { load: "Spin", how: :spins_about_bolt })
+}
+
+test "a load far beyond any bolt is withheld like any other" {
+  var joint = plate(Load { name: "Huge", force_n: [1e9, 1e9, 1e9], at_mm: [1e6, -1e6, 1e6] })
+  joint.friction.faces.min = 0.01
+  expect verdict_of(joint) == :withheld(:no_safe_force)
+}
