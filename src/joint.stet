@@ -18,11 +18,11 @@ pub data Load {
   moment_nm: [Component; 3] = [0.0, 0.0, 0.0],
 }
 
-pub data Range { min: Coefficient, max: Coefficient } where min <= max, "has `min` above `max`"
+pub data Range { min: Coefficient, max: Coefficient } where min <= max, "has min above max"
 pub data Friction { thread: Range, head: Range, faces: Range }
 
 pub data Temperatures { assembly: Celsius, min: Celsius, max: Celsius }
-  where min <= max, "has `min` above `max`"
+  where min <= max, "has min above max"
 
 pub type LoadFactor = F64 where 1.0 <= it <= 100.0, "must be from 1 to 100"
 pub type Fraction = F64 where 0.0 <= it <= 1.0, "must be from 0 to 1"

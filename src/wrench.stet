@@ -15,7 +15,7 @@ pub table Unit | symbol: Str | newton_mm: F64 {
 }
 
 // The marks `from`, `from + step` and so on, as far as `to`.
-pub data Scale { from: Mark, to: Mark, step: Mark } where from <= to, "has `from` above `to`"
+pub data Scale { from: Mark, to: Mark, step: Mark } where from <= to, "starts above where it ends"
 
 pub data Wrench {
   name: Text,

@@ -1,0 +1,162 @@
+// Reads the engineer's file, and refuses one that doesn't describe real joints.
+import json { Json }
+import unicode
+import ./fastener { Diameter, Fastener, Length }
+import ./joint { Assumptions, Bolt, Friction, Joint, Load, Temperatures }
+import ./material { Material }
+import ./stack { Layer, Stack, Thickness }
+import ./wrench { Wrench }
+
+pub data Invalid { message: Text }
+
+data LayerInput { material: Text, thickness_mm: Thickness }
+
+data JointInput {
+  name: Text,
+  wrench: Text,
+  fastener: Text,
+  hole_mm: Diameter,
+  outer_mm: Length? = none,
+  bolts: List<Bolt>,
+  layers: List<LayerInput>,
+  friction: Friction,
+  loads: List<Load>,
+  temperature_c: Temperatures,
+  assumptions: Assumptions = Assumptions {},
+}
+
+data File {
+  wrenches: List<Wrench>,
+  materials: List<Material>,
+  fasteners: List<Fastener>,
+  joints: List<JointInput>,
+}
+
+File is Json
+
+// The narrowest ring that a head can be said to bear on, as a difference of diameters.
+const least_overlap = 0.1
+
+// A reader has to be able to tell the names in a list apart, so they're compared as they look.
+fn check_names(kind: Str, names: [Str]) {
+  if names.is_empty() { fail Invalid { message: "needs at least one {kind}" } }
+
+  var seen = Set<Text>()
+  for name in names {
+    key = unicode.name_key(name)
+    if key.is_empty() or name.chars.any(c => c.is_unsafe_to_print()) {
+      fail Invalid { message: "the {kind} name {json.quote(name)} is blank or can't be printed" }
+    }
+
+    if seen.has(key) {
+      fail Invalid { message: "more than one {kind} is named \"{name}\"" }
+    }
+
+    seen.add(key)
+  }
+}
+
+fn unlisted(kind: Str, name: Str) -> Invalid {
+  Invalid { message: "no {kind} is named {json.quote(name)}" }
+}
+
+fn File.material(self, name: Str, temperatures: Temperatures) -> Material {
+  material = @materials.first_where(each => each.name == name) else fail unlisted("material", name)
+  if material.hottest() < temperatures.hottest() {
+    fail Invalid {
+      message: "it reaches {temperatures.hottest()} °C, but the properties of \"{name}\" stop at "
+        + "{material.hottest()} °C",
+    }
+  }
+
+  material
+}
+
+fn File.stack(self, input: JointInput) -> Stack {
+  bolt = @fasteners.first_where(each => each.name == input.fastener)
+    else fail unlisted("fastener", input.fastener)
+  hole = input.hole_mm
+  outer = input.outer_mm else F64.infinity()
+  if hole < bolt.diameter_mm {
+    fail Invalid { message: "the hole is narrower than the bolt" }
+  }
+
+  if hole + least_overlap > bolt.head_mm {
+    fail Invalid { message: "the hole leaves the bolt's head nothing to bear on" }
+  }
+
+  if outer < bolt.head_mm {
+    fail Invalid { message: "outer_mm is narrower than the bolt's head" }
+  }
+
+  if input.layers.is_empty() { fail Invalid { message: "needs at least one layer" } }
+
+  layers = input.layers.map(layer => Layer {
+    material: @material(layer.material, input.temperature_c),
+    thickness: layer.thickness_mm,
+  })
+
+  bolt_material = @material(bolt.material, input.temperature_c)
+  stack = Stack { bolt, bolt_material, layers, hole, outer }
+  if bolt.shank_mm > stack.grip() {
+    fail Invalid { message: "the bolt's shank is longer than the layers, so it can't clamp them" }
+  }
+
+  stack
+}
+
+// Overlapping heads catch a repeated position, and coordinates in metres or inches.
+fn check_bolts(bolts: [Bolt], head: Diameter) {
+  check_names("bolt", bolts.map(bolt => bolt.name[..]))
+  for index, bolt in bolts {
+    if bolt.name.has(',') {
+      fail Invalid { message: "the bolt name \"{bolt.name}\" has a comma, and would read as two" }
+    }
+
+    for other in bolts[..index] {
+      if other.position().distance(bolt.position()) < head {
+        fail Invalid { message: "the heads of bolts \"{other.name}\" and \"{bolt.name}\" overlap" }
+      }
+    }
+  }
+}
+
+fn File.joint(self, input: JointInput) -> Joint {
+  claim if succeeds {
+    result.wrench.name == input.wrench and @wrenches.has(result.wrench)
+  }
+
+  wrench = @wrenches.first_where(each => each.name == input.wrench)
+    else fail unlisted("wrench", input.wrench)
+  stack = @stack(input)
+  check_bolts(input.bolts, stack.bolt.head_mm)
+  check_names("load", input.loads.map(load => load.name[..]))
+  Joint {
+    name: input.name,
+    wrench,
+    stack,
+    bolts: input.bolts,
+    friction: input.friction,
+    loads: input.loads,
+    temperatures: input.temperature_c,
+    assumptions: input.assumptions,
+  }
+}
+
+// It's strict because a misspelled field would otherwise drop a load without a word.
+fn decode(source: [u8]) -> File {
+  json.decode_strict<File>(source, accepts_non_finite: false) catch e {
+    fail Invalid { message: "{e}" }
+  }
+}
+
+pub fn read(source: [u8]) -> List<Joint> {
+  file = decode(source)
+  check_names("wrench", file.wrenches.map(wrench => wrench.name[..]))
+  check_names("material", file.materials.map(material => material.name[..]))
+  check_names("fastener", file.fasteners.map(fastener => fastener.name[..]))
+  check_names("joint", file.joints.map(joint => joint.name[..]))
+  file.joints.map(input => file.joint(input) catch e {
+    fail Invalid { message: "joint \"{input.name}\": {e.message}" }
+  })
+}

@@ -1,0 +1,84 @@
+const example: Str = embed "../examples/conveyor.json"
+
+// Returns the complaint about the example with one piece of it changed.
+fn complaint(piece: Str, replacement: Str) -> Text {
+  expect example.contains(piece)
+  _ = read(example.replace(piece, replacement)) catch e { return e.message }
+  "accepted"
+}
+
+test "names are resolved, and assumptions have defaults" {
+  [bracket, cover, hinge] = read(example) else panic("the example has three joints")
+  expect bracket.assumptions == Assumptions {}
+  expect bracket.stack.outer == F64.infinity()
+  expect bracket.stack.bolt_material.name == "Class 8.8"
+  expect cover.stack.layers.map(layer => layer.material.name) == ["Steel", "Aluminium", "Steel"]
+  expect cover.assumptions == Assumptions { seal_n: 500.0, settling_um: 10.0 }
+  expect hinge.wrench.unit == :lbf_in
+}
+
+test "a misspelled, missing or out-of-range field is refused with its place" {
+  expect complaint(`"moment_nm"`, `"moment"`)
+    == `"joints[1].loads[0]": line 77: the name at column 67 isn't allowed here. Did you mean moment_nm?`
+  expect complaint(`"hole_mm": 11,`, "") == `"joints[0].hole_mm": is needed`
+  expect complaint(`"min": 0.15`, `"min": 0`)
+    == `"joints[1].friction.faces.min": must be from 0.01 to 1`
+  expect complaint(`"min": 0.15`, `"min": 0.3`) == `"joints[1].friction.faces": has min above max`
+  expect complaint("[0, 0, 4000]", "[0, 4000]")
+    == `"joints[1].loads[0].force_n": has the wrong number of items`
+  expect complaint("[0, 0, 4000]", `[0, 0, "NaN"]`)
+    == `"joints[1].loads[0].force_n[2]": must be a finite number`
+  expect complaint(`"seal_n": 500`, `"load_factor": 0.5`)
+    == `"joints[1].assumptions.load_factor": must be from 1 to 100`
+  expect complaint(`"scatter_percent": 4`, `"scatter_percent": 51`)
+    == `"wrenches[1].scatter_percent": must be 0 to 50`
+  expect complaint(`"step": 0.5`, `"step": 0`)
+    == `"wrenches[0].scale.step": must be 0.001 to 1000000`
+}
+
+test "names have to be listed, distinct and printable" {
+  expect complaint(`"wrench": "TW-25"`, `"wrench": "TW-26"`)
+    == `joint "Gearbox cover": no wrench is named "TW-26"`
+  expect complaint(`"fastener": "M10 8.8"`, `"fastener": "M10"`)
+    == `joint "Motor bracket": no fastener is named "M10"`
+  expect complaint(`"material": "Aluminium"`, `"material": "Tin"`)
+    == `joint "Gearbox cover": no material is named "Tin"`
+  expect complaint(`"name": "TW-25"`, `"name": "TW-100"`)
+    == `more than one wrench is named "TW-100"`
+  expect complaint(`"name": "B"`, `"name": "a "`)
+    == `joint "Motor bracket": more than one bolt is named "a "`
+  expect complaint(`"name": "B"`, `"name": "B, C"`)
+    == `joint "Motor bracket": the bolt name "B, C" has a comma, and would read as two`
+  expect complaint("Guard hinge", " ") == `the joint name " " is blank or can't be printed`
+  expect complaint("Guard hinge", `a\nb`) == `the joint name "a\nb" is blank or can't be printed`
+}
+
+test "a joint that couldn't be built is refused" {
+  (piece, replacement, reason) = each(
+    (`"hole_mm": 11`, `"hole_mm": 9.9`, "the hole is narrower than the bolt"),
+    (`"hole_mm": 11`, `"hole_mm": 14.6`, "the hole leaves the bolt's head nothing to bear on"),
+    (`"hole_mm": 11`, `"hole_mm": 11, "outer_mm": 14`, "outer_mm is narrower than the bolt's head"),
+    (`"x_mm": 120, "y_mm": 0`, `"x_mm": 14, "y_mm": 0`, `the heads of bolts "C" and "D" overlap`),
+    (`"max": 60`, `"max": 201`, `it reaches 201 °C, but the properties of "Steel" stop at 200 °C`),
+    (
+      `"shank_mm": 14`,
+      `"shank_mm": 29`,
+      "the bolt's shank is longer than the layers, so it can't clamp them",
+    ),
+  )
+
+  expect complaint(piece, replacement) == `joint "Motor bracket": ` + reason
+}
+
+test "a joint needs bolts, layers and loads" {
+  (list, kind) = each(
+    (`[{"name": "Top", "x_mm": 0, "y_mm": 50}, {"name": "Bottom", "x_mm": 0, "y_mm": 0}]`, "bolt"),
+    (
+      `[{"material": "Steel", "thickness_mm": 8}, {"material": "Steel", "thickness_mm": 8}]`,
+      "layer",
+    ),
+    (`[{"name": "Open guard", "force_n": [0, -300, 0], "at_mm": [0, 25, 200]}]`, "load"),
+  )
+
+  expect complaint(list, "[]") == `joint "Guard hinge": needs at least one ` + kind
+}
