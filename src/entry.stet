@@ -62,7 +62,7 @@ spec fn Analysis.has_every_corner(self, joint: Joint) -> Bool {
 }
 
 pub fn Analysis.has_safe_force(self) -> Bool {
-  @corners.all(corner => @least.force <= corner.most.force)
+  @corners.all(corner => corner.most.force > 0.0 and @least.force <= corner.most.force)
 }
 
 fn whole_newtons(limit: Limit) -> Force {
