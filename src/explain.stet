@@ -67,8 +67,10 @@ pub fn upper_limit(joint: Joint, analysis: Analysis) -> Text {
 
 // Returns the greatest scatter that would leave some torque passing, in tenths of a percent.
 fn tolerable_scatter(wrench: Wrench, extremes: [Extreme]) -> Int? {
+  var better = copy wrench
   for tenths in reverse 0..=wrench.scatter_percent.units / 10 {
-    passing = window.of(Wrench { ..wrench, scatter_percent: Percent.units(tenths * 10) }, extremes)
+    better.scatter_percent = Percent.units(tenths * 10)
+    passing = window.of(better, extremes)
     if passing.low <= passing.high { return tenths }
   }
 
