@@ -1,0 +1,219 @@
+// A slow, plain model of a joint, which shares no code with the program. The program works backward
+// from each failure to a force. This goes forward, from a torque to the stresses that it causes.
+import math { pi }
+import random
+
+pub data Plate { is_aluminium: Bool, thickness: Int }
+pub data Push { force: [F64; 3], at: [F64; 3] }
+
+pub data Sketch {
+  diameter: F64,
+  pitch: F64,
+  shank: F64,
+  outer: F64,
+  is_imperial: Bool,
+  scatter: Int,
+  step: Int,  // the wrench has the first 40 multiples of this
+  bolts: List<(F64, F64)>,
+  plates: List<Plate>,
+  pushes: List<Push>,
+  thread: [F64; 2],
+  head: [F64; 2],
+  faces: F64,
+  celsius: [Int; 3],  // at assembly, coldest and hottest
+  settling: F64,
+  seal: F64,
+}
+
+fn between(edit rng: random.Rng, low: Int, high: Int) -> F64 {
+  F64(low + rng.below(high - low + 1))
+}
+
+fn friction_range(edit rng: random.Rng) -> [F64; 2] {
+  low = between(edit rng, 8, 20)
+  [low / 100.0, (low + between(edit rng, 0, 7)) / 100.0]
+}
+
+// Makes up a plausible joint. Its first three bolts are never in a row.
+pub fn sketch(seed: Int) -> Sketch {
+  var rng = random.new(seed)
+  diameter = between(edit rng, 8, 14)
+  bolts = List.filled_by(
+    3 + rng.below(5),
+    index => (F64(index) * 30.0, between(edit rng, 0, 40) + if index == 1 { 80.0 } else { 0.0 }),
+  )
+
+  plates = List.filled_by(1 + rng.below(3), _ => Plate {
+    is_aluminium: rng.below(3) == 0,
+    thickness: 5 + rng.below(20),
+  })
+
+  shear = [0, 1500, 5000][rng.below(3)]
+  pushes = List.filled_by(1 + rng.below(2), _ => Push {
+    force: [
+      between(edit rng, -shear, shear),
+      between(edit rng, -shear, shear),
+      between(edit rng, -5000, 35_000),
+    ],
+    at: [between(edit rng, 0, 120), between(edit rng, 0, 80), between(edit rng, 0, 100)],
+  })
+
+  Sketch {
+    diameter,
+    pitch: between(edit rng, 4, 7) / 4.0,
+    shank: between(edit rng, 0, 5),
+    outer: diameter * between(edit rng, 2, 6),
+    is_imperial: rng.below(2) == 0,
+    scatter: rng.below(12),
+    step: [1, 2, 4, 25][rng.below(4)],
+    bolts,
+    plates,
+    pushes,
+    thread: friction_range(edit rng),
+    head: friction_range(edit rng),
+    faces: between(edit rng, 10, 40) / 100.0,
+    celsius: [10 * rng.below(4), -10 * rng.below(6), 10 * rng.below(21)],
+    settling: between(edit rng, 0, 15),
+    seal: [0.0, 1500.0][rng.below(2)],
+  }
+}
+
+fn material_json(name: Str, expansion: F64, cold: (Int, Int), hot: (Int, Int)) -> Text {
+  """
+    \{"name": "{name}", "expansion_ppm_per_c": {expansion}, "properties": [
+      \{"at_c": 0, "modulus_gpa": {cold.0}, "strength_mpa": {cold.1}},
+      \{"at_c": 200, "modulus_gpa": {hot.0}, "strength_mpa": {hot.1}}]}
+    """
+}
+
+pub fn Sketch.json(self) -> Text {
+  bolts = @bolts.map(((x, y)) => "\{\"name\": \"x{x}\", \"x_mm\": {x}, \"y_mm\": {y}}")
+  layers = @plates.map(
+    plate => "\{\"material\": \"{if plate.is_aluminium { "al" } else { "fe" }}\", \"thickness_mm\": {plate.thickness}}"
+  )
+  var loads = List<Text>()
+  for index, push in @pushes {
+    loads.push("\{\"name\": \"L{index}\", \"force_n\": {push.force}, \"at_mm\": {push.at}}")
+  }
+
+  """
+    \{"wrenches": [\{"name": "W", "unit": "{if @is_imperial { "lbf_ft" } else { "nm" }}",
+      "scatter_percent": {@scatter}, "scale": \{"from": {@step}, "to": {@step * 40}, "step": {@step}}}],
+    "materials": [{material_json("bolt", 11.0, (210, 660), (190, 540))},
+      {material_json("fe", 12.0, (200, 900), (180, 800))},
+      {material_json("al", 23.0, (70, 450), (60, 350))}],
+    "fasteners": [\{"name": "F", "material": "bolt", "diameter_mm": {@diameter},
+      "pitch_mm": {@pitch}, "head_mm": {@diameter * 1.5}, "shank_mm": {@shank}}],
+    "joints": [\{"name": "J", "wrench": "W", "fastener": "F", "hole_mm": {@diameter + 1.0},
+      "outer_mm": {@outer}, "bolts": [{bolts.join(", ")}], "layers": [{layers.join(", ")}],
+      "loads": [{loads.join(", ")}],
+      "friction": \{"thread": \{"min": {@thread[0]}, "max": {@thread[1]}},
+        "head": \{"min": {@head[0]}, "max": {@head[1]}}, "faces": \{"min": {@faces}, "max": 0.5}},
+      "temperature_c": \{"assembly": {@celsius[0]}, "min": {@celsius[1]}, "max": {@celsius[2]}},
+      "assumptions": \{"settling_um": {@settling}, "seal_n": {@seal}}}]}
+    """
+}
+
+fn at_heat(cold: F64, hot: F64, celsius: Int) -> F64 {
+  cold + (hot - cold) * F64(max(celsius, 0)) / 200.0
+}
+
+fn disc(diameter: F64) -> F64 { pi * diameter * diameter / 4.0 }
+
+fn Sketch.grip(self) -> F64 { F64(@plates.sum(plate => plate.thickness)) }
+
+fn Sketch.area_at(self, depth: F64) -> F64 {
+  cone = @diameter * 1.5 + 2.0 * (pi / 6.0).tan() * min(depth, @grip() - depth)
+  disc(min(cone, @outer)) - disc(@diameter + 1.0)
+}
+
+// The joint at one temperature. Its layers are added up in slices of 0.05 mm.
+data Heated { celsius: Int, bolt: F64, layers: F64, growth: F64, crushing: F64 }
+
+fn Sketch.heated(self, celsius: Int) -> Heated {
+  var layers = 0.0, growth = 0.0, crushing = F64.infinity(), top = 0.0
+  for plate in @plates {
+    (modulus, strength, expansion) = if plate.is_aluminium {
+      (at_heat(70e3, 60e3, celsius), at_heat(450.0, 350.0, celsius), 23e-6)
+    } else {
+      (at_heat(200e3, 180e3, celsius), at_heat(900.0, 800.0, celsius), 12e-6)
+    }
+
+    for slice in 0..plate.thickness * 20 {
+      layers += 0.05 / (modulus * @area_at(top + (F64(slice) + 0.5) * 0.05))
+    }
+
+    bottom = top + F64(plate.thickness)
+    crushing = min(crushing, strength * min(@area_at(top), @area_at(bottom)))
+    growth += (expansion - 11e-6) * F64(plate.thickness * (celsius - @celsius[0]))
+    top = bottom
+  }
+
+  root = disc(@diameter - 1.22687 * @pitch)
+  lengths = (0.5 * @diameter + @shank + 0.4 * @diameter) / disc(@diameter)
+    + (top - @shank + 0.5 * @diameter) / root
+  Heated { celsius, bolt: lengths / at_heat(210e3, 190e3, celsius), layers, growth, crushing }
+}
+
+// Returns each bolt's tension and shear under each load, by Cramer's rule.
+fn Sketch.bolt_loads(self) -> List<(F64, F64)> {
+  n = F64(@bolts.size)
+  (cx, cy) = (@bolts.sum(b => b.0) / n, @bolts.sum(b => b.1) / n)
+  bolts = @bolts.map(b => (b.0 - cx, b.1 - cy))
+  (xx, yy, xy) = (bolts.sum(b => b.0 * b.0), bolts.sum(b => b.1 * b.1), bolts.sum(b => b.0 * b.1))
+  var found = List<(F64, F64)>()
+  for push in @pushes {
+    (fx, fy, fz) = (push.force[0] * 1.2, push.force[1] * 1.2, push.force[2] * 1.2)
+    (x, y, z) = (push.at[0] - cx, push.at[1] - cy, push.at[2])
+    (along_x, along_y, spin) = (fz * x - fx * z, fz * y - fy * z, (x * fy - y * fx) / (xx + yy))
+    a = (along_x * yy - along_y * xy) / (xx * yy - xy * xy)
+    b = (along_y * xx - along_x * xy) / (xx * yy - xy * xy)
+    for (bx, by) in bolts {
+      found.push(
+        (max(fz / n + a * bx + b * by, 0.0), (fx / n - spin * by).hypot(fy / n + spin * bx))
+      )
+    }
+  }
+
+  found
+}
+
+// Returns the least margin against any failure for each of the wrench's settings, in newtons. It
+// tries friction and the wrench's error between their extremes too.
+pub fn Sketch.margins(self) -> List<F64> {
+  built = @heated(@celsius[0])
+  var heats = List<Heated>()
+  for celsius in @celsius[1]..=max(@celsius[0], @celsius[2]) by 10 { heats.push(@heated(celsius)) }
+
+  loads = @bolt_loads()
+  flank = @diameter - 0.64952 * @pitch
+  core = @diameter - 0.93819 * @pitch
+  List.filled_by(40, index => {
+    var margin = F64.infinity()
+    for trial in 0..27 {
+      thread = @thread[0] + (@thread[1] - @thread[0]) * F64(trial % 3) / 2.0
+      head = @head[0] + (@head[1] - @head[0]) * F64(trial / 3 % 3) / 2.0
+      error = F64((trial / 9 - 1) * @scatter) / 100.0
+      torque = F64((index + 1) * @step) * (1.0 + error) * if @is_imperial { 1355.818 } else { 1e3 }
+      thread_arm = 0.159155 * @pitch + 0.57735 * flank * thread
+      force = torque / (thread_arm + head * (@diameter * 2.5 + 1.0) / 4.0)
+      twist = force * thread_arm / (pi * core.powi(3) / 12.0) * disc(core) * F64.sqrt(3.0)
+      margin =
+        min(margin, 0.9 * at_heat(660.0, 540.0, @celsius[0]) * disc(core) - force.hypot(twist))
+
+      for heat in heats {
+        give = heat.bolt + heat.layers
+        fresh = (force * (built.bolt + built.layers) + heat.growth) / give
+        yielding = at_heat(660.0, 540.0, heat.celsius) * disc(core)
+        for (tension, shear) in loads {
+          in_bolt = max(fresh + 0.5 * heat.layers / give * tension, 0.0)
+          on_faces = fresh - @settling / 1e3 / give - (1.0 - 0.5 * heat.layers / give) * tension
+          margin = min(margin, min(on_faces - @seal, on_faces - shear / @faces))
+          margin = min(margin, min(yielding - in_bolt.hypot(twist / 2.0), heat.crushing - in_bolt))
+        }
+      }
+    }
+
+    margin
+  })
+}

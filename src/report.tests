@@ -1,0 +1,88 @@
+// These tests read the printed report as a writer would, and judge it by the model.
+import ./input
+import ./model { Sketch }
+
+fn report_for(sketch: Sketch) -> Text {
+  text(input.read(sketch.json()).map(joint => Item { joint, entry: entry.of(joint) }))
+}
+
+// Returns every number that's followed by a unit of torque.
+fn torques_in(report: Str) -> List<Int> {
+  words = report.words().list()
+  var torques = List<Int>()
+  for index, word in words {
+    if word.starts_with("N·m") or word.starts_with("lbf·") {
+      torques.push(words[index - 1].to_int() else panic("the model's settings are whole"))
+    }
+  }
+
+  torques
+}
+
+// The program rounds its limits to whole newtons on the safe side, so it may refuse a setting with
+// less margin than this. The model's own error is the smaller allowance on the other side.
+const rounding = 3.0
+const model_error = 0.5
+
+// Returns whether the joint got a torque.
+fn check_against_model(sketch: Sketch) -> Bool {
+  report = report_for(sketch)
+  torques = torques_in(report)
+  margins = sketch.margins()
+  for torque in torques {
+    expect torque % sketch.step == 0 and 1 <= torque / sketch.step <= 40
+    expect margins[torque / sketch.step - 1] > -model_error
+  }
+
+  for index, margin in margins {
+    setting = (index + 1) * sketch.step
+    if margin > rounding {
+      expect torques.any(torque => torque <= setting) and torques.any(torque => torque >= setting)
+    }
+  }
+
+  lines = report.lines()
+  names = sketch.bolts.map(((x, _)) => "x{x}").sorted()
+  for index, line in lines {
+    if line.contains("Round ") {
+      expect lines[index + 1].trim().split_text(", ").map(name => "{name}").sorted() == names
+    }
+  }
+
+  expect report.contains("withheld") == torques.is_empty()
+  expect report.contains("Round ") == not torques.is_empty()
+  not torques.is_empty()
+}
+
+test "every printed torque passes in the model, and no passing setting is left out" (seed: u32) {
+  _ = check_against_model(model.sketch(seed))
+}
+
+test "the model's joints reach every failure and every conflict" {
+  set_time_limit(120s)
+  var reports = "", given = 0
+  for seed in 0..200 {
+    sketch = model.sketch(seed)
+    if check_against_model(sketch) { given += 1 }
+    reports += report_for(sketch).words().list().join(" ")
+  }
+
+  expect 60 <= given <= 140
+  phrases = [
+    "slips",
+    "opens at",
+    "its seal",
+    "overstretched while",
+    "overstretched under",
+    "crushed",
+  ]
+  for phrase in phrases { expect reports.contains(phrase) }
+  for phrase in ["No clamping force", "too widely", "none of them"] {
+    expect reports.contains(phrase)
+  }
+}
+
+test "a long order is wrapped between names, and never inside one" {
+  expect filled(["a".repeat(70)[..], "Left", "front rear"], "  ")
+    == "  {"a".repeat(70)} Left\n  front rear\n"
+}
