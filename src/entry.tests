@@ -1,5 +1,8 @@
-import ./joint { Load }
-import ./samples { central, plate }
+import ./fastener { Fastener }
+import ./joint { Load, Range }
+import ./samples { central, m10, plate, uniform }
+import ./stack { Stack }
+import ./wrench { Unit }
 
 fn verdict_of(joint: Joint) -> Verdict {
   :analysed(_, verdict) = of(joint) else panic("the load is resisted")
@@ -52,4 +55,21 @@ test "a load far beyond any bolt is withheld like any other" {
   var joint = plate(Load { name: "Huge", force_n: [1e9, 1e9, 1e9], at_mm: [1e6, -1e6, 1e6] })
   joint.friction.faces.min = 0.01
   expect verdict_of(joint) == :withheld(:no_safe_force)
+}
+
+test "the smallest and the largest bolts that a file allows get a verdict" {
+  (diameter_mm, pitch_mm, head_mm) = each((1.0, 0.1, 1.2), (999.0, 50.0, 1000.0))
+  friction = each(0.01, 1.0)
+  var joint = plate(central(0.0, 0.0))
+  joint.stack = Stack {
+    ..joint.stack,
+    bolt: Fastener { ..m10(), diameter_mm, pitch_mm, head_mm },
+    bolt_material: uniform(each(0.001, 2000.0), each(0.1, 10_000.0)),
+    hole: diameter_mm,
+  }
+
+  joint.friction.thread = Range { min: friction, max: friction }
+  joint.friction.head = joint.friction.thread
+  joint.wrench.unit = each(Unit.all)
+  expect of(joint) is :analysed(_, _)
 }
