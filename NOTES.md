@@ -16,3 +16,19 @@
 4. Each tightening round names every bolt exactly once.
 5. No part of a load goes missing: the bolts' shares balance it, or the entry is withheld.
 6. A mistake in the file is refused, and never turns into a torque.
+
+## Other rules
+- A joint whose bolts are all in a row is withheld if a load tips it about that row, and a single
+  bolt if a load tips or spins it. The file doesn't describe the faces that would carry that.
+  Positions within 0.01 mm of a line count as on it.
+- A load that presses a joint together earns no credit, and nor does settling against overstretch.
+- Every load is tried at every whole degree of the joint's range, which is widened to take in the
+  assembly temperature.
+- A material's properties are interpolated between rows, and its first row stands for anything
+  colder. A joint that gets hotter than the last row is refused.
+- Limits are rounded to whole newtons on the safe side.
+- The order starts with the bolts nearest the centre and works outward in opposite pairs. Every
+  round uses the same order.
+- One mistake in the file refuses all of it, and no report is printed. Mistakes include an unknown
+  field, a number outside its physical range, an empty list, bolt heads that overlap, a comma in a
+  bolt's name, and two names in a list that differ only in case or surrounding spaces.
