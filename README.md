@@ -72,13 +72,14 @@ a last layer half a bolt diameter thick, and check its thread separately.
 ## What's proved, and what's tested
 
 Proved, for every joint, of the entry that the report is written from:
-- Each torque is a setting of the wrench that the joint names.
+- Each torque is a setting of the joint's wrench.
 - With the wrench's scatter, each torque gives a force within the joint's limits at all four
   extremes of friction.
 - If the limits leave any force safe, the entry is withheld only when no setting passes.
 - Each round has every bolt exactly once, and the last is at the chosen torque.
 
-Those proofs take the limits, and the force that a unit of torque makes, as given. Working those out
-is only tested: against textbook formulas, by checking that the shares balance the load, and against
-a separate model that goes forward from each printed torque to its stresses. Also only tested are
-reading the file, choosing the middle setting, the order being crosswise, and the report's text.
+Those proofs take as given the limits, whether they leave any force safe, and the force that a unit
+of torque makes. Working those out is only tested: against textbook formulas, by checking that the
+shares balance the load, and against a separate model that goes forward from each printed torque to
+its stresses. Also only tested are reading the file, withholding an entry for a load that no bolt
+can resist, choosing the middle setting, the order being crosswise, and the report's text.
