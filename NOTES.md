@@ -7,6 +7,10 @@
   is explained in forces and percentages, and names no torque.
 - **Which passing setting is the one?** SPEC.md doesn't say. It's the one nearest the middle of the
   passing range, and the higher of two that are equally near.
+- **Is a joint with one layer a mistake?** It may be a plate on T-nuts, or the mating part may have
+  been forgotten. It's accepted, with one slip face.
+- **Should the file say which layers are washers?** It doesn't, so a `slip_faces` that counts a
+  washer's face can't be told from a true one, and is accepted.
 
 ## Rules that must always hold
 1. Every torque that's printed is a setting that the joint's wrench has.

@@ -49,7 +49,7 @@ illustration, and the program has none built in. The file has four lists, whose 
 | `load_introduction` | 0.5 | 1 if a pull enters under the head, and 0 if at the faces |
 | `settling_um` | 12, plus 2.5 wherever two layers meet | Give your own for paint, gaskets or rough faces |
 | `seal_n` | 0 | The clamping force that each bolt has to keep |
-| `slip_faces` | 1 | How many faces have to slide for the joint to slip |
+| `slip_faces` | 1 | How many faces have to slide for the joint to slip. It can't be more than the places where two layers meet, and a washer's face doesn't count. |
 
 ## The method
 

@@ -2,7 +2,7 @@
 import json { Json }
 import unicode
 import ./fastener { Diameter, Fastener, Length }
-import ./joint { Assumptions, Bolt, Friction, Joint, Load, Temperatures }
+import ./joint { Assumptions, Bolt, Friction, Joint, Load, SlipFaces, Temperatures }
 import ./material { Material }
 import ./stack { Layer, Stack, Thickness }
 import ./wrench { Wrench }
@@ -105,6 +105,16 @@ fn File.stack(self, input: JointInput) -> Stack {
   stack
 }
 
+// Each face that isn't there would be credited with friction, and the torque would be too low.
+fn check_slip_faces(slip_faces: SlipFaces, stack: Stack) {
+  if slip_faces > stack.most_slip_faces() {
+    fail Invalid {
+      message: "slip_faces is {slip_faces}, but with {stack.layers.size.with_noun("layer", "layers")} "
+        + "it can be at most {stack.most_slip_faces()}",
+    }
+  }
+}
+
 // Overlapping heads catch a repeated position, and coordinates in metres or inches.
 fn check_bolts(bolts: [Bolt], head: Diameter) {
   check_names("bolt", bolts.map(bolt => bolt.name[..]))
@@ -129,6 +139,7 @@ fn File.joint(self, input: JointInput) -> Joint {
   wrench = @wrenches.first_where(each => each.name == input.wrench)
     else fail unlisted("wrench", input.wrench)
   stack = @stack(input)
+  check_slip_faces(input.assumptions.slip_faces, stack)
   check_bolts(input.bolts, stack.bolt.head_mm)
   check_names("load", input.loads.map(load => load.name[..]))
   Joint {

@@ -82,3 +82,22 @@ test "a joint needs bolts, layers and loads" {
 
   expect complaint(list, "[]") == `joint "Guard hinge": needs at least one ` + kind
 }
+
+test "a joint can't slip at more faces than its layers have" {
+  bracket = `"hole_mm": 11,`
+  expect complaint(bracket, bracket + `"assumptions": {"slip_faces": 1},`) == "accepted"
+  expect complaint(bracket, bracket + `"assumptions": {"slip_faces": 2},`)
+    == `joint "Motor bracket": slip_faces is 2, but with 2 layers it can be at most 1`
+  expect complaint(bracket, bracket + `"assumptions": {"slip_faces": 5},`)
+    == `joint "Motor bracket": slip_faces is 5, but with 2 layers it can be at most 1`
+  expect complaint(`"seal_n": 500`, `"slip_faces": 2`) == "accepted"
+  expect complaint(`"seal_n": 500`, `"slip_faces": 3`)
+    == `joint "Gearbox cover": slip_faces is 3, but with 3 layers it can be at most 2`
+}
+
+test "a lone layer has one face to slip at" {
+  layer = `{"material": "Steel", "thickness_mm": 8}`
+  expect complaint("[{layer}, {layer}]", "[{layer}]") == "accepted"
+  expect complaint("[{layer}, {layer}]", "[{layer}]" + `, "assumptions": {"slip_faces": 2}`)
+    == `joint "Guard hinge": slip_faces is 2, but with 1 layer it can be at most 1`
+}

@@ -54,7 +54,7 @@ pub data Joint {
   loads: List<Load>,
   temperatures: Temperatures,
   assumptions: Assumptions,
-} where bolts.size > 0 and loads.size > 0
+} where bolts.size > 0 and loads.size > 0 and assumptions.slip_faces <= stack.most_slip_faces()
 
 // A load that this joint's bolts have no leverage against.
 pub data UnresistedLoad { load: Text, how: Unresisted }

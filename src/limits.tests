@@ -30,6 +30,7 @@ test "a pull opens the joint, and a seal adds to what's needed" {
 test "shear needs friction at its lowest, on top of the pull" {
   var joint = bare(central(4000.0, 8000.0))
   expect least_of(joint) == Limit { force: 7000.0, failure: :slips(first) }
+  joint.stack.layers.push(steel(15.0))
   joint.assumptions.slip_faces = 2
   expect least_of(joint).force == 4500.0
 }

@@ -28,6 +28,9 @@ const widening = 1.1547005383792515
 
 pub fn Stack.grip(self) -> F64 { @layers.sum(layer => layer.thickness) }
 
+// Faces slide only where two layers meet. A lone layer slides on whatever holds the nut.
+pub fn Stack.most_slip_faces(self) -> Int { max(@layers.size - 1, 1) }
+
 // Returns the diameter that's under pressure at a distance from the head or the nut.
 fn Stack.cone(self, distance: F64) -> F64 { min(@bolt.head_mm + widening * distance, @outer) }
 
