@@ -38,7 +38,7 @@ illustration, and the program has none built in. The file has four lists, whose 
 | | `bolts` | Each `{name, x_mm, y_mm}`, on the joint's face |
 | | `layers` | Each `{material, thickness_mm}`, from the head to the nut, with any washers |
 | | `friction` | `{min, max}` for each of `thread`, `head` and `faces` |
-| | `loads` | Each `{name, force_n?, at_mm?, moment_nm?}`, as `[x, y, z]`. +z pulls the joint apart, and moments are right-handed. Without `at_mm`, the force is at the bolts' centre. |
+| | `loads` | Each `{name, force_n?, at_mm?, moment_nm?}`, as `[x, y, z]`. +z pulls the joint apart, and moments are right-handed. A load needs a force or a moment, and `at_mm` needs a force. Without `at_mm`, the force is at the bolts' centre. For a joint with no load, give a force of `[0, 0, 0]`. |
 | | `temperature_c` | `{assembly, min, max}` |
 | | `assumptions`? | Any of those below |
 

@@ -2,7 +2,9 @@
 import json { Json }
 import unicode
 import ./fastener { Diameter, Fastener, Length }
-import ./joint { Assumptions, Bolt, Friction, Joint, Load, SlipFaces, Temperatures }
+import ./joint {
+  Assumptions, Bolt, Component, Coordinate, Friction, Joint, Load, SlipFaces, Temperatures,
+}
 import ./material { Material }
 import ./stack { Layer, Stack, Thickness }
 import ./wrench { Wrench }
@@ -10,6 +12,16 @@ import ./wrench { Wrench }
 pub data Invalid { message: Text }
 
 data LayerInput { material: Text, thickness_mm: Thickness }
+
+data LoadInput {
+  name: Text,
+  force_n: [Component; 3]? = none,
+  at_mm: [Coordinate; 3]? = none,
+  moment_nm: [Component; 3]? = none,
+}
+
+// A null is likelier to be a value that got lost than one that was left out on purpose.
+LoadInput is Json { null_is_none = false }
 
 data JointInput {
   name: Text,
@@ -20,7 +32,7 @@ data JointInput {
   bolts: List<Bolt>,
   layers: List<LayerInput>,
   friction: Friction,
-  loads: List<Load>,
+  loads: List<LoadInput>,
   temperature_c: Temperatures,
   assumptions: Assumptions = Assumptions {},
 }
@@ -131,6 +143,20 @@ fn check_bolts(bolts: [Bolt], head: Diameter) {
   }
 }
 
+// A load whose force was forgotten would otherwise be taken for a light one.
+fn LoadInput.load(self) -> Load {
+  if @force_n is none and @moment_nm is none {
+    fail Invalid { message: "the load \"{@name}\" needs force_n or moment_nm" }
+  }
+
+  if @force_n is none and @at_mm is not none {
+    fail Invalid { message: "the load \"{@name}\" has at_mm, but no force_n to act there" }
+  }
+
+  zero: [Component; 3] = [0.0, 0.0, 0.0]
+  Load { name: @name, force_n: @force_n else zero, at_mm: @at_mm, moment_nm: @moment_nm else zero }
+}
+
 fn File.joint(self, input: JointInput) -> Joint {
   claim if succeeds {
     result.wrench.name == input.wrench and @wrenches.has(result.wrench)
@@ -148,7 +174,7 @@ fn File.joint(self, input: JointInput) -> Joint {
     stack,
     bolts: input.bolts,
     friction: input.friction,
-    loads: input.loads,
+    loads: input.loads.map(load => load.load()),
     temperatures: input.temperature_c,
     assumptions: input.assumptions,
   }

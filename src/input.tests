@@ -101,3 +101,23 @@ test "a lone layer has one face to slip at" {
   expect complaint("[{layer}, {layer}]", "[{layer}]" + `, "assumptions": {"slip_faces": 2}`)
     == `joint "Guard hinge": slip_faces is 2, but with 1 layer it can be at most 1`
 }
+
+const guard_load = `, "force_n": [0, -300, 0], "at_mm": [0, 25, 200]`
+
+test "a load needs a force or a moment, and a place needs a force" {
+  expect complaint(guard_load, each("", `, "at_mm": [0, 25, 200]`))
+    == `joint "Guard hinge": the load "Open guard" needs force_n or moment_nm`
+  expect complaint(guard_load, `, "moment_nm": [60, 0, 0], "at_mm": [0, 25, 200]`)
+    == `joint "Guard hinge": the load "Open guard" has at_mm, but no force_n to act there`
+}
+
+test "a moment alone is a load, and so is a force that's said to be zero" {
+  expect complaint(guard_load, each(`, "moment_nm": [60, 0, 0]`, `, "force_n": [0, 0, 0]`))
+    == "accepted"
+}
+
+test "a null doesn't stand for a part of a load that's left out" {
+  expect complaint("[0, 25, 200]", "null") == `"joints[2].loads[0].at_mm": is null`
+  expect complaint("[0, 0, 4000]", "null") == `"joints[1].loads[0].force_n": is null`
+  expect complaint("[20, 0, 0]", "null") == `"joints[1].loads[0].moment_nm": is null`
+}

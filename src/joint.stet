@@ -40,7 +40,6 @@ pub data Assumptions {
 }
 
 pub Bolt is Json
-pub Load is Json
 pub Friction is Json
 pub Temperatures is Json
 pub Assumptions is Json
