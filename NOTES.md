@@ -25,7 +25,9 @@
 - A joint whose bolts are all in a row is withheld if a load tips it about that row, and a single
   bolt if a load tips or spins it. The file doesn't describe the faces that would carry that.
   Positions within 0.01 mm of a line count as on it.
-- A load that presses a joint together earns no credit, and nor does settling against overstretch.
+- Within one load, a push offsets a tipping moment, since they act together. It can bring a bolt's
+  tension down to zero and no further: it earns no credit against slip, a seal or another load.
+- Settling earns no credit against overstretch or crushing.
 - Every load is tried at every whole degree of the joint's range, which is widened to take in the
   assembly temperature.
 - A material's properties are interpolated between rows, and its first row stands for anything

@@ -89,7 +89,8 @@ fn Load.resultant(self, centre: Point, factor: F64) -> Resultant {
   pattern.resultant(scaled(@force_n, factor), arm, scaled(@moment_nm, factor * 1000.0))
 }
 
-// What one load asks of one bolt, with the load factor. A push earns no credit, since the load can
+// What one load asks of one bolt, with the load factor. Within a load, a push offsets a tipping
+// moment, since they act together. Whatever is left of the push earns no credit, since the load can
 // always be taken away, so tension is never negative.
 pub data Demand { load: Size, bolt: Size, tension: F64, shear: F64 }
 

@@ -15,6 +15,24 @@ test "a moment is in newton metres, and the bolts that it presses on get no cred
     == ["0", "0", "600", "600"]
 }
 
+// The example's Motor bracket. The moment alone pulls on each upper bolt with 1.2 * 9,375 N.
+test "within one load a push offsets a tipping moment, but it offsets no other load" {
+  tip = Load { name: "Tip", moment_nm: [1500.0, 0.0, 0.0] }
+  var joint = plate(tip)
+  for edit bolt in joint.bolts {
+    bolt.x_mm *= 1.2
+    bolt.y_mm *= 80.0 / 60.0
+  }
+
+  expect tensions(joint) == ["0", "0", "11250", "11250"]
+  joint.loads = [Load { ..tip, force_n: [0.0, 0.0, -20_000.0] }]
+  expect tensions(joint) == ["0", "0", "5250", "5250"]
+  joint.loads = [Load { ..tip, force_n: [0.0, 0.0, -40_000.0] }]
+  expect tensions(joint) == ["0", "0", "0", "0"]
+  joint.loads = [central(0.0, -40_000.0), tip]
+  expect tensions(joint) == ["0", "0", "0", "0", "0", "0", "11250", "11250"]
+}
+
 test "a load that can't be resisted is named" {
   joint = plate(Load { name: "Tip", moment_nm: [60.0, 0.0, 0.0] })
   expect Joint { ..joint, bolts: joint.bolts[..2] }.demands() fails UnresistedLoad {

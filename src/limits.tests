@@ -35,6 +35,14 @@ test "shear needs friction at its lowest, on top of the pull" {
   expect least_of(joint).force == 4500.0
 }
 
+test "a push earns no credit against slip, a seal or overstretch" {
+  var pushed = plate(central(each(0.0, 4000.0), -400_000.0))
+  pushed.assumptions.seal_n = 500.0
+  unpushed = Joint { ..pushed, loads: [central(pushed.loads[0].force_n[0], 0.0)] }
+  expect least_of(pushed) == least_of(unpushed)
+  expect most_of(pushed) == most_of(unpushed)
+}
+
 test "the worst load and the worst bolt are named" {
   var joint = bare(central(100.0, 0.0))
   joint.loads.push(Load { name: "Corner", force_n: [0.0, 0.0, 4000.0], at_mm: [100.0, 60.0, 0.0] })
