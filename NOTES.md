@@ -28,8 +28,8 @@
 - Within one load, a push offsets a tipping moment, since they act together. It can bring a bolt's
   tension down to zero and no further: it earns no credit against slip, a seal or another load.
 - Settling earns no credit against overstretch or crushing.
-- Every load is tried at every whole degree of the joint's range, which is widened to take in the
-  assembly temperature.
+- Every load is tried at every whole degree of the joint's range, at its ends, and at each row of
+  its materials within it. The range is widened to take in the assembly temperature.
 - A material's properties are interpolated between rows, and its first row stands for anything
   colder. A joint that gets hotter than the last row is refused.
 - Limits are rounded to whole newtons on the safe side.

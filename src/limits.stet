@@ -46,7 +46,8 @@ pub fn state_at(joint: Joint, celsius: Celsius) -> State {
 }
 
 // The worst temperature needn't be the hottest or the coldest, since a plastic swells and softens
-// at once, so every whole degree is tried. The ends come first, so that they're named in a tie.
+// at once. So every whole degree is tried, and every row of a material, where a trend may turn. The
+// ends come first, so that they're named in a tie.
 pub fn states(joint: Joint) -> List<State> {
   range = joint.temperatures
   var states = [range.assembly, range.min, range.max].map(celsius => state_at(joint, celsius))
@@ -54,6 +55,10 @@ pub fn states(joint: Joint) -> List<State> {
   while celsius < range.hottest() {
     states.push(state_at(joint, celsius))
     celsius += 1.0
+  }
+
+  for at_c in joint.stack.row_temperatures() {
+    if range.coldest() < at_c < range.hottest() { states.push(state_at(joint, at_c)) }
   }
 
   states

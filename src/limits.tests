@@ -74,6 +74,28 @@ test "a plastic that swells and then softens is worst between the ends of the ra
   expect most_of(joint).failure == :crushes(0, Case { ..first, celsius: 60.0 })
 }
 
+// Data that's converted from Fahrenheit has its rows between whole degrees.
+test "the worst temperature can be at a row that isn't a whole degree" {
+  var joint = plate(central(0.0, 0.0))
+  joint.temperatures.max = 100.0
+  var dipping = uniform(205.0, 640.0)
+  dipping.properties = [
+    Row { at_c: 20.0, modulus_gpa: 205.0, strength_mpa: 640.0 },
+    Row { at_c: 65.6, modulus_gpa: 205.0, strength_mpa: 200.0 },
+    Row { at_c: 100.0, modulus_gpa: 205.0, strength_mpa: 640.0 },
+    Row { at_c: 148.9, modulus_gpa: 205.0, strength_mpa: 1.0 },  // beyond the joint's range
+  ]
+
+  case = Case { ..first, celsius: 65.6 }
+  if each(true, false) {
+    joint.stack.layers[1].material = dipping
+    expect most_of(joint).failure == :crushes(1, case)
+  } else {
+    joint.stack.bolt_material = dipping
+    expect most_of(joint).failure == :yields_in_service(case)
+  }
+}
+
 // These are from VDI 2230's formula for the force at which tightening uses 90% of the yield
 // strength: 0.9 Rp As / sqrt(1 + 3 (1.5 d2 / ds (P / (pi d2) + 1.155 mu))²).
 test "the limit on tightening matches the standard's formula" {

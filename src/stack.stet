@@ -28,6 +28,14 @@ const widening = 1.1547005383792515
 
 pub fn Stack.grip(self) -> F64 { @layers.sum(layer => layer.thickness) }
 
+// Returns each temperature at which the bolt's or a layer's material has a row of properties.
+pub fn Stack.row_temperatures(self) -> List<Celsius> {
+  rows = @bolt_material.properties + @layers.flat_map(layer => layer.material.properties)
+  var temperatures = rows.map(row => row.at_c).sorted()
+  temperatures.dedup()
+  temperatures
+}
+
 // Faces slide only where two layers meet. A lone layer slides on whatever holds the nut.
 pub fn Stack.most_slip_faces(self) -> Int { max(@layers.size - 1, 1) }
 
