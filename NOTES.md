@@ -37,5 +37,5 @@
   round uses the same order.
 - One mistake in the file refuses all of it, and no report is printed. Mistakes include an unknown
   field, a number outside its physical range, an empty list, a null in a load, bolt heads that
-  overlap, a comma in a bolt's name, and two names in a list that differ only in case or surrounding
-  spaces.
+  overlap, a comma in a bolt's name, and two names in a list that differ only in case, spacing or
+  characters that don't show.

@@ -49,13 +49,23 @@ File is Json
 // The narrowest ring that a head can be said to bear on, as a difference of diameters.
 const least_overlap = 0.1
 
+// Returns what's left of a name without its case, its spacing and any characters that don't show.
+fn appearance(name: Str) -> Text {
+  var visible = ""
+  for c in name.chars {
+    if not unicode.is_default_ignorable(c) { visible.push_char(c) }
+  }
+
+  unicode.name_key(unicode.words(visible).join(" "))
+}
+
 // A reader has to be able to tell the names in a list apart, so they're compared as they look.
 fn check_names(kind: Str, names: [Str]) {
   if names.is_empty() { fail Invalid { message: "needs at least one {kind}" } }
 
   var seen = Set<Text>()
   for name in names {
-    key = unicode.name_key(name)
+    key = appearance(name)
     if key.is_empty() or name.chars.any(c => c.is_unsafe_to_print()) {
       fail Invalid { message: "the {kind} name {json.quote(name)} is blank or can't be printed" }
     }

@@ -53,6 +53,17 @@ test "names have to be listed, distinct and printable" {
   expect complaint("Guard hinge", `a\nb`) == `the joint name "a\nb" is blank or can't be printed`
 }
 
+test "names that would look the same in a round are refused" {
+  (first, second) = each(("A", "A\u{200b}"), ("AB", "A\u{ad}B"), ("Top left", "Top \u{a0}left"))
+  source = example.replace(`"Top"`, json.quote(first)).replace(`"Bottom"`, json.quote(second))
+  expect read(source) fails Invalid {
+    message: "joint \"Guard hinge\": more than one bolt is named \"{second}\"",
+  }
+
+  expect complaint("Bottom", "\u{200b}").ends_with("is blank or can't be printed")
+  expect complaint("Bottom", "T op") == "accepted"
+}
+
 test "a joint that couldn't be built is refused" {
   (piece, replacement, reason) = each(
     (`"hole_mm": 11`, `"hole_mm": 9.9`, "the hole is narrower than the bolt"),
