@@ -197,11 +197,22 @@ fn decode(source: [u8]) -> File {
   }
 }
 
+// A mistake is refused even in a fastener that no joint uses yet.
+fn File.check_fasteners(self) {
+  for fastener in @fasteners {
+    if not @materials.any(material => material.name == fastener.material) {
+      reason = unlisted("material", fastener.material).message
+      fail Invalid { message: "fastener \"{fastener.name}\": {reason}" }
+    }
+  }
+}
+
 pub fn read(source: [u8]) -> List<Joint> {
   file = decode(source)
   check_names("wrench", file.wrenches.map(wrench => wrench.name[..]))
   check_names("material", file.materials.map(material => material.name[..]))
   check_names("fastener", file.fasteners.map(fastener => fastener.name[..]))
+  file.check_fasteners()
   check_names("joint", file.joints.map(joint => joint.name[..]))
   file.joints.map(input => file.joint(input) catch e {
     fail Invalid { message: "joint \"{input.name}\": {e.message}" }

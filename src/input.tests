@@ -53,6 +53,12 @@ test "names have to be listed, distinct and printable" {
   expect complaint("Guard hinge", `a\nb`) == `the joint name "a\nb" is blank or can't be printed`
 }
 
+test "a fastener's material has to be listed, even if no joint uses the fastener" {
+  spare = `{"name": "M4", "material": "Tin", "diameter_mm": 4, "pitch_mm": 0.7, "head_mm": 6},`
+  expect complaint(`"fasteners": [`, `"fasteners": [` + spare)
+    == `fastener "M4": no material is named "Tin"`
+}
+
 test "names that would look the same in a round are refused" {
   (first, second) = each(("A", "A\u{200b}"), ("AB", "A\u{ad}B"), ("Top left", "Top \u{a0}left"))
   source = example.replace(`"Top"`, json.quote(first)).replace(`"Bottom"`, json.quote(second))
