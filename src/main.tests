@@ -30,6 +30,14 @@ test "a wrench with the missing setting completes the table" with scenarios {
   })
 }
 
+test "a lower yield_use lowers the most that a joint is allowed" with scenarios {
+  with_tool(() => {
+    cautious = `"hole_mm": 11, "assumptions": {"yield_use": 0.7},`
+    run = run_command("", input: example.replace(`"hole_mm": 11,`, cautious))
+    expect run.stdout.lines()[3].ends_with("27 N·m  23 N·m to 31 N·m")
+  })
+}
+
 test "a mistake in the last joint stops the whole report" with scenarios {
   with_tool(() => {
     expect run_command("", input: example.replace(`"Bottom"`, `"Top"`)) == CommandResult {

@@ -1,16 +1,30 @@
 // A slow, plain model of a joint, which shares no code with the program. The program works backward
 // from each failure to a force. This goes forward, from a torque to the stresses that it causes.
+import arrays
+import json { Json }
 import math { pi }
 import random
 
 pub data Plate { is_aluminium: Bool, thickness: Int }
 pub data Push { force: [F64; 3], at: [F64; 3] }
 
+// Each is none if the file leaves it out.
+pub data Assumed {
+  load_factor: F64?,
+  yield_use: F64?,
+  load_introduction: F64?,
+  settling_um: F64?,
+  seal_n: F64?,
+  slip_faces: F64?,
+}
+
+Assumed is Json
+
 pub data Sketch {
   diameter: F64,
   pitch: F64,
   shank: F64,
-  outer: F64,
+  outer: F64?,
   is_imperial: Bool,
   scatter: Int,
   step: Int,  // the wrench has the first 40 multiples of this
@@ -21,12 +35,29 @@ pub data Sketch {
   head: [F64; 2],
   faces: F64,
   celsius: [Int; 3],  // at assembly, coldest and hottest
-  settling: F64,
-  seal: F64,
+  assumed: Assumed,
 }
+
+// The defaults are README.md's.
+pub fn Sketch.load_factor(self) -> F64 { @assumed.load_factor else 1.2 }
+pub fn Sketch.yield_use(self) -> F64 { @assumed.yield_use else 0.9 }
+pub fn Sketch.load_introduction(self) -> F64 { @assumed.load_introduction else 0.5 }
+pub fn Sketch.settling(self) -> F64 { @assumed.settling_um else (9.5 + 2.5 * F64(@plates.size)) }
+pub fn Sketch.seal(self) -> F64 { @assumed.seal_n else 0.0 }
+pub fn Sketch.slip_faces(self) -> F64 { @assumed.slip_faces else 1.0 }
 
 fn between(edit rng: random.Rng, low: Int, high: Int) -> F64 {
   F64(low + rng.below(high - low + 1))
+}
+
+fn sometimes(edit rng: random.Rng, low: Int, high: Int, divisor: F64 = 1.0) -> F64? {
+  if rng.chance(0.5) { between(edit rng, low, high) / divisor } else { none }
+}
+
+// A joint may be assembled colder or hotter than it ever serves.
+fn temperatures(edit rng: random.Rng) -> [Int; 3] {
+  coldest = 10 * rng.between(-5, 3)
+  [10 * rng.below(4), coldest, max(coldest, 10 * rng.below(21))]
 }
 
 fn friction_range(edit rng: random.Rng) -> [F64; 2] {
@@ -43,7 +74,7 @@ pub fn sketch(seed: Int) -> Sketch {
     index => (F64(index) * 30.0, between(edit rng, 0, 40) + if index == 1 { 80.0 } else { 0.0 }),
   )
 
-  plates = List.filled_by(1 + rng.below(3), _ => Plate {
+  plates = List.filled_by(1 + rng.below(4), _ => Plate {
     is_aluminium: rng.below(3) == 0,
     thickness: 5 + rng.below(20),
   })
@@ -62,7 +93,7 @@ pub fn sketch(seed: Int) -> Sketch {
     diameter,
     pitch: between(edit rng, 4, 7) / 4.0,
     shank: between(edit rng, 0, 5),
-    outer: diameter * between(edit rng, 2, 6),
+    outer: sometimes(edit rng, 2, 6).map(diameters => diameters * diameter),
     is_imperial: rng.below(2) == 0,
     scatter: rng.below(12),
     step: [1, 2, 4, 25][rng.below(4)],
@@ -72,9 +103,15 @@ pub fn sketch(seed: Int) -> Sketch {
     thread: friction_range(edit rng),
     head: friction_range(edit rng),
     faces: between(edit rng, 10, 40) / 100.0,
-    celsius: [10 * rng.below(4), -10 * rng.below(6), 10 * rng.below(21)],
-    settling: between(edit rng, 0, 15),
-    seal: [0.0, 1500.0][rng.below(2)],
+    celsius: temperatures(edit rng),
+    assumed: Assumed {
+      load_factor: sometimes(edit rng, 10, 20, 10.0),
+      yield_use: sometimes(edit rng, 60, 100, 100.0),
+      load_introduction: sometimes(edit rng, 0, 10, 10.0),
+      settling_um: sometimes(edit rng, 0, 15),
+      seal_n: sometimes(edit rng, 0, 3000),
+      slip_faces: sometimes(edit rng, 1, max(plates.size - 1, 1)),
+    },
   }
 }
 
@@ -96,6 +133,7 @@ pub fn Sketch.json(self) -> Text {
     loads.push("\{\"name\": \"L{index}\", \"force_n\": {push.force}, \"at_mm\": {push.at}}")
   }
 
+  outer = if @outer is some(diameter) { "\"outer_mm\": {diameter}," } else { "" }
   """
     \{"wrenches": [\{"name": "W", "unit": "{if @is_imperial { "lbf_ft" } else { "nm" }}",
       "scatter_percent": {@scatter}, "scale": \{"from": {@step}, "to": {@step * 40}, "step": {@step}}}],
@@ -105,12 +143,12 @@ pub fn Sketch.json(self) -> Text {
     "fasteners": [\{"name": "F", "material": "bolt", "diameter_mm": {@diameter},
       "pitch_mm": {@pitch}, "head_mm": {@diameter * 1.5}, "shank_mm": {@shank}}],
     "joints": [\{"name": "J", "wrench": "W", "fastener": "F", "hole_mm": {@diameter + 1.0},
-      "outer_mm": {@outer}, "bolts": [{bolts.join(", ")}], "layers": [{layers.join(", ")}],
+      {outer} "bolts": [{bolts.join(", ")}], "layers": [{layers.join(", ")}],
       "loads": [{loads.join(", ")}],
       "friction": \{"thread": \{"min": {@thread[0]}, "max": {@thread[1]}},
         "head": \{"min": {@head[0]}, "max": {@head[1]}}, "faces": \{"min": {@faces}, "max": 0.5}},
       "temperature_c": \{"assembly": {@celsius[0]}, "min": {@celsius[1]}, "max": {@celsius[2]}},
-      "assumptions": \{"settling_um": {@settling}, "seal_n": {@seal}}}]}
+      "assumptions": {json.encode(@assumed)}}]}
     """
 }
 
@@ -124,7 +162,7 @@ fn Sketch.grip(self) -> F64 { F64(@plates.sum(plate => plate.thickness)) }
 
 fn Sketch.area_at(self, depth: F64) -> F64 {
   cone = @diameter * 1.5 + 2.0 * (pi / 6.0).tan() * min(depth, @grip() - depth)
-  disc(min(cone, @outer)) - disc(@diameter + 1.0)
+  disc(min(cone, @outer else cone)) - disc(@diameter + 1.0)
 }
 
 // The joint at one temperature. Its layers are added up in slices of 0.05 mm.
@@ -163,7 +201,7 @@ fn Sketch.bolt_loads(self) -> List<(F64, F64)> {
   (xx, yy, xy) = (bolts.sum(b => b.0 * b.0), bolts.sum(b => b.1 * b.1), bolts.sum(b => b.0 * b.1))
   var found = List<(F64, F64)>()
   for push in @pushes {
-    (fx, fy, fz) = (push.force[0] * 1.2, push.force[1] * 1.2, push.force[2] * 1.2)
+    [fx, fy, fz] = arrays.map(push.force, part => part * @load_factor())
     (x, y, z) = (push.at[0] - cx, push.at[1] - cy, push.at[2])
     (along_x, along_y, spin) = (fz * x - fx * z, fz * y - fy * z, (x * fy - y * fx) / (xx + yy))
     a = (along_x * yy - along_y * xy) / (xx * yy - xy * xy)
@@ -183,7 +221,9 @@ fn Sketch.bolt_loads(self) -> List<(F64, F64)> {
 pub fn Sketch.margins(self) -> List<F64> {
   built = @heated(@celsius[0])
   var heats = List<Heated>()
-  for celsius in @celsius[1]..=max(@celsius[0], @celsius[2]) by 10 { heats.push(@heated(celsius)) }
+  for celsius in min(@celsius[0], @celsius[1])..=max(@celsius[0], @celsius[2]) by 10 {
+    heats.push(@heated(celsius))
+  }
 
   loads = @bolt_loads()
   flank = @diameter - 0.64952 * @pitch
@@ -198,17 +238,20 @@ pub fn Sketch.margins(self) -> List<F64> {
       thread_arm = 0.159155 * @pitch + 0.57735 * flank * thread
       force = torque / (thread_arm + head * (@diameter * 2.5 + 1.0) / 4.0)
       twist = force * thread_arm / (pi * core.powi(3) / 12.0) * disc(core) * F64.sqrt(3.0)
-      margin =
-        min(margin, 0.9 * at_heat(660.0, 540.0, @celsius[0]) * disc(core) - force.hypot(twist))
+      margin = min(
+        margin,
+        @yield_use() * at_heat(660.0, 540.0, @celsius[0]) * disc(core) - force.hypot(twist),
+      )
 
       for heat in heats {
         give = heat.bolt + heat.layers
         fresh = (force * (built.bolt + built.layers) + heat.growth) / give
         yielding = at_heat(660.0, 540.0, heat.celsius) * disc(core)
+        bolt_part = @load_introduction() * heat.layers / give
         for (tension, shear) in loads {
-          in_bolt = max(fresh + 0.5 * heat.layers / give * tension, 0.0)
-          on_faces = fresh - @settling / 1e3 / give - (1.0 - 0.5 * heat.layers / give) * tension
-          margin = min(margin, min(on_faces - @seal, on_faces - shear / @faces))
+          in_bolt = max(fresh + bolt_part * tension, 0.0)
+          on_faces = fresh - @settling() / 1e3 / give - (1.0 - bolt_part) * tension
+          margin = min(margin, min(on_faces - @seal(), on_faces - shear / @faces / @slip_faces()))
           margin = min(margin, min(yielding - in_bolt.hypot(twist / 2.0), heat.crushing - in_bolt))
         }
       }
