@@ -8,6 +8,39 @@ import random
 pub data Plate { is_aluminium: Bool, thickness: Int }
 pub data Push { force: [F64; 3], at: [F64; 3] }
 
+// A pound of force is 4.4482216 N, and an inch is 25.4 mm.
+pub table Measure | symbol: Str | newton_mm: F64 {
+  nm              | "N·m"       | 1000.0
+  lbf_ft          | "lbf·ft"    | 4.4482216 * 25.4 * 12.0
+  lbf_in          | "lbf·in"    | 4.4482216 * 25.4
+}
+
+pub data Dial { from: F64, to: F64, step: F64 }
+
+// A wrench, as the file has it. Its settings are multiples of a quarter, which floats hold exactly.
+pub data Tool {
+  name: Text = "W",
+  unit: Measure,
+  scatter_percent: F64,
+  scale: Dial?,
+  presets: List<F64>?,
+}
+
+Tool is Json
+
+pub fn Tool.settings(self) -> List<F64> {
+  var settings: List<F64> = @presets else []
+  if @scale is some(dial) {
+    var mark = dial.from
+    while mark <= dial.to {
+      settings.push(mark)
+      mark += dial.step
+    }
+  }
+
+  settings
+}
+
 // Each is none if the file leaves it out.
 pub data Assumed {
   load_factor: F64?,
@@ -25,9 +58,7 @@ pub data Sketch {
   pitch: F64,
   shank: F64,
   outer: F64?,
-  is_imperial: Bool,
-  scatter: Int,
-  step: Int,  // the wrench has the first 40 multiples of this
+  tool: Tool,
   bolts: List<(F64, F64)>,
   plates: List<Plate>,
   pushes: List<Push>,
@@ -65,6 +96,23 @@ fn friction_range(edit rng: random.Rng) -> [F64; 2] {
   [low / 100.0, (low + between(edit rng, 0, 7)) / 100.0]
 }
 
+// Makes up a wrench with a scale, presets or both. The scale's end needn't be one of its marks.
+fn tool(edit rng: random.Rng) -> Tool {
+  unit = Measure.all[rng.below(3)]
+  size = if unit is :lbf_in { 9.0 } else { 1.0 }
+  step = [1.0, 1.75, 2.5, 4.0, 25.0][rng.below(5)] * size
+  from = between(edit rng, 1, 60) / 4.0 * size
+  dial = Dial { from, to: from + step * 39.0 + between(edit rng, 0, 3) / 4.0, step }
+  presets = List.filled_by(1 + rng.below(12), _ => between(edit rng, 20, 480) / 4.0 * size)
+  kind = rng.below(3)
+  Tool {
+    unit,
+    scatter_percent: between(edit rng, 0, 44) / 4.0,
+    scale: if kind == 0 { none } else { dial },
+    presets: if kind == 1 { none } else { presets },
+  }
+}
+
 // Makes up a plausible joint. Its first three bolts are never in a row.
 pub fn sketch(seed: Int) -> Sketch {
   var rng = random.new(seed)
@@ -94,9 +142,7 @@ pub fn sketch(seed: Int) -> Sketch {
     pitch: between(edit rng, 4, 7) / 4.0,
     shank: between(edit rng, 0, 5),
     outer: sometimes(edit rng, 2, 6).map(diameters => diameters * diameter),
-    is_imperial: rng.below(2) == 0,
-    scatter: rng.below(12),
-    step: [1, 2, 4, 25][rng.below(4)],
+    tool: tool(edit rng),
     bolts,
     plates,
     pushes,
@@ -135,8 +181,7 @@ pub fn Sketch.json(self) -> Text {
 
   outer = if @outer is some(diameter) { "\"outer_mm\": {diameter}," } else { "" }
   """
-    \{"wrenches": [\{"name": "W", "unit": "{if @is_imperial { "lbf_ft" } else { "nm" }}",
-      "scatter_percent": {@scatter}, "scale": \{"from": {@step}, "to": {@step * 40}, "step": {@step}}}],
+    \{"wrenches": [{json.encode(@tool)}],
     "materials": [{material_json("bolt", 11.0, (210, 660), (190, 540))},
       {material_json("fe", 12.0, (200, 900), (180, 800))},
       {material_json("al", 23.0, (70, 450), (60, 350))}],
@@ -228,13 +273,13 @@ pub fn Sketch.margins(self) -> List<F64> {
   loads = @bolt_loads()
   flank = @diameter - 0.64952 * @pitch
   core = @diameter - 0.93819 * @pitch
-  List.filled_by(40, index => {
+  @tool.settings().map(setting => {
     var margin = F64.infinity()
     for trial in 0..27 {
       thread = @thread[0] + (@thread[1] - @thread[0]) * F64(trial % 3) / 2.0
       head = @head[0] + (@head[1] - @head[0]) * F64(trial / 3 % 3) / 2.0
-      error = F64((trial / 9 - 1) * @scatter) / 100.0
-      torque = F64((index + 1) * @step) * (1.0 + error) * if @is_imperial { 1355.818 } else { 1e3 }
+      error = F64(trial / 9 - 1) * @tool.scatter_percent / 100.0
+      torque = setting * (1.0 + error) * @tool.unit.newton_mm
       thread_arm = 0.159155 * @pitch + 0.57735 * flank * thread
       force = torque / (thread_arm + head * (@diameter * 2.5 + 1.0) / 4.0)
       twist = force * thread_arm / (pi * core.powi(3) / 12.0) * disc(core) * F64.sqrt(3.0)

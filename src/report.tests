@@ -6,13 +6,14 @@ fn report_for(sketch: Sketch) -> Text {
   text(input.read(sketch.json()).map(joint => Item { joint, entry: entry.of(joint) }))
 }
 
-// Returns every number that's followed by a unit of torque.
-fn torques_in(report: Str) -> List<Int> {
+// Returns every number that's followed by a unit of torque, which has to be `symbol`.
+fn torques_in(report: Str, symbol: Str) -> List<F64> {
   words = report.words().list()
-  var torques = List<Int>()
+  var torques = List<F64>()
   for index, word in words {
     if word.starts_with("N·m") or word.starts_with("lbf·") {
-      torques.push(words[index - 1].to_int() else panic("the model's settings are whole"))
+      expect word.trim_chars(":") == symbol
+      torques.push(words[index - 1].to_float() else panic("a unit follows a number"))
     }
   }
 
@@ -27,15 +28,15 @@ const model_error = 0.5
 // Returns whether the joint got a torque.
 fn check_against_model(sketch: Sketch) -> Bool {
   report = report_for(sketch)
-  torques = torques_in(report)
+  torques = torques_in(report, sketch.tool.unit.symbol)
+  settings = sketch.tool.settings()
   margins = sketch.margins()
   for torque in torques {
-    expect torque % sketch.step == 0 and 1 <= torque / sketch.step <= 40
-    expect margins[torque / sketch.step - 1] > -model_error
+    expect settings.find(torque) is some(index) and margins[index] > -model_error
   }
 
   for index, margin in margins {
-    setting = (index + 1) * sketch.step
+    setting = settings[index]
     if margin > rounding {
       expect torques.any(torque => torque <= setting) and torques.any(torque => torque >= setting)
     }
@@ -58,16 +59,22 @@ test "every printed torque passes in the model, and no passing setting is left o
   _ = check_against_model(model.sketch(seed))
 }
 
-test "the model's joints reach every failure and every conflict" {
+test "the model's joints reach every kind of wrench, every failure and every conflict" {
   set_time_limit(120s)
-  var reports = "", given = 0
+  var reports = "", given = List<Sketch>()
   for seed in 0..200 {
     sketch = model.sketch(seed)
-    if check_against_model(sketch) { given += 1 }
+    if check_against_model(sketch) { given.push(sketch) }
     reports += report_for(sketch).words().list().join(" ")
   }
 
-  expect 60 <= given <= 140
+  expect 60 <= given.size <= 140
+  for unit in model.Measure.all {
+    expect given.any(sketch => sketch.tool.unit == unit and sketch.tool.scale is none)
+    expect given.any(sketch => sketch.tool.unit == unit and sketch.tool.presets is none)
+  }
+
+  expect given.any(sketch => sketch.slip_faces() > 1.0)
   phrases = [
     "slips",
     "opens at",
