@@ -6,7 +6,13 @@ import math { pi }
 import random
 
 pub data Plate { is_aluminium: Bool, thickness: Int }
-pub data Push { force: [F64; 3], at: [F64; 3] }
+
+// A load, as the file has it.
+pub data Push { name: Text, force_n: [F64; 3]?, at_mm: [F64; 3]?, moment_nm: [F64; 3]? }
+
+Push is Json
+
+pub type Layout = spread | row | single
 
 // A pound of force is 4.4482216 N, and an inch is 25.4 mm.
 pub table Measure | symbol: Str | newton_mm: F64 {
@@ -59,6 +65,7 @@ pub data Sketch {
   shank: F64,
   outer: F64?,
   tool: Tool,
+  layout: Layout,
   bolts: List<(F64, F64)>,
   plates: List<Plate>,
   pushes: List<Push>,
@@ -113,28 +120,84 @@ fn tool(edit rng: random.Rng) -> Tool {
   }
 }
 
-// Makes up a plausible joint. Its first three bolts are never in a row.
-pub fn sketch(seed: Int) -> Sketch {
-  var rng = random.new(seed)
-  diameter = between(edit rng, 8, 14)
+fn signed(edit rng: random.Rng, limit: Int) -> F64 { between(edit rng, -limit, limit) }
+
+// The first three bolts are never in a row, so they can carry any load.
+fn spread_out(edit rng: random.Rng) -> (List<(F64, F64)>, List<Push>) {
   bolts = List.filled_by(
     3 + rng.below(5),
     index => (F64(index) * 30.0, between(edit rng, 0, 40) + if index == 1 { 80.0 } else { 0.0 }),
   )
 
+  shear = [0, 1500, 5000][rng.below(3)]
+  pushes = List.filled_by(1 + rng.below(3), index => {
+    force = [signed(edit rng, shear), signed(edit rng, shear), between(edit rng, -20_000, 35_000)]
+    at = [between(edit rng, 0, 120), between(edit rng, 0, 80), between(edit rng, 0, 100)]
+    couple = [signed(edit rng, 400), signed(edit rng, 400), signed(edit rng, shear / 20)]
+    kind = rng.below(5)
+    Push {
+      name: "L{index}",
+      force_n: if kind == 0 { none } else { force },
+      at_mm: if kind <= 1 { none } else { at },
+      moment_nm: if kind == 0 or rng.chance(0.5) { couple } else { none },
+    }
+  })
+
+  (bolts, pushes)
+}
+
+// A row may slant, and is unevenly spaced. Most of its loads are in line, and the rest tip it.
+fn in_a_row(edit rng: random.Rng) -> (List<(F64, F64)>, List<Push>) {
+  (dx, dy) = [(5.0, 0.0), (0.0, 5.0), (4.0, 3.0), (-3.0, 4.0)][rng.below(4)]
+  bolts = List.filled_by(2 + rng.below(4), index => {
+    steps = F64(index) * 12.0 + between(edit rng, 0, 6)
+    (7.0 + steps * dx, -11.0 + steps * dy)
+  })
+
+  pushes = List.filled_by(1 + rng.below(2), index => {
+    height = if rng.chance(0.5) { between(edit rng, 1, 60) } else { 0.0 }
+    along = signed(edit rng, 300)
+    across = if height == 0.0 { signed(edit rng, 200) } else { 0.0 }
+    pull = between(edit rng, -5000, 12_000)
+    steps = between(edit rng, 0, 25)
+    bend = signed(edit rng, 30)
+    tip = if rng.chance(0.15) { between(edit rng, 5, 20) } else { 0.0 }
+    Push {
+      name: "L{index}",
+      force_n: [along * dx - across * dy, along * dy + across * dx, pull],
+      at_mm: [7.0 + steps * dx, -11.0 + steps * dy, height],
+      moment_nm: [tip * dx - bend * dy, tip * dy + bend * dx, signed(edit rng, 40)],
+    }
+  })
+
+  (bolts, pushes)
+}
+
+// Half of a single bolt's loads go through it, and the rest tip or spin it.
+fn alone(edit rng: random.Rng) -> (List<(F64, F64)>, List<Push>) {
+  force = [signed(edit rng, 800), signed(edit rng, 800), between(edit rng, -2000, 8000)]
+  var couple = [0.0, 0.0, 0.0]
+  if rng.chance(0.5) { couple[rng.below(3)] = between(edit rng, 1, 20) }
+  (
+    [(7.0, -11.0)],
+    [Push { name: "L0", force_n: force, at_mm: [7.0, -11.0, 0.0], moment_nm: couple }],
+  )
+}
+
+// Makes up a plausible joint.
+pub fn sketch(seed: Int) -> Sketch {
+  var rng = random.new(seed)
+  diameter = between(edit rng, 8, 14)
+  layout = [Layout.spread, :spread, :spread, :spread, :spread, :row, :row, :single][rng.below(8)]
+  (bolts, pushes) = match layout {
+    :spread => spread_out(edit rng)
+    :row => in_a_row(edit rng)
+    :single => alone(edit rng)
+  }
+
   plates = List.filled_by(1 + rng.below(4), _ => Plate {
     is_aluminium: rng.below(3) == 0,
     thickness: 5 + rng.below(20),
-  })
-
-  shear = [0, 1500, 5000][rng.below(3)]
-  pushes = List.filled_by(1 + rng.below(2), _ => Push {
-    force: [
-      between(edit rng, -shear, shear),
-      between(edit rng, -shear, shear),
-      between(edit rng, -5000, 35_000),
-    ],
-    at: [between(edit rng, 0, 120), between(edit rng, 0, 80), between(edit rng, 0, 100)],
   })
 
   Sketch {
@@ -143,6 +206,7 @@ pub fn sketch(seed: Int) -> Sketch {
     shank: between(edit rng, 0, 5),
     outer: sometimes(edit rng, 2, 6).map(diameters => diameters * diameter),
     tool: tool(edit rng),
+    layout,
     bolts,
     plates,
     pushes,
@@ -170,15 +234,14 @@ fn material_json(name: Str, expansion: F64, cold: (Int, Int), hot: (Int, Int)) -
 }
 
 pub fn Sketch.json(self) -> Text {
-  bolts = @bolts.map(((x, y)) => "\{\"name\": \"x{x}\", \"x_mm\": {x}, \"y_mm\": {y}}")
+  bolts = List.filled_by(@bolts.size, index => {
+    (x, y) = @bolts[index]
+    "\{\"name\": \"B{index}\", \"x_mm\": {x}, \"y_mm\": {y}}"
+  })
+
   layers = @plates.map(
     plate => "\{\"material\": \"{if plate.is_aluminium { "al" } else { "fe" }}\", \"thickness_mm\": {plate.thickness}}"
   )
-  var loads = List<Text>()
-  for index, push in @pushes {
-    loads.push("\{\"name\": \"L{index}\", \"force_n\": {push.force}, \"at_mm\": {push.at}}")
-  }
-
   outer = if @outer is some(diameter) { "\"outer_mm\": {diameter}," } else { "" }
   """
     \{"wrenches": [{json.encode(@tool)}],
@@ -189,7 +252,7 @@ pub fn Sketch.json(self) -> Text {
       "pitch_mm": {@pitch}, "head_mm": {@diameter * 1.5}, "shank_mm": {@shank}}],
     "joints": [\{"name": "J", "wrench": "W", "fastener": "F", "hole_mm": {@diameter + 1.0},
       {outer} "bolts": [{bolts.join(", ")}], "layers": [{layers.join(", ")}],
-      "loads": [{loads.join(", ")}],
+      "loads": {json.encode(@pushes)},
       "friction": \{"thread": \{"min": {@thread[0]}, "max": {@thread[1]}},
         "head": \{"min": {@head[0]}, "max": {@head[1]}}, "faces": \{"min": {@faces}, "max": 0.5}},
       "temperature_c": \{"assembly": {@celsius[0]}, "min": {@celsius[1]}, "max": {@celsius[2]}},
@@ -238,27 +301,47 @@ fn Sketch.heated(self, celsius: Int) -> Heated {
   Heated { celsius, bolt: lengths / at_heat(210e3, 190e3, celsius), layers, growth, crushing }
 }
 
-// Returns each bolt's tension and shear under each load, by Cramer's rule.
-fn Sketch.bolt_loads(self) -> List<(F64, F64)> {
+// What one load puts on one bolt. Its tension is negative where the faces are pressed together.
+pub data Portion { load: Text, bolt: Int, tension: F64, shear: F64 }
+
+// Shares one load by Cramer's rule. Returns none if the shares don't balance it.
+pub fn Sketch.portions(self, push: Push) -> List<Portion>? {
   n = F64(@bolts.size)
   (cx, cy) = (@bolts.sum(b => b.0) / n, @bolts.sum(b => b.1) / n)
   bolts = @bolts.map(b => (b.0 - cx, b.1 - cy))
   (xx, yy, xy) = (bolts.sum(b => b.0 * b.0), bolts.sum(b => b.1 * b.1), bolts.sum(b => b.0 * b.1))
-  var found = List<(F64, F64)>()
-  for push in @pushes {
-    [fx, fy, fz] = arrays.map(push.force, part => part * @load_factor())
-    (x, y, z) = (push.at[0] - cx, push.at[1] - cy, push.at[2])
-    (along_x, along_y, spin) = (fz * x - fx * z, fz * y - fy * z, (x * fy - y * fx) / (xx + yy))
-    a = (along_x * yy - along_y * xy) / (xx * yy - xy * xy)
-    b = (along_y * xx - along_x * xy) / (xx * yy - xy * xy)
-    for (bx, by) in bolts {
-      found.push(
-        (max(fz / n + a * bx + b * by, 0.0), (fx / n - spin * by).hypot(fy / n + spin * bx))
-      )
-    }
+  [fx, fy, fz] = arrays.map(push.force_n else [0.0; 3], part => part * @load_factor())
+  [mx, my, mz] = arrays.map(push.moment_nm else [0.0; 3], part => part * 1e3 * @load_factor())
+  at = push.at_mm else [cx, cy, 0.0]
+  (x, y, z) = (at[0] - cx, at[1] - cy, at[2])
+  (along_x, along_y, turn) = (fz * x - fx * z - my, fz * y - fy * z + mx, x * fy - y * fx + mz)
+  determinant = xx * yy - xy * xy
+  (a, b) = match @layout {
+    :spread =>
+      ((along_x * yy - along_y * xy) / determinant, (along_y * xx - along_x * xy) / determinant)
+    :row => (along_x / (xx + yy), along_y / (xx + yy))
+    :single => (0.0, 0.0)
   }
 
-  found
+  spin = if @layout is :single { 0.0 } else { turn / (xx + yy) }
+  unbalanced = [along_x - a * xx - b * xy, along_y - a * xy - b * yy, turn - spin * (xx + yy)]
+  if unbalanced.any(moment => moment.abs() > 1.0) { return none }
+
+  List.filled_by(bolts.size, bolt => {
+    (bx, by) = bolts[bolt]
+    shear = (fx / n - spin * by).hypot(fy / n + spin * bx)
+    Portion { load: push.name, bolt, tension: fz / n + a * bx + b * by, shear }
+  })
+}
+
+// Returns the first load that the bolts can't balance.
+pub fn Sketch.unbalanced(self) -> Push? { @pushes.first_where(push => @portions(push) is none) }
+
+// Returns each bolt's tension and shear under each load. A push may be taken away at any time.
+fn Sketch.bolt_loads(self) -> List<(F64, F64)> {
+  @pushes
+    .flat_map(push => @portions(push) else panic("the loads are balanced"))
+    .map(portion => (max(portion.tension, 0.0), portion.shear))
 }
 
 // Returns the least margin against any failure for each of the wrench's settings, in newtons. It

@@ -29,6 +29,19 @@ const model_error = 0.5
 fn check_against_model(sketch: Sketch) -> Bool {
   report = report_for(sketch)
   torques = torques_in(report, sketch.tool.unit.symbol)
+  if sketch.unbalanced() is some(push) {
+    how = match sketch.layout {
+      :single if push.moment_nm is some(couple) and couple[2] != 0.0 =>
+        "spins the joint about its only bolt"
+      :single => "tips the joint about its only bolt"
+      :row | :spread => "tips the joint about the line"
+    }
+
+    expect torques.is_empty() and not report.contains("Round ")
+    expect report.contains("J: withheld\n") and report.contains("\"{push.name}\" {how}")
+    return false
+  }
+
   settings = sketch.tool.settings()
   margins = sketch.margins()
   for torque in torques {
@@ -43,7 +56,7 @@ fn check_against_model(sketch: Sketch) -> Bool {
   }
 
   lines = report.lines()
-  names = sketch.bolts.map(((x, _)) => "x{x}").sorted()
+  names = List.filled_by(sketch.bolts.size, index => "B{index}")
   for index, line in lines {
     if line.contains("Round ") {
       expect lines[index + 1].trim().split_text(", ").map(name => "{name}").sorted() == names
@@ -59,7 +72,7 @@ test "every printed torque passes in the model, and no passing setting is left o
   _ = check_against_model(model.sketch(seed))
 }
 
-test "the model's joints reach every kind of wrench, every failure and every conflict" {
+test "the model's joints reach every kind of wrench and layout, every failure and every conflict" {
   set_time_limit(120s)
   var reports = "", given = List<Sketch>()
   for seed in 0..200 {
@@ -74,6 +87,8 @@ test "the model's joints reach every kind of wrench, every failure and every con
     expect given.any(sketch => sketch.tool.unit == unit and sketch.tool.presets is none)
   }
 
+  for layout in model.Layout.all { expect given.any(sketch => sketch.layout == layout) }
+  expect given.any(sketch => sketch.pushes.any(push => push.force_n is none))
   expect given.any(sketch => sketch.slip_faces() > 1.0)
   phrases = [
     "slips",
@@ -85,6 +100,10 @@ test "the model's joints reach every kind of wrench, every failure and every con
   ]
   for phrase in phrases { expect reports.contains(phrase) }
   for phrase in ["No clamping force", "too widely", "none of them"] {
+    expect reports.contains(phrase)
+  }
+
+  for phrase in ["about the line", "tips the joint about its only", "spins"] {
     expect reports.contains(phrase)
   }
 }
