@@ -274,7 +274,7 @@ fn Sketch.area_at(self, depth: F64) -> F64 {
 }
 
 // The joint at one temperature. Its layers are added up in slices of 0.05 mm.
-data Heated { celsius: Int, bolt: F64, layers: F64, growth: F64, crushing: F64 }
+data Heated { celsius: Int, bolt: F64, layers: F64, growth: F64, crushing: F64, yielding: F64 }
 
 fn Sketch.heated(self, celsius: Int) -> Heated {
   var layers = 0.0, growth = 0.0, crushing = F64.infinity(), top = 0.0
@@ -298,7 +298,14 @@ fn Sketch.heated(self, celsius: Int) -> Heated {
   root = disc(@diameter - 1.22687 * @pitch)
   lengths = (0.5 * @diameter + @shank + 0.4 * @diameter) / disc(@diameter)
     + (top - @shank + 0.5 * @diameter) / root
-  Heated { celsius, bolt: lengths / at_heat(210e3, 190e3, celsius), layers, growth, crushing }
+  Heated {
+    celsius,
+    bolt: lengths / at_heat(210e3, 190e3, celsius),
+    layers,
+    growth,
+    crushing,
+    yielding: @yielding(celsius),
+  }
 }
 
 // What one load puts on one bolt. Its tension is negative where the faces are pressed together.
@@ -337,54 +344,86 @@ pub fn Sketch.portions(self, push: Push) -> List<Portion>? {
 // Returns the first load that the bolts can't balance.
 pub fn Sketch.unbalanced(self) -> Push? { @pushes.first_where(push => @portions(push) is none) }
 
-// Returns each bolt's tension and shear under each load. A push may be taken away at any time.
-fn Sketch.bolt_loads(self) -> List<(F64, F64)> {
-  @pushes
-    .flat_map(push => @portions(push) else panic("the loads are balanced"))
-    .map(portion => (max(portion.tension, 0.0), portion.shear))
-}
+// A joint whose loads are balanced, ready to be tried at any clamping force.
+pub data Rig { sketch: Sketch, built: Heated, heats: List<Heated>, portions: List<Portion> }
 
-// Returns the least margin against any failure for each of the wrench's settings, in newtons. It
-// tries friction and the wrench's error between their extremes too.
-pub fn Sketch.margins(self) -> List<F64> {
-  built = @heated(@celsius[0])
+pub fn Sketch.rig(self) -> Rig {
   var heats = List<Heated>()
   for celsius in min(@celsius[0], @celsius[1])..=max(@celsius[0], @celsius[2]) by 10 {
     heats.push(@heated(celsius))
   }
 
-  loads = @bolt_loads()
-  flank = @diameter - 0.64952 * @pitch
-  core = @diameter - 0.93819 * @pitch
-  @tool.settings().map(setting => {
-    var margin = F64.infinity()
-    for trial in 0..27 {
-      thread = @thread[0] + (@thread[1] - @thread[0]) * F64(trial % 3) / 2.0
-      head = @head[0] + (@head[1] - @head[0]) * F64(trial / 3 % 3) / 2.0
-      error = F64(trial / 9 - 1) * @tool.scatter_percent / 100.0
-      torque = setting * (1.0 + error) * @tool.unit.newton_mm
-      thread_arm = 0.159155 * @pitch + 0.57735 * flank * thread
-      force = torque / (thread_arm + head * (@diameter * 2.5 + 1.0) / 4.0)
-      twist = force * thread_arm / (pi * core.powi(3) / 12.0) * disc(core) * F64.sqrt(3.0)
-      margin = min(
-        margin,
-        @yield_use() * at_heat(660.0, 540.0, @celsius[0]) * disc(core) - force.hypot(twist),
-      )
+  portions = @pushes.flat_map(push => @portions(push) else panic("the loads are balanced"))
+  Rig { sketch: self, built: @heated(@celsius[0]), heats, portions }
+}
 
-      for heat in heats {
-        give = heat.bolt + heat.layers
-        fresh = (force * (built.bolt + built.layers) + heat.growth) / give
-        yielding = at_heat(660.0, 540.0, heat.celsius) * disc(core)
-        bolt_part = @load_introduction() * heat.layers / give
-        for (tension, shear) in loads {
-          in_bolt = max(fresh + bolt_part * tension, 0.0)
-          on_faces = fresh - @settling() / 1e3 / give - (1.0 - bolt_part) * tension
-          margin = min(margin, min(on_faces - @seal(), on_faces - shear / @faces / @slip_faces()))
-          margin = min(margin, min(yielding - in_bolt.hypot(twist / 2.0), heat.crushing - in_bolt))
-        }
-      }
+fn Sketch.core(self) -> F64 { @diameter - 0.93819 * @pitch }
+
+fn Sketch.thread_arm(self, friction: F64) -> F64 {
+  0.159155 * @pitch + 0.57735 * (@diameter - 0.64952 * @pitch) * friction
+}
+
+// Returns the force that a setting gives. `error` runs from -1 to 1 across the wrench's scatter.
+pub fn Sketch.clamp(self, setting: F64, thread: F64, head: F64, error: F64) -> F64 {
+  torque = setting * (1.0 + error * @tool.scatter_percent / 100.0) * @tool.unit.newton_mm
+  torque / (@thread_arm(thread) + head * (@diameter * 2.5 + 1.0) / 4.0)
+}
+
+// Returns the pull that would stress the bolt as much as its twist does.
+fn Sketch.twist(self, force: F64, thread: F64) -> F64 {
+  force * @thread_arm(thread) / (pi * @core().powi(3) / 12.0) * disc(@core()) * F64.sqrt(3.0)
+}
+
+fn Sketch.yielding(self, celsius: Int) -> F64 { at_heat(660.0, 540.0, celsius) * disc(@core()) }
+
+fn Rig.tightening_margin(self, force: F64, thread: F64) -> F64 {
+  allowed = @sketch.yield_use() * @sketch.yielding(@built.celsius)
+  allowed - force.hypot(@sketch.twist(force, thread))
+}
+
+// How far one bolt is from each failure in service, in newtons.
+data Margins { slip: F64, opening: F64, stretch: F64, crushing: F64 }
+
+fn Rig.in_service(self, force: F64, twist: F64, heat: Heated, portion: Portion) -> Margins {
+  give = heat.bolt + heat.layers
+  fresh = (force * (@built.bolt + @built.layers) + heat.growth) / give
+  bolt_part = @sketch.load_introduction() * heat.layers / give
+  pull = max(portion.tension, 0.0)  // A push may be taken away at any time.
+  in_bolt = max(fresh + bolt_part * pull, 0.0)
+  on_faces = fresh - @sketch.settling() / 1e3 / give - (1.0 - bolt_part) * pull
+  Margins {
+    slip: on_faces - portion.shear / @sketch.faces / @sketch.slip_faces(),
+    opening: on_faces - @sketch.seal(),
+    stretch: heat.yielding - in_bolt.hypot(twist / 2.0),
+    crushing: heat.crushing - in_bolt,
+  }
+}
+
+// Returns the least margin against being too loose, and the least against being too tight.
+fn Rig.margins_at(self, force: F64, thread: F64) -> (F64, F64) {
+  twist = @sketch.twist(force, thread)
+  var loose = F64.infinity(), tight = @tightening_margin(force, thread)
+  for heat in @heats {
+    for portion in @portions {
+      margins = @in_service(force, twist, heat, portion)
+      loose = min(loose, min(margins.slip, margins.opening))
+      tight = min(tight, min(margins.stretch, margins.crushing))
     }
+  }
 
-    margin
-  })
+  (loose, tight)
+}
+
+// Returns a setting's least margin against any failure, in newtons. It tries friction and the
+// wrench's error between their extremes too.
+pub fn Rig.margin(self, setting: F64) -> F64 {
+  var margin = F64.infinity()
+  for trial in 0..27 {
+    thread = @sketch.thread[0] + (@sketch.thread[1] - @sketch.thread[0]) * F64(trial % 3) / 2.0
+    head = @sketch.head[0] + (@sketch.head[1] - @sketch.head[0]) * F64(trial / 3 % 3) / 2.0
+    (loose, tight) = @margins_at(@sketch.clamp(setting, thread, head, F64(trial / 9 - 1)), thread)
+    margin = min(margin, min(loose, tight))
+  }
+
+  margin
 }

@@ -1,9 +1,23 @@
 // These tests read the printed report as a writer would, and judge it by the model.
 import ./input
-import ./model { Sketch }
+import ./model { Push, Rig, Sketch }
+import ./samples { central, plate }
 
 fn report_for(sketch: Sketch) -> Text {
   text(input.read(sketch.json()).map(joint => Item { joint, entry: entry.of(joint) }))
+}
+
+fn after(report: Str, words: Str) -> Str {
+  report.cut_text(words).1 else panic("the report doesn't say {words}")
+}
+
+// Returns the rows of the table under a heading, without the names of its columns.
+fn rows_under(report: Str, heading: Str) -> List<Text> {
+  after(report, heading).cut_text("\n\n").0.lines()[2..].map(row => "{row}")
+}
+
+fn numbers_in(text: Str) -> List<F64> {
+  text.words().filter_map(word => word.replace(",", "").trim_suffix(".").to_float())
 }
 
 // Returns every number that's followed by a unit of torque, which has to be `symbol`.
@@ -25,36 +39,21 @@ fn torques_in(report: Str, symbol: Str) -> List<F64> {
 const rounding = 3.0
 const model_error = 0.5
 
-// Returns whether the joint got a torque.
-fn check_against_model(sketch: Sketch) -> Bool {
-  report = report_for(sketch)
-  torques = torques_in(report, sketch.tool.unit.symbol)
-  if sketch.unbalanced() is some(push) {
-    how = match sketch.layout {
-      :single if push.moment_nm is some(couple) and couple[2] != 0.0 =>
-        "spins the joint about its only bolt"
-      :single => "tips the joint about its only bolt"
-      :row | :spread => "tips the joint about the line"
-    }
-
-    expect torques.is_empty() and not report.contains("Round ")
-    expect report.contains("J: withheld\n") and report.contains("\"{push.name}\" {how}")
-    return false
-  }
-
-  settings = sketch.tool.settings()
-  margins = sketch.margins()
+fn check_torques(report: Str, rig: Rig) {
+  torques = torques_in(report, rig.sketch.tool.unit.symbol)
+  settings = rig.sketch.tool.settings()
   for torque in torques {
-    expect settings.find(torque) is some(index) and margins[index] > -model_error
+    expect settings.has(torque) and rig.margin(torque) > -model_error
   }
 
-  for index, margin in margins {
-    setting = settings[index]
-    if margin > rounding {
+  for setting in settings {
+    if rig.margin(setting) > rounding {
       expect torques.any(torque => torque <= setting) and torques.any(torque => torque >= setting)
     }
   }
+}
 
+fn check_rounds(report: Str, sketch: Sketch) {
   lines = report.lines()
   names = List.filled_by(sketch.bolts.size, index => "B{index}")
   for index, line in lines {
@@ -62,13 +61,66 @@ fn check_against_model(sketch: Sketch) -> Bool {
       expect lines[index + 1].trim().split_text(", ").map(name => "{name}").sorted() == names
     }
   }
-
-  expect report.contains("withheld") == torques.is_empty()
-  expect report.contains("Round ") == not torques.is_empty()
-  not torques.is_empty()
 }
 
-test "every printed torque passes in the model, and no passing setting is left out" (seed: u32) {
+fn check_shares(report: Str, rig: Rig) {
+  rows = rows_under(report, "Each bolt's greatest share")
+  expect rows.size == rig.sketch.bolts.size
+  for bolt, row in rows {
+    portions = rig.portions.filter(portion => portion.bolt == bolt)
+    tension = portions.map(portion => max(portion.tension, 0.0)).max() else panic("there's a load")
+    shear = portions.map(portion => portion.shear).max() else panic("there's a load")
+    expect row.trim().starts_with("B{bolt} ")
+    expect numbers_in(row) is [printed_tension, printed_shear]
+      and printed_tension.is_near(tension, 0.501)
+      and printed_shear.is_near(shear, 0.501)
+  }
+}
+
+fn check_assumptions(report: Str, sketch: Sketch) {
+  expect numbers_in(after(report, "Assumptions")) == [
+    sketch.load_factor(),
+    sketch.yield_use(),
+    sketch.load_introduction(),
+    sketch.settling(),
+    sketch.seal(),
+    sketch.slip_faces(),
+    sketch.faces,
+  ]
+  expect report.contains("(estimated)") == (sketch.assumed.settling_um is none)
+}
+
+fn check_unbalanced(report: Str, sketch: Sketch, push: Push) {
+  how = match sketch.layout {
+    :single if push.moment_nm is some(couple) and couple[2] != 0.0 =>
+      "spins the joint about its only bolt"
+    :single => "tips the joint about its only bolt"
+    :row | :spread => "tips the joint about the line"
+  }
+
+  expect report.contains("J: withheld\n") and report.contains("\"{push.name}\" {how}")
+}
+
+// Returns whether the joint got a torque.
+fn check_against_model(sketch: Sketch) -> Bool {
+  report = report_for(sketch)
+  is_given = not torques_in(report, sketch.tool.unit.symbol).is_empty()
+  expect report.contains("withheld") == not is_given
+  expect report.contains("Round ") == is_given
+  if sketch.unbalanced() is some(push) {
+    check_unbalanced(report, sketch, push)
+    return is_given
+  }
+
+  rig = sketch.rig()
+  check_torques(report, rig)
+  check_rounds(report, sketch)
+  check_shares(report, rig)
+  check_assumptions(report, sketch)
+  is_given
+}
+
+test "the report agrees with the model, and no passing setting is left out" (seed: u32) {
   _ = check_against_model(model.sketch(seed))
 }
 
@@ -106,6 +158,13 @@ test "the model's joints reach every kind of wrench and layout, every failure an
   for phrase in ["about the line", "tips the joint about its only", "spins"] {
     expect reports.contains(phrase)
   }
+}
+
+test "a bolt's greatest tension and its greatest shear may come from different loads" {
+  loads = [central(4000.0, 1000.0), central(1000.0, 8000.0), central(2000.0, 2000.0)]
+  joint = Joint { ..plate(loads[0]), loads: loads[..] }
+  rows = rows_under(text([Item { joint, entry: entry.of(joint) }]), "Each bolt's greatest share")
+  expect rows.size == 4 and rows.all(row => numbers_in(row) == [2400.0, 1200.0])
 }
 
 test "a long order is wrapped between names, and never inside one" {
