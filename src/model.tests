@@ -225,6 +225,10 @@ pub fn sketch(seed: Int) -> Sketch {
   }
 }
 
+fn Plate.material(self) -> Str {
+  if @is_aluminium { "al" } else { "fe" }
+}
+
 fn material_json(name: Str, expansion: F64, cold: (Int, Int), hot: (Int, Int)) -> Text {
   """
     \{"name": "{name}", "expansion_ppm_per_c": {expansion}, "properties": [
@@ -240,7 +244,7 @@ pub fn Sketch.json(self) -> Text {
   })
 
   layers = @plates.map(
-    plate => "\{\"material\": \"{if plate.is_aluminium { "al" } else { "fe" }}\", \"thickness_mm\": {plate.thickness}}"
+    plate => "\{\"material\": \"{plate.material()}\", \"thickness_mm\": {plate.thickness}}"
   )
   outer = if @outer is some(diameter) { "\"outer_mm\": {diameter}," } else { "" }
   """
@@ -274,10 +278,18 @@ fn Sketch.area_at(self, depth: F64) -> F64 {
 }
 
 // The joint at one temperature. Its layers are added up in slices of 0.05 mm.
-data Heated { celsius: Int, bolt: F64, layers: F64, growth: F64, crushing: F64, yielding: F64 }
+pub data Heated {
+  celsius: Int,
+  bolt: F64,
+  layers: F64,
+  growth: F64,
+  softest: Int,  // the layer that's crushed first
+  crushing: F64,
+  yielding: F64,
+}
 
 fn Sketch.heated(self, celsius: Int) -> Heated {
-  var layers = 0.0, growth = 0.0, crushing = F64.infinity(), top = 0.0
+  var layers = 0.0, growth = 0.0, crushing = List<F64>(), top = 0.0
   for plate in @plates {
     (modulus, strength, expansion) = if plate.is_aluminium {
       (at_heat(70e3, 60e3, celsius), at_heat(450.0, 350.0, celsius), 23e-6)
@@ -290,7 +302,7 @@ fn Sketch.heated(self, celsius: Int) -> Heated {
     }
 
     bottom = top + F64(plate.thickness)
-    crushing = min(crushing, strength * min(@area_at(top), @area_at(bottom)))
+    crushing.push(strength * min(@area_at(top), @area_at(bottom)))
     growth += (expansion - 11e-6) * F64(plate.thickness * (celsius - @celsius[0]))
     top = bottom
   }
@@ -298,12 +310,14 @@ fn Sketch.heated(self, celsius: Int) -> Heated {
   root = disc(@diameter - 1.22687 * @pitch)
   lengths = (0.5 * @diameter + @shank + 0.4 * @diameter) / disc(@diameter)
     + (top - @shank + 0.5 * @diameter) / root
+  softest = crushing.find_min_by(force => force) else panic("there's a plate")
   Heated {
     celsius,
     bolt: lengths / at_heat(210e3, 190e3, celsius),
     layers,
     growth,
-    crushing,
+    softest,
+    crushing: crushing[softest],
     yielding: @yielding(celsius),
   }
 }
@@ -426,4 +440,56 @@ pub fn Rig.margin(self, setting: F64) -> F64 {
   }
 
   margin
+}
+
+// Finds, by halving, the force at which `is_past` starts to hold.
+fn threshold(is_past: fn(F64) -> Bool) -> F64 {
+  var low = 0.0, high = 1e8
+  for _ in 0..40 {
+    middle = (low + high) / 2.0
+    if is_past(middle) { high = middle } else { low = middle }
+  }
+
+  high
+}
+
+pub fn Rig.least(self) -> F64 { threshold(force => @margins_at(force, 0.0).0 >= 0.0) }
+
+pub fn Rig.most(self, thread: F64) -> F64 { threshold(force => @margins_at(force, thread).1 < 0.0) }
+
+pub fn Rig.most_torque(self, thread: F64) -> F64 {
+  @most(thread) / @sketch.clamp(1.0, thread, @sketch.head[0], 1.0)
+}
+
+// Returns the ends of the range of torques that pass, whether or not the wrench has them.
+pub fn Rig.window(self) -> (F64, F64) {
+  Sketch { thread, head, .. } = @sketch
+  low = @least() / @sketch.clamp(1.0, thread[1], head[1], -1.0)
+  (low, min(@most_torque(thread[0]), @most_torque(thread[1])))
+}
+
+// Returns all that goes wrong at one force and temperature, in the report's words.
+pub fn Rig.failures(self, force: F64, thread: F64, celsius: Int) -> List<Text> {
+  var failures = List<Text>()
+  if @tightening_margin(force, thread) < 0.0 {
+    failures.push("a bolt is overstretched while it's being tightened")
+  }
+
+  heat = @sketch.heated(celsius)
+  seal = if @sketch.seal() > 0.0 { " its seal" } else { "" }
+  layer = "layer {heat.softest + 1} ({@sketch.plates[heat.softest].material()})"
+  for portion in @portions {
+    margins = @in_service(force, @sketch.twist(force, thread), heat, portion)
+    bolt = "bolt B{portion.bolt}"
+    when = "under \"{portion.load}\" at {celsius} °C"
+    if margins.slip < 0.0 and portion.shear > 1e-6 {
+      failures.push("the joint slips at {bolt} {when}")
+    }
+
+    if margins.opening < 0.0 { failures.push("the joint opens{seal} at {bolt} {when}") }
+    if margins.stretch < 0.0 { failures.push("{bolt} is overstretched {when}") }
+    if margins.crushing < 0.0 { failures.push("{layer} is crushed at {bolt} {when}") }
+  }
+
+  failures
 }

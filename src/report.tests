@@ -16,6 +16,8 @@ fn rows_under(report: Str, heading: Str) -> List<Text> {
   after(report, heading).cut_text("\n\n").0.lines()[2..].map(row => "{row}")
 }
 
+fn unwrapped(text: Str) -> Text { text.words().list().join(" ") }
+
 fn numbers_in(text: Str) -> List<F64> {
   text.words().filter_map(word => word.replace(",", "").trim_suffix(".").to_float())
 }
@@ -39,6 +41,11 @@ fn torques_in(report: Str, symbol: Str) -> List<F64> {
 const rounding = 3.0
 const model_error = 0.5
 
+// These are relative. A gain is rounded to a millinewton, and is at least 23,000 of them here. A
+// torque at the end of the window also has its limit's rounding.
+const gain_error = 5e-5
+const torque_error = 1e-3
+
 fn check_torques(report: Str, rig: Rig) {
   torques = torques_in(report, rig.sketch.tool.unit.symbol)
   settings = rig.sketch.tool.settings()
@@ -51,6 +58,97 @@ fn check_torques(report: Str, rig: Rig) {
       expect torques.any(torque => torque <= setting) and torques.any(torque => torque >= setting)
     }
   }
+}
+
+// The table, the heading and the rounds have to agree, on the setting that's nearest the middle.
+fn check_choice(report: Str, rig: Rig) {
+  symbol = rig.sketch.tool.unit.symbol
+  in_table = torques_in(report.lines()[3], symbol)
+  chosen = in_table[0]
+  (lowest, highest) = if in_table is [_, low, high] { (low, high) } else { (chosen, chosen) }
+  expect report.lines()[3].ends_with("no other") == (lowest == highest)
+  expect lowest <= chosen <= highest
+  expect torques_in(report, symbol).all(torque => in_table.has(torque))
+  expect report.contains("\nJ: {chosen} {symbol}\n") and report.contains("from {chosen} {symbol} ±")
+
+  first = if lowest < chosen { "tighten to {lowest} {symbol}: " } else { "" }
+  actions = report.lines().filter(line => line.contains("Round ")).map(line => after(line, ", "))
+  expect actions.join(" ")
+    == "run down until snug: {first}tighten to {chosen} {symbol}: check at {chosen} {symbol}:"
+
+  (low, high) = rig.window()
+  middle = (low + high) / 2.0
+  for setting in rig.sketch.tool.settings() {
+    expect (chosen - middle).abs() <= (setting - middle).abs() + middle * torque_error
+  }
+
+  check_forces(report, rig, chosen)
+}
+
+fn check_forces(report: Str, rig: Rig, chosen: F64) {
+  sketch = rig.sketch
+  expect report.contains("±{sketch.tool.scatter_percent}%")
+  rows = rows_under(report, "Clamping force from")
+  expect rows.size == 4
+  for index, row in rows {
+    (thread, head) = (sketch.thread[index / 2], sketch.head[index % 2])
+    [printed_thread, printed_head, weakest, strongest, safe] =
+      numbers_in(row) else panic("a row has five numbers")
+    expect printed_thread == thread and printed_head == head
+    expect weakest.is_near(sketch.clamp(chosen, thread, head, -1.0), 0.5 + weakest * gain_error)
+    expect strongest.is_near(sketch.clamp(chosen, thread, head, 1.0), 0.5 + strongest * gain_error)
+    expect -model_error < rig.most(thread) - safe < 1.0 + model_error
+  }
+}
+
+// The failure that a sentence names has to be one that the model sees at `force`.
+fn check_failure(sentence: Str, rig: Rig, force: F64, thread: F64) {
+  celsius = if sentence.ends_with("°C") {
+    sentence.trim_suffix(" °C").words().last()?.to_int() else panic("the model's degrees are whole")
+  } else {
+    rig.built.celsius
+  }
+
+  expect rig.failures(force, thread, celsius).any(failure => sentence.ends_with(failure))
+}
+
+fn check_limits(report: Str, rig: Rig) {
+  limits = unwrapped(after(report, "Safe clamping force for each bolt").cut_text("\n\n").0)
+  [lower, upper] = limits.trim_suffix(".").split_text(". ") else panic("there are two limits")
+  least = numbers_in(lower)[0]
+  expect -model_error < least - rig.least() < 1.0 + model_error
+  check_failure(lower, rig, least - rounding, 0.0)
+
+  // Friction has no part in crushing, so then it isn't named.
+  most = if upper.starts_with("However light") { 0.0 } else { numbers_in(upper)[0] }
+  thread = if upper.contains("friction") { numbers_in(upper)[1] } else { rig.sketch.thread[0] }
+  expect rig.sketch.thread.has(thread)
+  expect -model_error < rig.most(thread) - most < 1.0 + model_error
+  check_failure(upper, rig, most + rounding, thread)
+
+  // Of the two frictions, the one that's named is the one that allows less.
+  if report.contains("No clamping force") {
+    expect most < rig.most(rig.sketch.thread[1]) + model_error
+  } else {
+    expect rig.most_torque(thread) <= rig.window().1 * (1.0 + torque_error)
+  }
+}
+
+// The model can't judge a conflict that's within rounding of being another.
+fn check_conflict(report: Str, rig: Rig) {
+  room = rig.most(rig.sketch.thread[1]) - rig.least()
+  (low, high) = rig.window()
+  if room.abs() < rounding or low.is_near(high, high * torque_error) { return }
+
+  reason = if room < 0.0 {
+    "No clamping force is safe"
+  } else if low > high {
+    "Friction and the wrench scatter"
+  } else {
+    "Some torques pass, but W has none"
+  }
+
+  expect after(report, "J: withheld\n").lines()[1].trim().starts_with(reason)
 }
 
 fn check_rounds(report: Str, sketch: Sketch) {
@@ -114,7 +212,9 @@ fn check_against_model(sketch: Sketch) -> Bool {
 
   rig = sketch.rig()
   check_torques(report, rig)
+  if is_given { check_choice(report, rig) } else { check_conflict(report, rig) }
   check_rounds(report, sketch)
+  check_limits(report, rig)
   check_shares(report, rig)
   check_assumptions(report, sketch)
   is_given
@@ -130,7 +230,7 @@ test "the model's joints reach every kind of wrench and layout, every failure an
   for seed in 0..200 {
     sketch = model.sketch(seed)
     if check_against_model(sketch) { given.push(sketch) }
-    reports += report_for(sketch).words().list().join(" ")
+    reports += unwrapped(report_for(sketch))
   }
 
   expect 60 <= given.size <= 140
