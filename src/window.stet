@@ -82,6 +82,12 @@ pub fn of(wrench: Wrench, extremes: [Extreme]) -> Window {
   Window { low, high }
 }
 
+spec fn Window.prefers(self, first: Int, second: Int) -> Bool {
+  first_gap = (2 * first - @low - @high).abs()
+  second_gap = (2 * second - @low - @high).abs()
+  first_gap < second_gap or (first_gap == second_gap and first > second)
+}
+
 // Chooses the setting nearest the middle of the window, which leaves a margin on both sides.
 pub fn choose(wrench: Wrench, extremes: [Extreme]) -> Choice? {
   require extremes.size > 0
@@ -95,6 +101,15 @@ pub fn choose(wrench: Wrench, extremes: [Extreme]) -> Choice? {
   claim every torque: Int {
     if is_printable(wrench, extremes, torque) {
       result is some(choice) and choice.lowest <= torque <= choice.highest
+    }
+  }
+
+  // No setting at all is nearer the middle, and of two that are as near, the higher is chosen.
+  claim if result is some(choice) {
+    every torque: Int {
+      if wrench.has(torque) and torque != choice.chosen {
+        of(wrench, extremes).prefers(choice.chosen, torque)
+      }
     }
   }
 
