@@ -2,8 +2,8 @@
 import ./crosswise
 import ./joint { Coefficient, Demand, Joint, UnresistedLoad }
 import ./limits { Limit }
-import ./window { Choice, Extreme, Force, Gain, is_printable }
-import ./wrench { Torque }
+import ./window { Choice, Extreme, Force, Gain }
+import ./wrench { Torque, Wrench }
 
 // One extreme of friction. The thread's and the head's vary separately, so a joint has four.
 pub data Corner { thread: Coefficient, head: Coefficient, gain: Gain, most: Limit }
@@ -61,17 +61,41 @@ spec fn Analysis.has_every_corner(self, joint: Joint) -> Bool {
     and @has_corner(joint.friction.thread.max, joint.friction.head.max)
 }
 
+// These are stated from the corners themselves, so that they don't depend on the code below.
+spec fn Analysis.passes(self, wrench: Wrench, torque: Int) -> Bool {
+  every corner in @corners {
+    window.clamps_between(wrench, torque, corner.gain, @least.newtons(), corner.most.newtons())
+  }
+}
+
+spec fn Analysis.is_printable(self, wrench: Wrench, torque: Int) -> Bool {
+  wrench.has(torque) and @passes(wrench, torque)
+}
+
+spec fn Analysis.is_safe(self, force: F64) -> Bool {
+  force > 0.0 and force >= @least.force and every corner in @corners { force <= corner.most.force }
+}
+
 pub fn Analysis.has_safe_force(self) -> Bool {
+  claim result == any corner in @corners { @is_safe(corner.most.force) }
+
   @corners.all(corner => corner.most.force > 0.0 and @least.force <= corner.most.force)
 }
 
 fn whole_newtons(limit: Limit) -> Force {
+  claim result == limit.newtons()
+
   limit.force.to_int(0, 1_000_000_000_000) else panic("a safe force is within a bolt's strength")
 }
 
 // Call this only if there's a safe force. Otherwise the least may be too large to count.
 pub fn Analysis.extremes(self) -> List<Extreme> {
   claim result.size == @corners.size
+  claim every index, corner in @corners {
+    result[index].gain == corner.gain
+      and result[index].least == @least.newtons()
+      and result[index].most == corner.most.newtons()
+  }
 
   @corners.map(corner => Extreme {
     gain: corner.gain,
@@ -99,6 +123,7 @@ fn decide(joint: Joint, analysis: Analysis) -> Verdict {
   }
 
   passing = window.of(joint.wrench, extremes)
+  prove if passing.low <= passing.high { analysis.passes(joint.wrench, passing.low) }
   :withheld(if passing.low > passing.high { :too_scattered } else { :no_setting })
 }
 
@@ -109,18 +134,33 @@ pub fn of(joint: Joint) -> Entry {
   // Every torque in an entry is a setting of the joint's wrench, and passes at every extreme.
   claim if result is :analysed(analysis, :given(choice, rounds)) {
     (every torque in [choice.lowest, choice.chosen, choice.highest] {
-      is_printable(joint.wrench, analysis.extremes(), torque)
+      analysis.is_printable(joint.wrench, torque)
     })
       and every round in rounds {
         if round.step is :tighten(torque) | :check(torque) {
-          is_printable(joint.wrench, analysis.extremes(), torque)
+          analysis.is_printable(joint.wrench, torque)
         }
       }
   }
 
-  // An entry with a safe force is withheld only if no setting passes.
-  claim if result is :analysed(analysis, :withheld(_)) and analysis.has_safe_force() {
-    every torque: Int { not is_printable(joint.wrench, analysis.extremes(), torque) }
+  // No setting that passes is left out, so the entry is withheld only if there's none.
+  claim if result is :analysed(analysis, verdict) {
+    every torque: Int {
+      if analysis.is_printable(joint.wrench, torque) {
+        verdict is :given(choice, _) and choice.lowest <= torque <= choice.highest
+      }
+    }
+  }
+
+  // The conflict that's named is the true one.
+  claim if result is :analysed(analysis, :withheld(conflict)) {
+    has_force = any force: F64 { analysis.is_safe(force) }
+    has_torque = any torque: Int { analysis.passes(joint.wrench, torque) }
+    match conflict {
+      :no_safe_force => not has_force
+      :too_scattered => has_force and not has_torque
+      :no_setting => has_force and has_torque
+    }
   }
 
   // Each round has every bolt exactly once, and the last leaves them at the chosen torque.

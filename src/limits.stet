@@ -14,7 +14,9 @@ pub type Failure =
   | crushes(layer: Size, Case)
 
 // A limit is a whole number of newtons, rounded to the safe side.
-pub data Limit { force: F64, failure: Failure }
+pub data Limit { force: F64, failure: Failure } where force == force.floor()
+
+pub spec fn Limit.newtons(self) -> Int { @force.to_int_clamped() }
 
 fn floor_of(force: F64, failure: Failure) -> Limit { Limit { force: force.ceil(), failure } }
 

@@ -24,13 +24,16 @@ const whole = 10_000
 // A torque, times a part of `whole`, times a gain, has this many units in a newton.
 const newton = 1000 * whole * 1000
 
-// A setting passes if it clamps enough when the wrench falls short, and not too much when the
-// wrench overshoots, at every extreme of friction.
+// The torque clamps enough when the wrench falls short, and not too much when it overshoots.
+pub spec fn clamps_between(wrench: Wrench, torque: Int, gain: Int, least: Int, most: Int) -> Bool {
+  torque * (whole - wrench.scatter_percent.units) * gain >= least * newton
+    and torque * (whole + wrench.scatter_percent.units) * (gain + 1) <= most * newton
+}
+
+// A setting passes if it clamps safely at every extreme of friction.
 pub spec fn passes(wrench: Wrench, extremes: [Extreme], torque: Int) -> Bool {
   every extreme in extremes {
-    torque * (whole - wrench.scatter_percent.units) * extreme.gain >= extreme.least * newton
-      and torque * (whole + wrench.scatter_percent.units) * (extreme.gain + 1)
-        <= extreme.most * newton
+    clamps_between(wrench, torque, extreme.gain, extreme.least, extreme.most)
   }
 }
 
