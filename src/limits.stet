@@ -2,6 +2,7 @@
 // here is for one bolt, in newtons, at the moment when the wrench lets go.
 import ./joint { Demand, Joint }
 import ./material { Celsius }
+import ./stack { Stack }
 
 // Where a failure would come first. `load` and `bolt` are positions in the joint's lists.
 pub data Case { load: Size, bolt: Size, celsius: Celsius }
@@ -14,7 +15,8 @@ pub type Failure =
   | crushes(layer: Size, Case)
 
 // A limit is a whole number of newtons, rounded to the safe side.
-pub data Limit { force: F64, failure: Failure } where force == force.floor()
+pub type Limit { pub readonly force: F64, pub readonly failure: Failure } where not force.is_nan()
+  claim @force == @force.floor()
 
 pub spec fn Limit.newtons(self) -> Int { @force.to_int_clamped() }
 
@@ -78,22 +80,35 @@ fn State.force_to_keep(self, clamp: F64, tension: F64) -> F64 {
 // Returns what heat and a pull add to the bolt's force. Settling may not have happened yet.
 fn State.added(self, tension: F64) -> F64 { @thermal + @bolt_part * tension }
 
+// Returns the least force that keeps one bolt from opening or slipping, under one load.
+fn State.needed(self, joint: Joint, demand: Demand) -> Limit {
+  seal = joint.assumptions.seal_n
+  grip = demand.shear / (joint.friction.faces.min * F64(joint.assumptions.slip_faces))
+  case = @case(demand)
+  floor_of(
+    @force_to_keep(max(grip, seal), demand.tension),
+    if grip > seal + negligible_force { :slips(case) } else { :opens(case) },
+  )
+}
+
 // Returns the least force that keeps the joint from opening, and from slipping at any one bolt.
 pub fn least(joint: Joint, states: [State], demands: [Demand]) -> Limit {
   require states.size > 0, demands.size > 0
 
-  seal = joint.assumptions.seal_n
-  hold = joint.friction.faces.min * F64(joint.assumptions.slip_faces)
-  var worst = floor_of(-F64.infinity(), :opens(states[0].case(demands[0])))
+  // It's enough for every load at every bolt and temperature.
+  claim every state in states {
+    every demand in demands { result.force >= state.needed(joint, demand).force }
+  }
+
+  // It's no more than one of them needs, and that one is the failure that's named.
+  claim any state in states {
+    any demand in demands { identical(result, state.needed(joint, demand)) }
+  }
+
+  var worst = states[0].needed(joint, demands[0])
   for state in states {
     for demand in demands {
-      grip = demand.shear / hold
-      case = state.case(demand)
-      limit = floor_of(
-        state.force_to_keep(max(grip, seal), demand.tension),
-        if grip > seal + negligible_force { :slips(case) } else { :opens(case) },
-      )
-
+      limit = state.needed(joint, demand)
       if limit.force > worst.force { worst = limit }
     }
   }
@@ -119,28 +134,71 @@ fn yield_force(capacity: F64, twist: F64, kept: F64 = 1.0, added: F64 = 0.0) -> 
   ((squares * capacity * capacity - (twist * added).powi(2)).sqrt() - kept * added) / squares
 }
 
-// Returns the greatest force that neither overstretches a bolt nor crushes a layer. More friction
-// in the thread twists the bolt harder, and so lowers it.
+// More friction in the thread twists the bolt harder, and so lowers the force that it can take.
+fn twist_of(joint: Joint, thread_friction: F64) -> F64 {
+  F64.sqrt(3.0) * joint.stack.bolt.torsion(thread_friction) * joint.stack.bolt.stress_area()
+}
+
+fn tightening_limit(joint: Joint, twist: F64) -> Limit {
+  strength = joint.stack.bolt_material.at(joint.temperatures.assembly).strength
+  capacity = joint.assumptions.yield_use * strength * joint.stack.bolt.stress_area()
+  ceiling_of(yield_force(capacity, twist), :yields_on_tightening)
+}
+
+fn State.stretch_limit(self, stack: Stack, pulled: Demand, twist: F64) -> Limit {
+  capacity = stack.bolt_material.at(@celsius).strength * stack.bolt.stress_area()
+  force = yield_force(capacity, twist_kept * twist, @kept, @added(pulled.tension))
+  ceiling_of(force, :yields_in_service(@case(pulled)))
+}
+
+fn State.crush_limit(self, stack: Stack, pulled: Demand, layer: Size) -> Limit {
+  crushing = stack.layers[layer].material.at(@celsius).strength * stack.bearing_area(layer)
+  ceiling_of((crushing - @added(pulled.tension)) / @kept, :crushes(layer, @case(pulled)))
+}
+
+fn hardest_pull(demands: [Demand]) -> Demand {
+  claim any demand in demands { identical(result, demand) }
+  claim every demand in demands { not (demand.tension > result.tension) }
+
+  demands.max_by(demand => demand.tension) else panic("a joint has a load")
+}
+
+// Returns the lowest of the bolt's limit and each layer's, at one temperature.
+fn State.service_limit(self, stack: Stack, pulled: Demand, twist: F64) -> Limit {
+  claim result.force <= @stretch_limit(stack, pulled, twist).force
+  claim every layer in 0..stack.layers.size {
+    result.force <= @crush_limit(stack, pulled, layer).force
+  }
+
+  claim identical(result, @stretch_limit(stack, pulled, twist))
+    or any layer in 0..stack.layers.size { identical(result, @crush_limit(stack, pulled, layer)) }
+
+  var worst = @stretch_limit(stack, pulled, twist)
+  for layer in 0..stack.layers.size { worst = lower(worst, @crush_limit(stack, pulled, layer)) }
+  worst
+}
+
+// Returns the greatest force that neither overstretches a bolt nor crushes a layer.
 pub fn most(joint: Joint, states: [State], demands: [Demand], thread_friction: F64) -> Limit {
-  stack = joint.stack
-  area = stack.bolt.stress_area()
-  twist = F64.sqrt(3.0) * stack.bolt.torsion(thread_friction) * area
-  strength = stack.bolt_material.at(joint.temperatures.assembly).strength
-  capacity = joint.assumptions.yield_use * strength * area
-  var worst = ceiling_of(yield_force(capacity, twist), :yields_on_tightening)
+  spec bolt_twist = twist_of(joint, thread_friction)
+  spec worst_pull = hardest_pull(demands)
 
-  pulled = demands.max_by(demand => demand.tension) else panic("a joint has a load")
+  // It's within the limit on tightening, and the limit in service at every temperature.
+  claim result.force <= tightening_limit(joint, bolt_twist).force
+  claim every state in states {
+    result.force <= state.service_limit(joint.stack, worst_pull, bolt_twist).force
+  }
+
+  // It's no lower than one of them, and that one is the failure that's named.
+  claim identical(result, tightening_limit(joint, bolt_twist)) or any state in states {
+    identical(result, state.service_limit(joint.stack, worst_pull, bolt_twist))
+  }
+
+  twist = twist_of(joint, thread_friction)
+  pulled = hardest_pull(demands)
+  var worst = tightening_limit(joint, twist)
   for state in states {
-    case = state.case(pulled)
-    added = state.added(pulled.tension)
-    in_service = stack.bolt_material.at(state.celsius).strength * area
-    force = yield_force(in_service, twist_kept * twist, state.kept, added)
-    worst = lower(worst, ceiling_of(force, :yields_in_service(case)))
-
-    for index, layer in stack.layers {
-      crushing = layer.material.at(state.celsius).strength * stack.bearing_area(index)
-      worst = lower(worst, ceiling_of((crushing - added) / state.kept, :crushes(index, case)))
-    }
+    worst = lower(worst, state.service_limit(joint.stack, pulled, twist))
   }
 
   worst
