@@ -34,7 +34,8 @@ fn gain(joint: Joint, thread: Coefficient, head: Coefficient) -> Gain {
 }
 
 fn analyse(joint: Joint, take demands: List<Demand>) -> Analysis {
-  claim result.has_every_corner(joint)
+  claim result.has_every_corner(joint) and result.belongs_to(joint)
+  claim identical(result.demands, old demands)
 
   states = limits.states(joint)
   var corners = List<Corner>()
@@ -59,6 +60,18 @@ spec fn Analysis.has_every_corner(self, joint: Joint) -> Bool {
     and @has_corner(joint.friction.thread.min, joint.friction.head.max)
     and @has_corner(joint.friction.thread.max, joint.friction.head.min)
     and @has_corner(joint.friction.thread.max, joint.friction.head.max)
+}
+
+// The limits and gains are this joint's, and each corner has those of its own friction.
+spec fn Analysis.belongs_to(self, joint: Joint) -> Bool {
+  states = limits.states(joint)
+  @demands.size > 0
+    and states.size > 0
+    and identical(@least, limits.least(joint, states, @demands))
+    and every corner in @corners {
+      corner.gain == gain(joint, corner.thread, corner.head)
+        and identical(corner.most, limits.most(joint, states, @demands, corner.thread))
+    }
 }
 
 // These are stated from the corners themselves, so that they don't depend on the code below.
@@ -130,6 +143,14 @@ fn decide(joint: Joint, analysis: Analysis) -> Verdict {
 pub fn of(joint: Joint) -> Entry {
   // Both extremes of friction are tried, in the thread and under the head.
   claim if result is :analysed(analysis, _) { analysis.has_every_corner(joint) }
+
+  // The analysis is of this joint, under all of its loads.
+  claim if result is :analysed(analysis, _) {
+    identical(analysis.demands, joint.demands()) and analysis.belongs_to(joint)
+  }
+
+  // A joint is always analysed, unless its bolts are in a row.
+  claim result is :analysed(_, _) or joint.pattern().is_row()
 
   // Every torque in an entry is a setting of the joint's wrench, and passes at every extreme.
   claim if result is :analysed(analysis, :given(choice, rounds)) {

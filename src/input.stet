@@ -153,8 +153,26 @@ fn check_bolts(bolts: [Bolt], head: Diameter) {
   }
 }
 
+spec fn is_kept(given: [Component; 3]?, kept: [Component; 3]) -> Bool {
+  if given is some(parts) {
+    identical(parts, kept)
+  } else {
+    every part in kept { part == 0.0 }
+  }
+}
+
+spec fn LoadInput.is_read_as(self, load: Load) -> Bool {
+  (@force_n is not none or @moment_nm is not none)
+    and identical(@at_mm, load.at_mm)
+    and is_kept(@force_n, load.force_n)
+    and is_kept(@moment_nm, load.moment_nm)
+}
+
 // A load whose force was forgotten would otherwise be taken for a light one.
 fn LoadInput.load(self) -> Load {
+  claim succeeds == (@force_n is not none or (@moment_nm is not none and @at_mm is none))
+  claim if succeeds { @is_read_as(result) }
+
   if @force_n is none and @moment_nm is none {
     fail Invalid { message: "the load \"{@name}\" needs force_n or moment_nm" }
   }
@@ -170,6 +188,21 @@ fn LoadInput.load(self) -> Load {
 fn File.joint(self, input: JointInput) -> Joint {
   claim if succeeds {
     result.wrench.name == input.wrench and @wrenches.has(result.wrench)
+  }
+
+  // Nothing that the engineer wrote is dropped or replaced by a default.
+  claim if succeeds {
+    identical(result.bolts, input.bolts)
+      and identical(result.friction, input.friction)
+      and identical(result.temperatures, input.temperature_c)
+      and identical(result.assumptions, input.assumptions)
+      and result.loads.size == input.loads.size
+      and every index, load in input.loads { load.is_read_as(result.loads[index]) }
+  }
+
+  // No joint is credited with friction at a face that it doesn't have.
+  claim if succeeds {
+    input.assumptions.slip_faces == 1 or input.assumptions.slip_faces < input.layers.size
   }
 
   wrench = @wrenches.first_where(each => each.name == input.wrench)

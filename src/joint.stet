@@ -95,6 +95,17 @@ fn Load.resultant(self, centre: Point, factor: F64) -> Resultant {
 pub data Demand { load: Size, bolt: Size, tension: F64, shear: F64 }
 
 pub fn Joint.demands(self) -> List<Demand> {
+  claim if fails { @pattern().is_row() }
+
+  // No load misses any bolt.
+  claim if succeeds {
+    every load in 0..@loads.size {
+      every bolt in 0..@bolts.size {
+        any demand in result { demand.load == load and demand.bolt == bolt }
+      }
+    }
+  }
+
   bolts = @pattern()
   var demands = List<Demand>()
   for index, load in @loads {

@@ -72,9 +72,14 @@ pub fn Pattern.new(positions: [Point]) -> Pattern {
   Pattern { centre, offsets, axes: [major, minor] }
 }
 
+// All of the bolts are within the drawing's tolerance of one line, as a single bolt is.
+pub spec fn Pattern.is_row(self) -> Bool {
+  @offsets.size == 1 or any axis in @axes { not axis.has_leverage }
+}
+
 // Returns each bolt's share, in the order of the positions.
 pub fn Pattern.share(self, load: Resultant) -> List<Share> {
-  claim if succeeds { result.size == @offsets.size }
+  claim if succeeds { result.size == @offsets.size } else { @is_row() }
 
   Resultant { force, moment } = load
   count = F64(@offsets.size)
