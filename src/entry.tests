@@ -23,6 +23,15 @@ test "a plate in shear gets the torque that's worked out by hand" {
     ])
 }
 
+// The window counts on the true figure being from `gain` up to `gain + 1`.
+test "a gain is rounded down" {
+  joint = plate(central(0.0, 0.0))
+  for friction in [0.1, 0.12, 0.14, 0.16] {
+    lever = m10().thread_lever(friction) + m10().head_lever(friction, 11.0)
+    expect 0.0 <= 1e6 / lever - F64(gain(joint, friction, friction)) < 1.0
+  }
+}
+
 test "a wrench in pounds gets the same range in its own unit" {
   var joint = plate(central(6000.0, 0.0))
   joint.wrench.unit = :lbf_ft

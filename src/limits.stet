@@ -24,6 +24,9 @@ fn floor_of(force: F64, failure: Failure) -> Limit { Limit { force: force.ceil()
 
 // A ceiling of zero means that the joint fails however lightly it's tightened.
 fn ceiling_of(force: F64, failure: Failure) -> Limit {
+  claim if 0.0 <= force <= 1e12 { force - 1.01 <= result.force <= force }
+  claim if force < 0.0 { result.force == 0.0 }
+
   Limit { force: max(force, 0.0).floor(), failure }
 }
 
@@ -80,8 +83,40 @@ fn State.force_to_keep(self, clamp: F64, tension: F64) -> F64 {
 // Returns what heat and a pull add to the bolt's force. Settling may not have happened yet.
 fn State.added(self, tension: F64) -> F64 { @thermal + @bolt_part * tension }
 
+// Rounding can only be bounded for numbers of a bounded size. These go far beyond any real joint.
+spec fn State.is_ordinary(self, demand: Demand) -> Bool {
+  0.01 <= @kept <= 100.0
+    and @thermal.abs() <= 1e9
+    and 0.0 <= @settled <= 1e9
+    and 0.0 <= @bolt_part <= 1.0
+    and 0.0 <= demand.tension <= 1e9
+    and 0.0 <= demand.shear <= 1e9
+}
+
+// Goes forward from a force to what's left on the faces, after heat, settling and the load.
+spec fn State.on_faces(self, force: F64, demand: Demand) -> F64 {
+  @kept * force + @thermal - @settled - (1.0 - @bolt_part) * demand.tension
+}
+
+// Goes forward from a force to what the bolt carries, after heat and the load, before any settling.
+spec fn State.in_bolt(self, force: F64, demand: Demand) -> F64 {
+  @kept * force + @thermal + @bolt_part * demand.tension
+}
+
+// What's left keeps the seal, and friction at its lowest carries the shear.
+spec fn holds(joint: Joint, demand: Demand, on_faces: F64) -> Bool {
+  on_faces >= joint.assumptions.seal_n
+    and on_faces >= demand.shear / (joint.friction.faces.min * F64(joint.assumptions.slip_faces))
+}
+
 // Returns the least force that keeps one bolt from opening or slipping, under one load.
 fn State.needed(self, joint: Joint, demand: Demand) -> Limit {
+  // To within a hundredth of a newton, this force holds the joint, and a newton less doesn't.
+  claim if @is_ordinary(demand) { holds(joint, demand, @on_faces(result.force, demand) + 0.01) }
+  claim if @is_ordinary(demand) {
+    not holds(joint, demand, @on_faces(result.force - 1.0, demand) - 0.01)
+  }
+
   seal = joint.assumptions.seal_n
   grip = demand.shear / (joint.friction.faces.min * F64(joint.assumptions.slip_faces))
   case = @case(demand)
@@ -122,9 +157,24 @@ const negligible_force = 1e-3
 // Half of the twist from tightening is taken to stay in the bolt, as in VDI 2230.
 const twist_kept = 0.5
 
+spec fn is_at_capacity(pull: F64, twist: F64, capacity: F64) -> Bool {
+  (pull * pull + twist * twist - capacity * capacity).abs() <= 1e-6 * capacity * capacity
+}
+
 // Returns the largest f for which a pull of `kept * f + added` and a twist that's worth `twist * f`
 // combine, by von Mises, to no more than `capacity`.
 fn yield_force(capacity: F64, twist: F64, kept: F64 = 1.0, added: F64 = 0.0) -> F64 {
+  spec is_ordinary = 1.0 <= capacity <= 1e9 and 0.01 <= twist <= 10.0 and 0.01 <= kept <= 100.0
+
+  // The force takes the bolt to its capacity. That's only tested where cooling has slackened it.
+  claim if is_ordinary and 0.0 <= added < capacity {
+    result >= -1e-6 * capacity and is_at_capacity(kept * result + added, twist * result, capacity)
+  }
+
+  tested claim if is_ordinary and -1e9 <= added < 0.0 {
+    result > 0.0 and is_at_capacity(max(kept * result + added, 0.0), twist * result, capacity)
+  }
+
   if added >= capacity { return 0.0 }
 
   // A bolt that has gone slack isn't pushed on, and has only its twist.
@@ -151,9 +201,18 @@ fn State.stretch_limit(self, stack: Stack, pulled: Demand, twist: F64) -> Limit 
   ceiling_of(force, :yields_in_service(@case(pulled)))
 }
 
+// Returns the force to tighten to, so that a pull leaves the bolt carrying `bearable`.
+fn State.force_to_reach(self, bearable: F64, pulled: Demand) -> F64 {
+  claim if @is_ordinary(pulled) and 0.0 <= bearable <= 1e9 {
+    @in_bolt(result, pulled).is_near(bearable, 0.01)
+  }
+
+  (bearable - @added(pulled.tension)) / @kept
+}
+
 fn State.crush_limit(self, stack: Stack, pulled: Demand, layer: Size) -> Limit {
   crushing = stack.layers[layer].material.at(@celsius).strength * stack.bearing_area(layer)
-  ceiling_of((crushing - @added(pulled.tension)) / @kept, :crushes(layer, @case(pulled)))
+  ceiling_of(@force_to_reach(crushing, pulled), :crushes(layer, @case(pulled)))
 }
 
 fn hardest_pull(demands: [Demand]) -> Demand {
