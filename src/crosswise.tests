@@ -42,6 +42,13 @@ test "rows and grids are tightened from the middle outward" {
   expect order_of(grid(4, 2)) == [1, 6, 2, 5, 3, 4, 7, 0]
 }
 
+test "in a grid, each pair of bolts is opposite across the centre" {
+  (columns, rows) = (each(1..8), each(1..8))
+  count = columns * rows
+  bolts = order_of(grid(columns, rows))
+  for pair in bolts[count % 2..].chunks(2) { expect pair[0] + pair[1] == count - 1 }
+}
+
 test "any pattern gets an order that has each bolt once" (first: (i8, i8), others: List<(i8, i8)>) {
   positions = (others + [first]).map(((x, y)) => Point { x: F64(x), y: F64(y) })
   expect order_of(positions).sorted() == List.filled_by(positions.size, index => Size(index))

@@ -45,6 +45,10 @@ test "names have to be listed, distinct and printable" {
     == `joint "Gearbox cover": no material is named "Tin"`
   expect complaint(`"name": "TW-25"`, `"name": "TW-100"`)
     == `more than one wrench is named "TW-100"`
+  expect complaint(`"name": "Aluminium"`, `"name": "Steel"`)
+    == `more than one material is named "Steel"`
+  expect complaint(`"name": "M6 8.8"`, `"name": "M10 8.8"`)
+    == `more than one fastener is named "M10 8.8"`
   expect complaint(`"name": "B"`, `"name": "a "`)
     == `joint "Motor bracket": more than one bolt is named "a "`
   expect complaint(`"name": "B"`, `"name": "B, C"`)
@@ -76,6 +80,11 @@ test "a joint that couldn't be built is refused" {
     (`"hole_mm": 11`, `"hole_mm": 14.6`, "the hole leaves the bolt's head nothing to bear on"),
     (`"hole_mm": 11`, `"hole_mm": 11, "outer_mm": 14`, "outer_mm is narrower than the bolt's head"),
     (`"x_mm": 120, "y_mm": 0`, `"x_mm": 14, "y_mm": 0`, `the heads of bolts "C" and "D" overlap`),
+    (
+      `"assembly": 20`,
+      `"assembly": 201`,
+      `it reaches 201 °C, but the properties of "Steel" stop at 200 °C`,
+    ),
     (`"max": 60`, `"max": 201`, `it reaches 201 °C, but the properties of "Steel" stop at 200 °C`),
     (
       `"shank_mm": 14`,
@@ -85,6 +94,19 @@ test "a joint that couldn't be built is refused" {
   )
 
   expect complaint(piece, replacement) == `joint "Motor bracket": ` + reason
+}
+
+test "a joint that only just fits is accepted" {
+  (piece, replacement) = each(
+    (`"hole_mm": 11`, `"hole_mm": 10`),
+    (`"hole_mm": 11`, `"hole_mm": 14.49`),
+    (`"hole_mm": 11`, `"hole_mm": 11, "outer_mm": 14.6`),
+    (`"x_mm": 120, "y_mm": 0`, `"x_mm": 14.6, "y_mm": 0`),
+    (`"max": 60`, `"max": 200`),
+    (`"shank_mm": 14`, `"shank_mm": 28`),
+  )
+
+  expect complaint(piece, replacement) == "accepted"
 }
 
 test "a joint needs bolts, layers and loads" {

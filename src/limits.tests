@@ -74,6 +74,29 @@ test "a plastic that swells and then softens is worst between the ends of the ra
   expect most_of(joint).failure == :crushes(0, Case { ..first, celsius: 60.0 })
 }
 
+test "the ends, the assembly and every whole degree between them are tried, and nothing else" {
+  (assembly, whole_degrees) =
+    each((0.5, "-1 0 1 2"), (-3.5, "-3 -2 -1 0 1 2"), (4.5, "-1 0 1 2 3 4"))
+
+  var joint = plate(central(0.0, 0.0))
+  joint.temperatures = Temperatures { assembly, min: -1.5, max: 2.5 }
+  expect states(joint).map(state => "{state.celsius}").join(" ")
+    == "{assembly} -1.5 2.5 {whole_degrees}"
+}
+
+test "a row is tried if it's between the assembly's temperature and those of service" {
+  (assembly, at_c) = each((-10.0, -5.5), (40.0, 30.5))
+  var joint = plate(central(0.0, 0.0))
+  joint.temperatures.assembly = assembly
+  joint.stack.bolt_material.properties.insert(0, Row {
+    at_c,
+    modulus_gpa: 205.0,
+    strength_mpa: 640.0,
+  })
+
+  expect states(joint).any(state => state.celsius == at_c)
+}
+
 // Data that's converted from Fahrenheit has its rows between whole degrees.
 test "the worst temperature can be at a row that isn't a whole degree" {
   var joint = plate(central(0.0, 0.0))

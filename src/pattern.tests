@@ -42,6 +42,12 @@ test "a single bolt carries only a load that goes through it" {
   ) fails Unresisted.spins_about_bolt
 }
 
+test "a load is in line only if it's within a hundredth of a millimetre" {
+  pattern = pattern_of(each([(0.0, 0.0), (100.0, 0.0)][..], [(0.0, 0.0)][..]))
+  expect pattern.share(pull_at(Vector { y: 0.009 })) succeeds
+  expect pattern.share(pull_at(Vector { y: 0.011 })) fails
+}
+
 type Cell = Int where -3 <= it <= 3
 
 fn vector_of(parts: [i8; 3], scale: F64) -> Vector {
