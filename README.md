@@ -71,15 +71,41 @@ a last layer half a bolt diameter thick, and check its thread separately.
 
 ## What's proved, and what's tested
 
-Proved, for every joint, of the entry that the report is written from:
+**Proved, for every joint, of the entry that the report is written from:**
 - Each torque is a setting of the joint's wrench.
 - With the wrench's scatter, each torque gives a force within the joint's limits at all four
-  extremes of friction.
-- If the limits leave any force safe, the entry is withheld only when no setting passes.
+  extremes of friction, each with its own upper limit and its own force for a unit of torque.
+- No setting that stays within those limits is left out of the range. So an entry is withheld only
+  if there's none, and then the conflict is the true one, or if its bolts are in a row or alone.
 - Each round has every bolt exactly once, and the last is at the chosen torque.
 
-Those proofs take as given the limits, whether they leave any force safe, and the force that a unit
-of torque makes. Working those out is only tested: against textbook formulas, by checking that the
-shares balance the load, and against a separate model that goes forward from each printed torque to
-its stresses. Also only tested are reading the file, withholding an entry for a load that no bolt
-can resist, choosing the middle setting, the order being crosswise, and the report's text.
+**Proved of the steps that lead to it:**
+- A joint has the bolts, loads, friction, temperatures and assumptions that were decoded from the
+  file. Each load has a force or a moment, and `slip_faces` is 1 or is less than the number of layers.
+- Every load is tried at every bolt.
+- The least force is the worst case of those, at the temperatures that are tried. The greatest is
+  the worst of tightening, and of the bolt and each layer under the hardest pull. Each limit carries
+  the failure of the case that sets it.
+- In each case, the least force keeps the seal and carries the shear, and a newton less doesn't, to
+  within 0.01 N. The formulas for the greatest force take a layer to its strength to within 0.01 N,
+  and a bolt to within one part in a million, unless cooling has slackened it, which is only tested.
+  These hold for forces up to 10⁹ N, and springs that heat changes by up to 100 times.
+- No setting is nearer the middle of the passing range than the chosen one.
+
+**Where the proofs stop.** They're about runs that finish, and don't rule out a crash. They take the
+mechanics as given, so a slip there could make every limit wrong, or withhold every entry, and leave
+them true. These are only tested:
+- The size of each bolt's share, that the shares balance the load, whether bolts are in a row, and
+  which loads a row or a single bolt can't resist.
+- The springs, settling, thermal growth, the strength and twist of a bolt, what a layer can bear,
+  and the force that a unit of torque makes.
+- Which temperatures are tried, and that friction between its extremes passes too.
+- Decoding the file, looking up its fasteners and materials, and refusing its other mistakes.
+- The order being crosswise, the report's text, and the exit code.
+
+The tests use textbook formulas, and a separate model that goes forward from a torque to its
+stresses. The model makes up joints with every unit, kind of wrench, kind of load, layout and
+assumption. It judges the printed torques, rounds, limits, failures, forces, shares and kind of
+conflict. It follows the same method, so it can't show that the method suits a real joint.
+
+**Checked as the program runs:** each number in the file is within its range, and no limit is NaN.
