@@ -75,8 +75,9 @@ a last layer half a bolt diameter thick, and check its thread separately.
 - Each torque is a setting of the joint's wrench.
 - With the wrench's scatter, each torque gives a force within the joint's limits at all four
   extremes of friction, each with its own upper limit and its own force for a unit of torque.
-- No setting that stays within those limits is left out of the range. So an entry is withheld only
-  if there's none, and then the conflict is the true one, or if its bolts are in a row or alone.
+- No setting that stays within those limits is left out of the range. Unless the bolts are in a row,
+  or there's only one, an entry is withheld only if there's no such setting, and names the true
+  kind of conflict.
 - Each round has every bolt exactly once, and the last is at the chosen torque.
 
 **Proved of the steps that lead to it:**
@@ -89,7 +90,7 @@ a last layer half a bolt diameter thick, and check its thread separately.
 - In each case, the least force keeps the seal and carries the shear, and a newton less doesn't, to
   within 0.01 N. The formulas for the greatest force take a layer to its strength to within 0.01 N,
   and a bolt to within one part in a million, unless cooling has slackened it, which is only tested.
-  These hold for forces up to 10⁹ N, and springs that heat changes by up to 100 times.
+  These hold within wide ranges that src/limits.stet gives, such as forces of up to 10⁹ N.
 - No setting is nearer the middle of the passing range than the chosen one.
 
 **Where the proofs stop.** They're about runs that finish, and don't rule out a crash. They take the
