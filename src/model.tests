@@ -1,6 +1,5 @@
 // A slow, plain model of a joint, which shares no code with the program. The program works backward
 // from each failure to a force. This goes forward, from a torque to the stresses that it causes.
-import arrays
 import json { Json }
 import math { pi }
 import random
@@ -325,14 +324,19 @@ fn Sketch.heated(self, celsius: Int) -> Heated {
 // What one load puts on one bolt. Its tension is negative where the faces are pressed together.
 pub data Portion { load: Text, bolt: Int, tension: F64, shear: F64 }
 
+fn times(given: [F64; 3]?, factor: F64) -> (F64, F64, F64) {
+  [x, y, z] = (given else [0.0; 3])
+  (x * factor, y * factor, z * factor)
+}
+
 // Shares one load by Cramer's rule. Returns none if the shares don't balance it.
 pub fn Sketch.portions(self, push: Push) -> List<Portion>? {
   n = F64(@bolts.size)
   (cx, cy) = (@bolts.sum(b => b.0) / n, @bolts.sum(b => b.1) / n)
   bolts = @bolts.map(b => (b.0 - cx, b.1 - cy))
   (xx, yy, xy) = (bolts.sum(b => b.0 * b.0), bolts.sum(b => b.1 * b.1), bolts.sum(b => b.0 * b.1))
-  [fx, fy, fz] = arrays.map(push.force_n else [0.0; 3], part => part * @load_factor())
-  [mx, my, mz] = arrays.map(push.moment_nm else [0.0; 3], part => part * 1e3 * @load_factor())
+  (fx, fy, fz) = times(push.force_n, @load_factor())
+  (mx, my, mz) = times(push.moment_nm, 1e3 * @load_factor())
   at = push.at_mm else [cx, cy, 0.0]
   (x, y, z) = (at[0] - cx, at[1] - cy, at[2])
   (along_x, along_y, turn) = (fz * x - fx * z - my, fz * y - fy * z + mx, x * fy - y * fx + mz)
