@@ -1,5 +1,5 @@
 import ./fastener { Fastener }
-import ./joint { Load, Range }
+import ./joint { Bolt, Load, Range }
 import ./samples { central, m10, plate, uniform }
 import ./stack { Stack }
 import ./wrench { Unit }
@@ -58,6 +58,23 @@ test "each kind of conflict withholds the entry" {
   joint.bolts.truncate(1)
   joint.loads = [Load { name: "Spin", moment_nm: [0.0, 0.0, 5.0] }]
   expect of(joint) == :unresisted(UnresistedLoad { load: "Spin", how: :spins_about_bolt })
+}
+
+// The second row is the first, turned by 17° and rounded to 0.1 mm. That puts the pull 0.013 mm
+// beside it.
+test "a row that rounding has made crooked gets no torque from its crookedness" {
+  var joint = plate(Load { ..central(0.0, 15_000.0), at_mm: [80.0, 0.0, 0.0] })
+  joint.bolts = [
+    Bolt { name: "A", x_mm: 0.0, y_mm: 0.0 },
+    Bolt { name: "B", x_mm: 45.0, y_mm: 0.0 },
+    Bolt { name: "C", x_mm: 90.0, y_mm: 0.0 },
+  ]
+  expect verdict_of(joint) is :given(Choice { lowest: 34_000, .. }, _)
+
+  joint.bolts[1] = Bolt { name: "B", x_mm: 43.0, y_mm: 13.2 }
+  joint.bolts[2] = Bolt { name: "C", x_mm: 86.1, y_mm: 26.3 }
+  joint.loads[0].at_mm = [76.5, 23.4, 0.0]
+  expect of(joint) == :unresisted(UnresistedLoad { load: "Service", how: :tips_about_row })
 }
 
 test "a load far beyond any bolt is withheld like any other" {
