@@ -48,6 +48,42 @@ test "a load is in line only if it's within a hundredth of a millimetre" {
   expect pattern.share(pull_at(Vector { y: 0.011 })) fails
 }
 
+type Degrees = Int where 0 <= it < 180
+type RowSize = Int where 2 <= it <= 8
+type Places = Int where 0 <= it <= 3
+
+// Rounding moves each lever by a part of the pitch, and shouldn't move a share by much more.
+test "a row's shares don't depend on how it's turned and rounded in the drawing" (
+  degrees: Degrees,
+  count: RowSize,
+  places: Places,
+  pulled_at: i8,
+) {
+  pitch = 45.0
+  (dx, dy) = (F64(degrees).to_radians().cos(), F64(degrees).to_radians().sin())
+  alongs = List.filled_by(count, index => pitch * F64(index))
+  drawn = pattern_of(alongs.map(at => ((at * dx).round_to(places), (at * dy).round_to(places))))
+  expect drawn.share(pull_at(Vector {})).all(share => share.tension == 1000.0 / F64(count))
+
+  lever = F64(pulled_at) / 2.0
+  along = alongs.sum() / F64(count) + lever
+  arm = Vector {
+    x: (along * dx).round_to(places) - drawn.centre.x,
+    y: (along * dy).round_to(places) - drawn.centre.y,
+  }
+
+  // Coarse rounding may leave the pull too far beside the row.
+  shares = drawn.share(pull_at(arm)) catch how {
+    expect how == :tips_about_row and places < 3
+    return
+  }
+
+  error = 1000.0 * 3.0 * 0.1.powi(places) / pitch
+  for bolt, exact in pattern_of(alongs.map(at => (at, 0.0))).share(pull_at(Vector { x: lever })) {
+    expect shares[bolt].tension.is_near(exact.tension, error)
+  }
+}
+
 type Cell = Int where -3 <= it <= 3
 
 fn vector_of(parts: [i8; 3], scale: F64) -> Vector {
