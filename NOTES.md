@@ -24,7 +24,8 @@
 ## Other rules
 - A joint whose bolts are all in a row is withheld if a load tips it about that row, and a single
   bolt if a load tips or spins it. The file doesn't describe the faces that would carry that.
-  Positions within 0.01 mm of a line count as on it.
+  Bolts are in a row if they stray from a line by no more than 0.75 mm, as a root mean square. A
+  load has to be within about 0.01 mm of that line, so a slanted row may need three decimal places.
 - Within one load, a push offsets a tipping moment, since they act together. It can bring a bolt's
   tension down to zero and no further: it earns no credit against slip, a seal or another load.
 - Settling earns no credit against overstretch or crushing.

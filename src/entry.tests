@@ -60,9 +60,8 @@ test "each kind of conflict withholds the entry" {
   expect of(joint) == :unresisted(UnresistedLoad { load: "Spin", how: :spins_about_bolt })
 }
 
-// The second row is the first, turned by 17° and rounded to 0.1 mm. That puts the pull 0.013 mm
-// beside it.
-test "a row that rounding has made crooked gets no torque from its crookedness" {
+// The second row is the first, turned by 17° and rounded to 0.1 mm.
+test "a row that rounding has made crooked needs the same torque as a straight one" {
   var joint = plate(Load { ..central(0.0, 15_000.0), at_mm: [80.0, 0.0, 0.0] })
   joint.bolts = [
     Bolt { name: "A", x_mm: 0.0, y_mm: 0.0 },
@@ -74,7 +73,7 @@ test "a row that rounding has made crooked gets no torque from its crookedness" 
   joint.bolts[1] = Bolt { name: "B", x_mm: 43.0, y_mm: 13.2 }
   joint.bolts[2] = Bolt { name: "C", x_mm: 86.1, y_mm: 26.3 }
   joint.loads[0].at_mm = [76.5, 23.4, 0.0]
-  expect of(joint) == :unresisted(UnresistedLoad { load: "Service", how: :tips_about_row })
+  expect verdict_of(joint) is :given(Choice { lowest: 34_000, .. }, _)
 }
 
 test "a load far beyond any bolt is withheld like any other" {

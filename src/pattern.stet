@@ -15,8 +15,12 @@ pub data Share { tension: F64, shear: Point }
 // The ways that a load can turn a joint without any bolt resisting it.
 pub type Unresisted = tips_about_row | tips_about_bolt | spins_about_bolt
 
-// Drawings round their coordinates, so a point that's this near a line is taken to be on it.
+// Drawings round their coordinates, so a load that's this near a line is taken to be on it.
 const drawing_tolerance = 0.01
+
+// Rounding to whole millimetres moves a bolt by up to 0.71 mm. Bolts that stray from a line by no
+// more than this, as a root mean square, may really be on it, so their offsets give no leverage.
+const least_leverage = 0.75
 
 pub fn Point.minus(self, other: Point) -> Point { Point { x: @x - other.x, y: @y - other.y } }
 pub fn Point.dot(self, other: Point) -> F64 { @x * other.x + @y * other.y }
@@ -45,11 +49,8 @@ type Axis {
 }
 
 fn Axis.new(direction: Point, offsets: [Point]) -> Axis {
-  Axis {
-    direction,
-    spread: offsets.sum(offset => offset.dot(direction).powi(2)),
-    has_leverage: offsets.any(offset => offset.dot(direction).abs() > drawing_tolerance),
-  }
+  spread = offsets.sum(offset => offset.dot(direction).powi(2))
+  Axis { direction, spread, has_leverage: (spread / F64(offsets.size)).sqrt() > least_leverage }
 }
 
 pub type Pattern {
@@ -72,7 +73,7 @@ pub fn Pattern.new(positions: [Point]) -> Pattern {
   Pattern { centre, offsets, axes: [major, minor] }
 }
 
-// All of the bolts are within the drawing's tolerance of one line, as a single bolt is.
+// The bolts are within a drawing's rounding of one line, as a single bolt is.
 pub spec fn Pattern.is_row(self) -> Bool {
   @offsets.size == 1 or any axis in @axes { not axis.has_leverage }
 }

@@ -48,6 +48,14 @@ test "a load is in line only if it's within a hundredth of a millimetre" {
   expect pattern.share(pull_at(Vector { y: 0.011 })) fails
 }
 
+test "bolts have leverage once they stray from a line by more than rounding could make them" {
+  tip = resultant(Vector {}, Vector {}, Vector { x: 1520.0 })
+  narrow = pattern_of([(0.0, -0.74), (100.0, -0.74), (100.0, 0.74), (0.0, 0.74)])
+  expect narrow.share(tip) fails Unresisted.tips_about_row
+  wide = pattern_of([(0.0, -0.76), (100.0, -0.76), (100.0, 0.76), (0.0, 0.76)])
+  expect tensions(wide, tip) == ["-500", "-500", "500", "500"]
+}
+
 type Degrees = Int where 0 <= it < 180
 type RowSize = Int where 2 <= it <= 8
 type Places = Int where 0 <= it <= 3
