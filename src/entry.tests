@@ -76,6 +76,13 @@ test "a row that rounding has made crooked needs the same torque as a straight o
   expect verdict_of(joint) is :given(Choice { lowest: 34_000, .. }, _)
 }
 
+// The plates are 30 mm thick, and the nut has to travel 0.05 mm to clamp them hard enough.
+test "a nut that would jam on the shank gets no torque" {
+  var joint = plate(central(6000.0, 0.0))
+  joint.stack.bolt.shank_mm = each(30.0, 29.98)
+  expect verdict_of(joint) == :withheld(:no_safe_force)
+}
+
 test "a load far beyond any bolt is withheld like any other" {
   var joint = plate(Load { name: "Huge", force_n: [1e9, 1e9, 1e9], at_mm: [1e6, -1e6, 1e6] })
   joint.friction.faces.min = 0.01
