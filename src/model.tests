@@ -183,6 +183,12 @@ fn alone(edit rng: random.Rng) -> (List<(F64, F64)>, List<Push>) {
   )
 }
 
+// Some shanks leave the nut only just enough thread, or too little.
+fn shank(edit rng: random.Rng, plates: [Plate]) -> F64 {
+  if rng.chance(0.9) { return between(edit rng, 0, 5) }
+  F64(plates.sum(plate => plate.thickness)) - between(edit rng, 0, 16) / 64.0
+}
+
 // Makes up a plausible joint.
 pub fn sketch(seed: Int) -> Sketch {
   var rng = random.new(seed)
@@ -202,7 +208,7 @@ pub fn sketch(seed: Int) -> Sketch {
   Sketch {
     diameter,
     pitch: between(edit rng, 4, 7) / 4.0,
-    shank: between(edit rng, 0, 5),
+    shank: shank(edit rng, plates),
     outer: sometimes(edit rng, 2, 6).map(diameters => diameters * diameter),
     tool: tool(edit rng),
     layout,
@@ -399,6 +405,12 @@ fn Rig.tightening_margin(self, force: F64, thread: F64) -> F64 {
   allowed - force.hypot(@sketch.twist(force, thread))
 }
 
+// The nut travels as far as the bolt stretches and the layers squeeze, and stops at the shank.
+fn Rig.thread_margin(self, force: F64) -> F64 {
+  give = @built.bolt + @built.layers
+  (@sketch.grip() - force * give - @sketch.shank) / give
+}
+
 // How far one bolt is from each failure in service, in newtons.
 data Margins { slip: F64, opening: F64, stretch: F64, crushing: F64 }
 
@@ -420,7 +432,7 @@ fn Rig.in_service(self, force: F64, twist: F64, heat: Heated, portion: Portion) 
 // Returns the least margin against being too loose, and the least against being too tight.
 fn Rig.margins_at(self, force: F64, thread: F64) -> (F64, F64) {
   twist = @sketch.twist(force, thread)
-  var loose = F64.infinity(), tight = @tightening_margin(force, thread)
+  var loose = F64.infinity(), tight = min(@tightening_margin(force, thread), @thread_margin(force))
   for heat in @heats {
     for portion in @portions {
       margins = @in_service(force, twist, heat, portion)
@@ -478,6 +490,8 @@ pub fn Rig.failures(self, force: F64, thread: F64, celsius: Int) -> List<Text> {
   if @tightening_margin(force, thread) < 0.0 {
     failures.push("a bolt is overstretched while it's being tightened")
   }
+
+  if @thread_margin(force) < 0.0 { failures.push("the nut runs out of thread") }
 
   heat = @sketch.heated(celsius)
   seal = if @sketch.seal() > 0.0 { " its seal" } else { "" }

@@ -249,6 +249,7 @@ test "the model's joints reach every kind of wrench and layout, every failure an
     "overstretched while",
     "overstretched under",
     "crushed",
+    "out of thread",
   ]
   for phrase in phrases { expect reports.contains(phrase) }
   for phrase in ["No clamping force", "too widely", "none of them"] {
