@@ -32,7 +32,7 @@ illustration, and the program has none built in. The file has four lists, whose 
 | | `properties` | Rows of `{at_c, modulus_gpa, strength_mpa}`, up to the hottest that it gets. A bolt's strength is its yield strength, and a layer's is the pressure that crushes it. |
 | `fasteners` | `material`, `diameter_mm`, `pitch_mm` | A bolt with a 60° thread |
 | | `head_mm` | The diameter that bears under the head and the nut |
-| | `shank_mm`? | The length with no thread, 0 if left out |
+| | `shank_mm`? | The length from the head to the first full thread, 0 if left out |
 | `joints` | `wrench`, `fastener`, `hole_mm` | The same for all of the joint's bolts |
 | | `outer_mm`? | The diameter of material around each bolt. Give it for a boss, a near edge or close bolts. |
 | | `bolts` | Each `{name, x_mm, y_mm}`, on the joint's face |
@@ -61,7 +61,7 @@ It borrows from VDI 2230, but isn't a full check to that standard.
    pull reaches the bolt, and how much force is lost or gained by settling and temperature.
 3. The **least** safe force keeps the joint closed, and lets friction carry the shear at every bolt.
 4. The **greatest** keeps the bolt's tension and twist within its yield strength, during tightening
-   and in service, and crushes no layer.
+   and in service, crushes no layer, and doesn't run the nut into the shank.
 5. A setting passes if it stays between those when the wrench errs either way, at all four
    combinations of the lowest and highest friction in the thread and under the head.
 
@@ -85,8 +85,8 @@ a last layer half a bolt diameter thick, and check its thread separately.
   file. Each load has a force or a moment, and `slip_faces` is 1 or is less than the number of layers.
 - Every load is tried at every bolt.
 - The least force is the worst case of those, at the temperatures that are tried. The greatest is
-  the worst of tightening, and of the bolt and each layer under the hardest pull. Each limit carries
-  the failure of the case that sets it.
+  the worst of tightening, of the nut's travel, and of the bolt and each layer under the hardest
+  pull. Each limit carries the failure of the case that sets it.
 - In each case, the least force keeps the seal and carries the shear, and a newton less doesn't, to
   within 0.01 N. The formulas for the greatest force take a layer to its strength to within 0.01 N,
   and a bolt to within one part in a million, unless cooling has slackened it, which is only tested.
@@ -99,7 +99,7 @@ them true. These are only tested:
 - The size of each bolt's share, that the shares balance the load, whether bolts are in a row, and
   which loads a row or a single bolt can't resist.
 - The springs, settling, thermal growth, the strength and twist of a bolt, what a layer can bear,
-  and the force that a unit of torque makes.
+  how far the nut can travel, and the force that a unit of torque makes.
 - Which temperatures are tried, and that friction between its extremes passes too.
 - Decoding the file, looking up its fasteners and materials, and refusing its other mistakes.
 - The order being crosswise, the report's text, and the exit code.

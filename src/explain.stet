@@ -23,6 +23,7 @@ fn failure_text(joint: Joint, failure: Failure) -> Text {
       "the joint opens its seal {circumstances(joint, case)}"
     :opens(case) => "the joint opens {circumstances(joint, case)}"
     :yields_on_tightening => "a bolt is overstretched while it's being tightened"
+    :runs_out_of_thread => "the nut runs out of thread"
     :yields_in_service(case) =>
       "bolt {joint.bolts[case.bolt].name} is overstretched {conditions(joint, case)}"
     :crushes(layer, case) => {

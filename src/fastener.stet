@@ -13,7 +13,7 @@ pub data Fastener {
   diameter_mm: Diameter,
   pitch_mm: Pitch,
   head_mm: Diameter,       // the diameter of the face that bears under the head and the nut
-  shank_mm: Length = 0.0,  // the length that has no thread
+  shank_mm: Length = 0.0,  // the length up to the first full thread
 } where pitch_mm <= diameter_mm / 3.0, "has a pitch of more than a third of its diameter"
 
 pub Fastener is Json

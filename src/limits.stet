@@ -11,6 +11,7 @@ pub type Failure =
   | slips(Case)
   | opens(Case)
   | yields_on_tightening
+  | runs_out_of_thread
   | yields_in_service(Case)
   | crushes(layer: Size, Case)
 
@@ -195,6 +196,14 @@ fn tightening_limit(joint: Joint, twist: F64) -> Limit {
   ceiling_of(yield_force(capacity, twist), :yields_on_tightening)
 }
 
+// The nut travels as far as the bolt stretches and the layers squeeze. Once it jams on the shank,
+// more torque gives no more force.
+fn travel_limit(joint: Joint) -> Limit {
+  free_thread = joint.stack.grip() - joint.stack.bolt.shank_mm
+  compliance = joint.stack.springs(joint.temperatures.assembly).total()
+  ceiling_of(free_thread / compliance, :runs_out_of_thread)
+}
+
 fn State.stretch_limit(self, stack: Stack, pulled: Demand, twist: F64) -> Limit {
   capacity = stack.bolt_material.at(@celsius).strength * stack.bolt.stress_area()
   force = yield_force(capacity, twist_kept * twist, @kept, @added(pulled.tension))
@@ -237,25 +246,28 @@ fn State.service_limit(self, stack: Stack, pulled: Demand, twist: F64) -> Limit 
   worst
 }
 
-// Returns the greatest force that neither overstretches a bolt nor crushes a layer.
+// Returns the greatest force that doesn't overstretch a bolt, jam its nut or crush a layer.
 pub fn most(joint: Joint, states: [State], demands: [Demand], thread_friction: F64) -> Limit {
   spec bolt_twist = twist_of(joint, thread_friction)
   spec worst_pull = hardest_pull(demands)
 
-  // It's within the limit on tightening, and the limit in service at every temperature.
+  // It's within both limits on tightening, and the limit in service at every temperature.
   claim result.force <= tightening_limit(joint, bolt_twist).force
+  claim result.force <= travel_limit(joint).force
   claim every state in states {
     result.force <= state.service_limit(joint.stack, worst_pull, bolt_twist).force
   }
 
   // It's no lower than one of them, and that one is the failure that's named.
-  claim identical(result, tightening_limit(joint, bolt_twist)) or any state in states {
-    identical(result, state.service_limit(joint.stack, worst_pull, bolt_twist))
-  }
+  claim identical(result, tightening_limit(joint, bolt_twist))
+    or identical(result, travel_limit(joint))
+    or any state in states {
+      identical(result, state.service_limit(joint.stack, worst_pull, bolt_twist))
+    }
 
   twist = twist_of(joint, thread_friction)
   pulled = hardest_pull(demands)
-  var worst = tightening_limit(joint, twist)
+  var worst = lower(tightening_limit(joint, twist), travel_limit(joint))
   for state in states {
     worst = lower(worst, state.service_limit(joint.stack, pulled, twist))
   }
