@@ -1,3 +1,5 @@
+import ./entry
+
 const example: Str = embed "../examples/conveyor.json"
 
 // Returns the complaint about the example with one piece of it changed.
@@ -159,4 +161,35 @@ test "a null doesn't stand for a part of a load that's left out" {
   expect complaint("[0, 25, 200]", "null") == `"joints[2].loads[0].at_mm": is null`
   expect complaint("[0, 0, 4000]", "null") == `"joints[1].loads[0].force_n": is null`
   expect complaint("[20, 0, 0]", "null") == `"joints[1].loads[0].moment_nm": is null`
+}
+
+// Returns the most that's safe for a square of M10 bolts through two plates and a 40 MPa spacer.
+fn most_on_spacer(side: Int, spacing: Int, plate: Int, extra_fields: Str = "") -> F64 {
+  bolts = List.filled_by(side * side, index => Bolt {
+    name: "{index}",
+    x_mm: F64(index % side * spacing),
+    y_mm: F64(index / side * spacing),
+  })
+
+  joint = """
+    \{"name": "Grid", "wrench": "TW-100", "fastener": "M10 8.8", "hole_mm": 11, {extra_fields}
+    "bolts": {json.encode(bolts)}, "loads": [\{"name": "None", "force_n": [0, 0, 0]}],
+    "layers": [\{"material": "Steel", "thickness_mm": {plate}},
+      \{"material": "Spacer", "thickness_mm": 2}, \{"material": "Steel", "thickness_mm": {plate}}],
+    "friction": \{"thread": \{"min": 0.1, "max": 0.1}, "head": \{"min": 0.1, "max": 0.1},
+      "faces": \{"min": 0.2, "max": 0.2}},
+    "temperature_c": \{"assembly": 20, "min": 20, "max": 20}},
+    """
+  spacer = `{"name": "Spacer", "expansion_ppm_per_c": 20,`
+    + `"properties": [{"at_c": 20, "modulus_gpa": 3, "strength_mpa": 40}]},`
+  source = example
+    .replace(`"joints": [`, `"joints": [` + joint)
+    .replace(`"materials": [`, `"materials": [` + spacer)
+  :analysed(analysis, _) = entry.of(read(source)[0]) else panic("there's no load to resist")
+  analysis.corners[0].most.force
+}
+
+// A ring of 25 mm round a hole of 11 has 395.8 mm².
+test "bolts 25 mm apart don't each get a whole cone of a soft layer" {
+  expect most_on_spacer(3, 25, 30) == 15_833.0
 }
