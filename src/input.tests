@@ -193,3 +193,20 @@ fn most_on_spacer(side: Int, spacing: Int, plate: Int, extra_fields: Str = "") -
 test "bolts 25 mm apart don't each get a whole cone of a soft layer" {
   expect most_on_spacer(3, 25, 30) == 15_833.0
 }
+
+type Spacing = Int where 15 <= it <= 120
+type PlateThickness = Int where 7 <= it <= 60
+
+// The middle bolt of nine has a square of the spacer to itself, less its hole.
+test "no bolt may press harder than its own part of a layer can bear" (
+  spacing: Spacing,
+  plate: PlateThickness,
+) {
+  most = most_on_spacer(3, spacing, plate)
+  expect most <= 40.0 * (F64(spacing * spacing) - 95.0)
+
+  // Neighbours don't matter if their cones don't meet, or if the engineer has allowed for them.
+  if F64(spacing) > 14.6 + 1.155 * F64(plate) { expect most == most_on_spacer(1, spacing, plate) }
+  outer = `"outer_mm": 30,`
+  expect most_on_spacer(3, spacing, plate, outer) == most_on_spacer(1, spacing, plate, outer)
+}
