@@ -34,7 +34,7 @@ illustration, and the program has none built in. The file has four lists, whose 
 | | `head_mm` | The diameter that bears under the head and the nut |
 | | `shank_mm`? | The length from the head to the first full thread, 0 if left out |
 | `joints` | `wrench`, `fastener`, `hole_mm` | The same for all of the joint's bolts |
-| | `outer_mm`? | The diameter of material around each bolt. Give it for a boss, a near edge or close bolts. |
+| | `outer_mm`? | The diameter of material around each bolt. Give it for a boss, a near edge or close bolts. Without it the springs are whole cones, but a layer bears on a ring no wider than the two closest bolts are apart. |
 | | `bolts` | Each `{name, x_mm, y_mm}`, on the joint's face |
 | | `layers` | Each `{material, thickness_mm}`, from the head to the nut, with any washers |
 | | `friction` | `{min, max}` for each of `thread`, `head` and `faces` |

@@ -94,6 +94,18 @@ fn File.material(self, name: Str, temperatures: Temperatures) -> Material {
   material
 }
 
+// Returns the distance between the two closest bolts, which is infinite if there's only one.
+fn closest_spacing(bolts: [Bolt]) -> F64 {
+  var closest = F64.infinity()
+  for index, bolt in bolts {
+    for other in bolts[..index] {
+      closest = min(closest, other.position().distance(bolt.position()))
+    }
+  }
+
+  closest
+}
+
 fn File.stack(self, input: JointInput) -> Stack {
   bolt = @fasteners.first_where(each => each.name == input.fastener)
     else fail unlisted("fastener", input.fastener)
@@ -119,7 +131,8 @@ fn File.stack(self, input: JointInput) -> Stack {
   })
 
   bolt_material = @material(bolt.material, input.temperature_c)
-  stack = Stack { bolt, bolt_material, layers, hole, outer }
+  room = input.outer_mm else closest_spacing(input.bolts)
+  stack = Stack { bolt, bolt_material, layers, hole, outer, room }
   if bolt.shank_mm > stack.grip() {
     fail Invalid { message: "the bolt's shank is longer than the layers, so it can't clamp them" }
   }

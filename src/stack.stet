@@ -13,6 +13,7 @@ pub data Stack {
   layers: List<Layer>,  // from the head to the nut
   hole: Diameter,
   outer: F64,  // the diameter of the material around the bolt, which may be infinite
+  room: F64 = F64.infinity(),  // the diameter that the bolt can bear on without its neighbours
 } where layers.size > 0 and hole < bolt.head_mm <= outer
 
 // How far a newton stretches the bolt and squeezes the layers, in millimetres.
@@ -81,5 +82,5 @@ pub fn Stack.thermal_stretch(self, degrees: F64) -> F64 {
 pub fn Stack.bearing_area(self, index: Size) -> F64 {
   above = @layers[..index].sum(layer => layer.thickness)
   below = @layers[index + 1..].sum(layer => layer.thickness)
-  @ring_area(@cone(min(above, below)))
+  @ring_area(min(@cone(min(above, below)), @room))
 }
