@@ -163,6 +163,12 @@ test "a null doesn't stand for a part of a load that's left out" {
   expect complaint("[20, 0, 0]", "null") == `"joints[1].loads[0].moment_nm": is null`
 }
 
+test "a null doesn't stand for the settling or the outer diameter" {
+  expect complaint(`"settling_um": 10`, `"settling_um": null`)
+    == `"joints[1].assumptions.settling_um": is null`
+  expect complaint(`"outer_mm": 18`, `"outer_mm": null`) == `"joints[1].outer_mm": is null`
+}
+
 // Returns the most that's safe for a square of M10 bolts through two plates and a 40 MPa spacer.
 fn most_on_spacer(side: Int, spacing: Int, plate: Int, extra_fields: Str = "") -> F64 {
   bolts = List.filled_by(side * side, index => Bolt {
