@@ -169,6 +169,30 @@ test "a null doesn't stand for the settling or the outer diameter" {
   expect complaint(`"outer_mm": 18`, `"outer_mm": null`) == `"joints[1].outer_mm": is null`
 }
 
+// Returns what follows the JSON value that `text` starts with. Its strings have no punctuation.
+fn after_value(text: Str) -> Str {
+  var depth = 0
+  for at, byte in text.bytes {
+    if depth == 0 and byte is ',' | '}' { return text[at..] }
+    if byte is '[' | '{' { depth += 1 }
+    if byte is ']' | '}' { depth -= 1 }
+  }
+
+  panic("a field is inside an object")
+}
+
+test "no field of the file can be null" {
+  assumed = `"load_factor": 1, "yield_use": 1, "load_introduction": 1, "slip_faces": 1, "seal_n"`
+  full = example.replace(`"seal_n"`, assumed).replace(`"scale"`, `"presets": [3], "scale"`)
+  expect read(full) succeeds
+  for at, byte in full.bytes {
+    if byte == ':' {
+      nulled = full[..at] + ": null" + after_value(full[at..])
+      expect read(nulled) fails Invalid { message } and message.ends_with(": is null")
+    }
+  }
+}
+
 // Returns the most that's safe for a square of M10 bolts through two plates and a 40 MPa spacer.
 fn most_on_spacer(side: Int, spacing: Int, plate: Int, extra_fields: Str = "") -> F64 {
   bolts = List.filled_by(side * side, index => Bolt {
