@@ -37,6 +37,6 @@
 - The order starts with the bolts nearest the centre and works outward in opposite pairs. Every
   round uses the same order.
 - One mistake in the file refuses all of it, and no report is printed. Mistakes include an unknown
-  field, a number outside its physical range, an empty list other than `presets`, a null in a load,
+  field, a number outside its physical range, an empty list other than `presets`, a null anywhere,
   bolt heads that overlap, a comma in a bolt's name, and two names in a list that differ only in
   case, spacing or characters that don't show.

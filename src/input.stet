@@ -20,9 +20,6 @@ data LoadInput {
   moment_nm: [Component; 3]? = none,
 }
 
-// A null is likelier to be a value that got lost than one that was left out on purpose.
-LoadInput is Json { null_is_none = false }
-
 data JointInput {
   name: Text,
   wrench: Text,
@@ -45,6 +42,11 @@ data File {
 }
 
 File is Json
+
+// A null is likelier to be a value that got lost than one that was left out on purpose. So every
+// record of the file that has an optional field says this.
+LoadInput is Json { null_is_none = false }
+JointInput is Json { null_is_none = false }
 
 // The narrowest ring that a head can be said to bear on, as a difference of diameters.
 const least_overlap = 0.1

@@ -42,7 +42,7 @@ pub data Assumptions {
 pub Bolt is Json
 pub Friction is Json
 pub Temperatures is Json
-pub Assumptions is Json
+pub Assumptions is Json { null_is_none = false }
 
 pub data Joint {
   name: Text,

@@ -25,7 +25,7 @@ pub data Wrench {
   presets: List<Mark> = [],
 } where scale is not none or presets.size > 0, "needs a scale or presets"
 
-pub Wrench is Json
+pub Wrench is Json { null_is_none = false }
 
 pub spec fn Scale.has(self, torque: Int) -> Bool {
   @from.units <= torque <= @to.units and (torque - @from.units) % @step.units == 0
