@@ -38,6 +38,15 @@ test "each limit names its failure" {
   ]
 }
 
+test "a limit that's only safe at the lowest friction says so" {
+  var joint = plate(central(0.0, 0.0))
+  joint.stack.layers[1] = aluminium(15.0)
+  joint.friction.thread.max = 0.3
+  expect limits_of(joint)[1]
+    == "At most 26,057 N at a thread friction of 0.12, or layer 2 (uniform) is crushed at bolt A "
+      + `under "Service" at 20 °C.`
+}
+
 test "too much scatter says whether a better wrench would help" {
   expect conflict_of(plate(central(12_600.0, 0.0)))
     == "Friction and the wrench scatter the clamping force too widely. Tightening hard enough "
