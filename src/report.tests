@@ -119,12 +119,16 @@ fn check_limits(report: Str, rig: Rig) {
   expect -model_error < least - rig.least() < 1.0 + model_error
   check_failure(lower, rig, least - rounding, 0.0)
 
-  // Friction has no part in crushing, so then it isn't named.
   most = if upper.starts_with("However light") { 0.0 } else { numbers_in(upper)[0] }
   thread = if upper.contains("friction") { numbers_in(upper)[1] } else { rig.sketch.thread[0] }
   expect rig.sketch.thread.has(thread)
   expect -model_error < rig.most(thread) - most < 1.0 + model_error
   check_failure(upper, rig, most + rounding, thread)
+
+  // A limit that names no friction has to be safe at any.
+  if not upper.contains("friction") {
+    for other in rig.sketch.thread { expect most < rig.most(other) + model_error }
+  }
 
   // Of the two frictions, the one that's named is the one that allows less.
   if report.contains("No clamping force") {
