@@ -59,7 +59,7 @@ pub fn upper_limit(joint: Joint, analysis: Analysis) -> Text {
   corner = limiting_corner(joint, analysis)
   failure = failure_text(joint, corner.most.failure)
   if corner.most.force == 0.0 { return "However light the tightening, {failure}." }
-  if corner.most.failure is :crushes(_, _) {
+  if analysis.corners.all(other => other.most.force == corner.most.force) {
     return "At most {newtons(corner.most.force)}, or {failure}."
   }
 
