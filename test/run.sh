@@ -28,3 +28,8 @@ test ! -s out
 if [ -w /dev/full ]; then
   expect_exit 3 sh -c '"$PROGRAM" joints.json > /dev/full'
 fi
+
+# Descriptor 4 is a pipe whose reader has gone.
+mkfifo pipe
+exec 3<> pipe 4> pipe 3<&-
+expect_exit 3 sh -c '"$PROGRAM" joints.json >&4'
