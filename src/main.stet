@@ -30,7 +30,7 @@ fn main() -> u8 {
   source = read_source(options.file) catch e { return stop(2, "{e}") }
   joints = input.read(source) catch e { return stop(2, e.message) }
   items = joints.map(joint => Item { joint, entry: entry.of(joint) })
-  io.with_stdout(add => add(report.text(items))) catch e {
+  io.write_stdout(report.text(items)) catch e {
     return stop(3, "the output is incomplete: {e.text()}")
   }
 
