@@ -81,8 +81,9 @@ a last layer half a bolt diameter thick, and check its thread separately.
 - Each round has every bolt exactly once, and the last is at the chosen torque.
 
 **Proved of the steps that lead to it:**
-- A joint has the bolts, loads, friction, temperatures and assumptions that were decoded from the
-  file. Each load has a force or a moment, and `slip_faces` is 1 or is less than the number of layers.
+- A joint has the bolts, hole, `outer_mm`, layers, loads, friction, temperatures and assumptions
+  that were decoded from the file, and a fastener and materials of the names that it gave. Each
+  load has a force or a moment, and `slip_faces` is 1 or is less than the number of layers.
 - Every load is tried at every bolt.
 - The least force is the worst case of those, at the temperatures that are tried. The greatest is
   the worst of tightening, of the nut's travel, and of the bolt and each layer under the hardest
@@ -101,7 +102,7 @@ them true. These are only tested:
 - The springs, settling, thermal growth, the strength and twist of a bolt, what a layer can bear,
   how far the nut can travel, and the force that a unit of torque makes.
 - Which temperatures are tried, and that friction between its extremes passes too.
-- Decoding the file, looking up its fasteners and materials, and refusing its other mistakes.
+- Decoding the file, copying its fasteners' and materials' figures, and refusing its other mistakes.
 - The order being crosswise, the report's text, and the exit code.
 
 The tests use textbook formulas, and a separate model that goes forward from a torque to its

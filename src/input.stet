@@ -85,6 +85,8 @@ fn unlisted(kind: Str, name: Str) -> Invalid {
 }
 
 fn File.material(self, name: Str, temperatures: Temperatures) -> Material {
+  claim if succeeds { result.name == name }
+
   material = @materials.first_where(each => each.name == name) else fail unlisted("material", name)
   if material.hottest() < temperatures.hottest() {
     fail Invalid {
@@ -108,7 +110,21 @@ fn closest_spacing(bolts: [Bolt]) -> F64 {
   closest
 }
 
+spec fn JointInput.is_stacked_as(self, stack: Stack) -> Bool {
+  stack.bolt.name == @fastener
+    and stack.bolt_material.name == stack.bolt.material
+    and identical(stack.hole, @hole_mm)
+    and (if @outer_mm is some(outer) { identical(stack.outer, outer) })
+    and stack.layers.size == @layers.size
+    and every index, layer in @layers {
+      stack.layers[index].material.name == layer.material
+        and identical(stack.layers[index].thickness, layer.thickness_mm)
+    }
+}
+
 fn File.stack(self, input: JointInput) -> Stack {
+  claim if succeeds { input.is_stacked_as(result) }
+
   bolt = @fasteners.first_where(each => each.name == input.fastener)
     else fail unlisted("fastener", input.fastener)
   hole = input.hole_mm
@@ -207,7 +223,8 @@ fn File.joint(self, input: JointInput) -> Joint {
 
   // Nothing that the engineer wrote is dropped or replaced by a default.
   claim if succeeds {
-    identical(result.bolts, input.bolts)
+    input.is_stacked_as(result.stack)
+      and identical(result.bolts, input.bolts)
       and identical(result.friction, input.friction)
       and identical(result.temperatures, input.temperature_c)
       and identical(result.assumptions, input.assumptions)
