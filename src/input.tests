@@ -240,3 +240,20 @@ test "no bolt may press harder than its own part of a layer can bear" (
   outer = `"outer_mm": 30,`
   expect most_on_spacer(3, spacing, plate, outer) == most_on_spacer(1, spacing, plate, outer)
 }
+
+test "the closest two bolts are found wherever they're listed" {
+  (first, second) = (each(0..4), each(0..4))
+  var bolts =
+    List.filled_by(4, index => Bolt { name: "{index}", x_mm: 100.0 * F64(index), y_mm: 0.0 })
+  bolts[second] = Bolt { ..bolts[first], y_mm: if first == second { 0.0 } else { 20.0 } }
+  expect closest_spacing(bolts) == if first == second { 100.0 } else { 20.0 }
+}
+
+test "a joint can't get hotter than its bolts' properties go" {
+  last_row = `{"at_c": 200, "modulus_gpa": 191, "strength_mpa": 540}`
+  source =
+    example.replace(last_row, last_row.replace("200", "120")).replace(`"max": 60`, `"max": 121`)
+  expect read(source) fails Invalid {
+    message: `joint "Motor bracket": it reaches 121 °C, but the properties of "Class 8.8" stop at 120 °C`,
+  }
+}

@@ -10,6 +10,12 @@ test "a load acts at the bolts' centre unless it says where, and is multiplied b
     == ["0", "600", "600", "0"]
 }
 
+test "a force behind the joint's face tips it the other way" {
+  weight = Load { name: "Weight", force_n: [0.0, -1000.0, 0.0], at_mm: [50.0, 30.0, 60.0] }
+  expect tensions(plate(weight)) == ["0", "0", "600", "600"]
+  expect tensions(plate(Load { ..weight, at_mm: [50.0, 30.0, -60.0] })) == ["600", "600", "0", "0"]
+}
+
 test "a moment is in newton metres, and the bolts that it presses on get no credit" {
   expect tensions(plate(Load { name: "Tip", moment_nm: [60.0, 0.0, 0.0] }))
     == ["0", "0", "600", "600"]

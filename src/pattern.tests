@@ -48,6 +48,18 @@ test "a load is in line only if it's within a hundredth of a millimetre" {
   expect pattern.share(pull_at(Vector { y: 0.011 })) fails
 }
 
+// Moving each end of this row by 0.007 mm turns it by 0.00014 radians.
+test "a moment may be askew to a row only as far as rounding could turn it, whatever its spin" {
+  pattern = pattern_of([(0.0, 0.0), (100.0, 0.0)])
+  askew = Vector { y: 1e6, z: each(0.0, 1e8) }
+  expect pattern.share(Resultant {
+    force: Vector {},
+    moment: Vector { ..askew, x: 140.0 },
+  }) succeeds
+
+  expect pattern.share(Resultant { force: Vector {}, moment: Vector { ..askew, x: 143.0 } }) fails
+}
+
 test "bolts have leverage once they stray from a line by more than rounding could make them" {
   tip = resultant(Vector {}, Vector {}, Vector { x: 1520.0 })
   narrow = pattern_of([(0.0, -0.74), (100.0, -0.74), (100.0, 0.74), (0.0, 0.74)])
