@@ -8,9 +8,23 @@
 - **Which passing setting is the one?** SPEC.md doesn't say. It's the one nearest the middle of the
   passing range, and the higher of two that are equally near.
 - **Is a joint with one layer a mistake?** It may be a plate on T-nuts, or the mating part may have
-  been forgotten. It's accepted, with one slip face.
+  been forgotten. It's accepted, with one slip face. The example's Motor bracket gets 33 N·m with a
+  plate left out, and 32 with both.
 - **Should the file say which layers are washers?** It doesn't, so a `slip_faces` that counts a
-  washer's face can't be told from a true one, and is accepted.
+  washer's face can't be told from a true one, and is accepted. With a washer and two slip faces,
+  the Motor bracket is told that 20 N·m passes, where it needs 24.
+- **Should a material's rows have to reach down to the assembly temperature?** Its first row stands
+  for anything colder, which hides how much it softens as it warms. A plastic plate given only at
+  100 °C was said to need 2,759 N, and with its 20 °C row too, 4,471 N. Refusing that would also
+  refuse a joint that's assembled at 15 °C with data from 20 °C.
+- **How far beside a row of bolts may a load be?** It's about 0.01 mm, so a slanted row that's drawn
+  to 0.1 mm is often withheld. Allowing more would leave that part of the load to the faces.
+- **Should close bolts have to give `outer_mm`?** Without it, the springs are whole cones even where
+  those overlap. With it, the figure is trusted even if it's more than the bolts' spacing.
+- **Is the twist in service enough?** It's worked out for a fully plastic section, as in tightening.
+  An elastic one, which VDI 2230 may ask for, would allow about 2% less where service sets the limit.
+- **Should likely slips of the pen be refused?** A scatter of 0.04 that's meant as 4%, an expansion
+  of 0.000023 that's meant as 23 ppm, and a Latin and a Cyrillic "A" as two bolts are all accepted.
 
 ## Rules that must always hold
 1. Every torque that's printed is a setting that the joint's wrench has.

@@ -29,7 +29,7 @@ illustration, and the program has none built in. The file has four lists, whose 
 | | `scatter_percent` | How far the real torque may be from the setting, either way |
 | | `scale`?, `presets`? | Its settings: `{from, to, step}`, a list, or both |
 | `materials` | `expansion_ppm_per_c` | Thermal expansion |
-| | `properties` | Rows of `{at_c, modulus_gpa, strength_mpa}`, up to the hottest that it gets. A bolt's strength is its yield strength, and a layer's is the pressure that crushes it. |
+| | `properties` | Rows of `{at_c, modulus_gpa, strength_mpa}`, from the assembly's temperature up to the hottest that it gets. The first row stands for anything colder. A bolt's strength is its yield strength, and a layer's is the pressure that crushes it. |
 | `fasteners` | `material`, `diameter_mm`, `pitch_mm` | A bolt with a 60° thread |
 | | `head_mm` | The diameter that bears under the head and the nut |
 | | `shank_mm`? | The length from the head to the first full thread, 0 if left out |

@@ -155,7 +155,7 @@ pub fn least(joint: Joint, states: [State], demands: [Demand]) -> Limit {
 // Rounding leaves a trace of shear in a load that has none, and that shouldn't be called slip.
 const negligible_force = 1e-3
 
-// Half of the twist from tightening is taken to stay in the bolt, as in VDI 2230.
+// Half of the twist from tightening is taken to stay in the bolt. The half is VDI 2230's.
 const twist_kept = 0.5
 
 spec fn is_at_capacity(pull: F64, twist: F64, capacity: F64) -> Bool {
