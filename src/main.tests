@@ -55,3 +55,13 @@ test "a missing file, an empty input and --help" with scenarios {
     expect run_command("--help").stdout.contains("usage")
   })
 }
+
+const clamp_block: Str = embed "../test/cases/clamp_block.json"
+const clamp_block_report: Str = embed "../test/cases/clamp_block.txt"
+
+test "outer_mm doesn't let close bolts crush a soft layer" with scenarios {
+  with_tool(() => {
+    expect run_command("", input: clamp_block)
+      == CommandResult { exit_code: 0, stdout: clamp_block_report }
+  })
+}
