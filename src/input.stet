@@ -98,8 +98,17 @@ fn File.material(self, name: Str, temperatures: Temperatures) -> Material {
   material
 }
 
+// Rings of this diameter, one round each bolt, don't overlap.
+spec fn are_apart(bolts: [Bolt], diameter: F64) -> Bool {
+  every index, bolt in bolts {
+    every other in bolts[..index] { not (other.position().distance(bolt.position()) < diameter) }
+  }
+}
+
 // Returns the distance between the two closest bolts, which is infinite if there's only one.
 fn closest_spacing(bolts: [Bolt]) -> F64 {
+  claim are_apart(bolts, result)
+
   var closest = F64.infinity()
   for index, bolt in bolts {
     for other in bolts[..index] {
@@ -123,7 +132,9 @@ spec fn JointInput.is_stacked_as(self, stack: Stack) -> Bool {
 }
 
 fn File.stack(self, input: JointInput) -> Stack {
-  claim if succeeds { input.is_stacked_as(result) }
+  claim if succeeds {
+    input.is_stacked_as(result) and are_apart(input.bolts, result.room)
+  }
 
   bolt = @fasteners.first_where(each => each.name == input.fastener)
     else fail unlisted("fastener", input.fastener)
@@ -231,6 +242,9 @@ fn File.joint(self, input: JointInput) -> Joint {
       and result.loads.size == input.loads.size
       and every index, load in input.loads { load.is_read_as(result.loads[index]) }
   }
+
+  // No two bolts bear on the same part of a layer.
+  claim if succeeds { are_apart(input.bolts, result.stack.room) }
 
   // No joint is credited with friction at a face that it doesn't have.
   claim if succeeds {

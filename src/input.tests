@@ -231,14 +231,22 @@ type PlateThickness = Int where 7 <= it <= 60
 test "no bolt may press harder than its own part of a layer can bear" (
   spacing: Spacing,
   plate: PlateThickness,
+  outer: Spacing,
 ) {
+  field = "\"outer_mm\": {outer},"
   most = most_on_spacer(3, spacing, plate)
+  most_near_edge = most_on_spacer(3, spacing, plate, field)
   expect most <= 40.0 * (F64(spacing * spacing) - 95.0)
 
-  // Neighbours don't matter if their cones don't meet, or if the engineer has allowed for them.
+  // Saying that an edge is near never earns a bolt more, and it has nothing beyond that edge.
+  expect most_near_edge <= most
+  expect most_near_edge <= 40.0 * (0.7854 * F64(outer * outer) - 95.0)
+
+  // Neighbours don't matter if their cones don't meet, or if the material ends before they do.
   if F64(spacing) > 14.6 + 1.155 * F64(plate) { expect most == most_on_spacer(1, spacing, plate) }
-  outer = `"outer_mm": 30,`
-  expect most_on_spacer(3, spacing, plate, outer) == most_on_spacer(1, spacing, plate, outer)
+  if outer <= spacing {
+    expect most_near_edge == most_on_spacer(1, spacing, plate, field)
+  }
 }
 
 test "the closest two bolts are found wherever they're listed" {

@@ -4,7 +4,9 @@ import json { Json }
 import math { pi }
 import random
 
-pub data Plate { is_aluminium: Bool, thickness: Int }
+pub type Stuff = fe | al | soft
+
+pub data Plate { stuff: Stuff, thickness: Int }
 
 // A load, as the file has it.
 pub data Push { name: Text, force_n: [F64; 3]?, at_mm: [F64; 3]?, moment_nm: [F64; 3]? }
@@ -189,6 +191,15 @@ fn shank(edit rng: random.Rng, plates: [Plate]) -> F64 {
   F64(plates.sum(plate => plate.thickness)) - between(edit rng, 0, 16) / 64.0
 }
 
+// A soft layer is only ever between two others, since the head would sink into it.
+fn stacked(edit rng: random.Rng) -> List<Plate> {
+  count = 1 + rng.below(4)
+  List.filled_by(count, index => {
+    kinds = if 0 < index < count - 1 { 4 } else { 3 }
+    Plate { stuff: [Stuff.al, :fe, :fe, :soft][rng.below(kinds)], thickness: 5 + rng.below(20) }
+  })
+}
+
 // Makes up a plausible joint.
 pub fn sketch(seed: Int) -> Sketch {
   var rng = random.new(seed)
@@ -200,11 +211,7 @@ pub fn sketch(seed: Int) -> Sketch {
     :single => alone(edit rng)
   }
 
-  plates = List.filled_by(1 + rng.below(4), _ => Plate {
-    is_aluminium: rng.below(3) == 0,
-    thickness: 5 + rng.below(20),
-  })
-
+  plates = stacked(edit rng)
   Sketch {
     diameter,
     pitch: between(edit rng, 4, 7) / 4.0,
@@ -230,10 +237,6 @@ pub fn sketch(seed: Int) -> Sketch {
   }
 }
 
-fn Plate.material(self) -> Str {
-  if @is_aluminium { "al" } else { "fe" }
-}
-
 fn material_json(name: Str, expansion: F64, cold: (Int, Int), hot: (Int, Int)) -> Text {
   """
     \{"name": "{name}", "expansion_ppm_per_c": {expansion}, "properties": [
@@ -249,14 +252,15 @@ pub fn Sketch.json(self) -> Text {
   })
 
   layers = @plates.map(
-    plate => "\{\"material\": \"{plate.material()}\", \"thickness_mm\": {plate.thickness}}"
+    plate => "\{\"material\": \"{plate.stuff.name}\", \"thickness_mm\": {plate.thickness}}"
   )
   outer = if @outer is some(diameter) { "\"outer_mm\": {diameter}," } else { "" }
   """
     \{"wrenches": [{json.encode(@tool)}],
     "materials": [{material_json("bolt", 11.0, (210, 660), (190, 540))},
       {material_json("fe", 12.0, (200, 900), (180, 800))},
-      {material_json("al", 23.0, (70, 450), (60, 350))}],
+      {material_json("al", 23.0, (70, 450), (60, 350))},
+      {material_json("soft", 15.0, (20, 25), (18, 20))}],
     "fasteners": [\{"name": "F", "material": "bolt", "diameter_mm": {@diameter},
       "pitch_mm": {@pitch}, "head_mm": {@diameter * 1.5}, "shank_mm": {@shank}}],
     "joints": [\{"name": "J", "wrench": "W", "fastener": "F", "hole_mm": {@diameter + 1.0},
@@ -282,6 +286,18 @@ fn Sketch.area_at(self, depth: F64) -> F64 {
   disc(min(cone, @outer else cone)) - disc(@diameter + 1.0)
 }
 
+// A layer bears on a ring no wider than any two bolts are apart. Its spring takes no notice.
+fn Sketch.bearing_at(self, depth: F64) -> F64 {
+  var area = @area_at(depth)
+  for index, (x, y) in @bolts {
+    for other in @bolts[index + 1..] {
+      area = min(area, disc((x - other.0).hypot(y - other.1)) - disc(@diameter + 1.0))
+    }
+  }
+
+  area
+}
+
 // The joint at one temperature. Its layers are added up in slices of 0.05 mm.
 pub data Heated {
   celsius: Int,
@@ -296,10 +312,10 @@ pub data Heated {
 fn Sketch.heated(self, celsius: Int) -> Heated {
   var layers = 0.0, growth = 0.0, crushing = List<F64>(), top = 0.0
   for plate in @plates {
-    (modulus, strength, expansion) = if plate.is_aluminium {
-      (at_heat(70e3, 60e3, celsius), at_heat(450.0, 350.0, celsius), 23e-6)
-    } else {
-      (at_heat(200e3, 180e3, celsius), at_heat(900.0, 800.0, celsius), 12e-6)
+    (modulus, strength, expansion) = match plate.stuff {
+      :fe => (at_heat(200e3, 180e3, celsius), at_heat(900.0, 800.0, celsius), 12e-6)
+      :al => (at_heat(70e3, 60e3, celsius), at_heat(450.0, 350.0, celsius), 23e-6)
+      :soft => (at_heat(20e3, 18e3, celsius), at_heat(25.0, 20.0, celsius), 15e-6)
     }
 
     for slice in 0..plate.thickness * 20 {
@@ -307,7 +323,7 @@ fn Sketch.heated(self, celsius: Int) -> Heated {
     }
 
     bottom = top + F64(plate.thickness)
-    crushing.push(strength * min(@area_at(top), @area_at(bottom)))
+    crushing.push(strength * min(@bearing_at(top), @bearing_at(bottom)))
     growth += (expansion - 11e-6) * F64(plate.thickness * (celsius - @celsius[0]))
     top = bottom
   }
@@ -495,7 +511,7 @@ pub fn Rig.failures(self, force: F64, thread: F64, celsius: Int) -> List<Text> {
 
   heat = @sketch.heated(celsius)
   seal = if @sketch.seal() > 0.0 { " its seal" } else { "" }
-  layer = "layer {heat.softest + 1} ({@sketch.plates[heat.softest].material()})"
+  layer = "layer {heat.softest + 1} ({@sketch.plates[heat.softest].stuff.name})"
   for portion in @portions {
     margins = @in_service(force, @sketch.twist(force, thread), heat, portion)
     bolt = "bolt B{portion.bolt}"

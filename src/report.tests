@@ -253,6 +253,7 @@ test "the model's joints reach every kind of wrench and layout, every failure an
     "overstretched while",
     "overstretched under",
     "crushed",
+    "(soft) is crushed",
     "out of thread",
   ]
   for phrase in phrases { expect reports.contains(phrase) }

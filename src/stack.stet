@@ -78,9 +78,14 @@ pub fn Stack.thermal_stretch(self, degrees: F64) -> F64 {
   layers - @bolt_material.growth(@grip(), degrees)
 }
 
-// Returns the least area that carries the bolt's force through a layer.
-pub fn Stack.bearing_area(self, index: Size) -> F64 {
+// Returns the diameter of the narrowest ring that carries the bolt's force through a layer.
+fn Stack.bearing_diameter(self, index: Size) -> F64 {
+  // It reaches neither past the material's edge nor into a neighbour's ring.
+  claim not (result > @outer) and not (result > @room)
+
   above = @layers[..index].sum(layer => layer.thickness)
   below = @layers[index + 1..].sum(layer => layer.thickness)
-  @ring_area(min(@cone(min(above, below)), @room))
+  min(@cone(min(above, below)), @room)
 }
+
+pub fn Stack.bearing_area(self, index: Size) -> F64 { @ring_area(@bearing_diameter(index)) }
