@@ -19,8 +19,6 @@
   refuse a joint that's assembled at 15 °C with data from 20 °C.
 - **How far beside a row of bolts may a load be?** It's about 0.01 mm, so a slanted row that's drawn
   to 0.1 mm is often withheld. Allowing more would leave that part of the load to the faces.
-- **Should close bolts have to give `outer_mm`?** Without it, the springs are whole cones even where
-  those overlap. With it, the figure is trusted even if it's more than the bolts' spacing.
 - **Is the twist in service enough?** It's worked out for a fully plastic section, as in tightening.
   An elastic one, which VDI 2230 may ask for, would allow about 2% less where service sets the limit.
 - **Should likely slips of the pen be refused?** A scatter of 0.04 that's meant as 4%, an expansion
@@ -34,6 +32,7 @@
 4. Each tightening round names every bolt exactly once.
 5. No part of a load goes missing: the bolts' shares balance it, or the entry is withheld.
 6. A mistake in the file is refused, and never turns into a torque.
+7. No bolt is allowed more force than its own part of a layer can bear, whatever `outer_mm` says.
 
 ## Other rules
 - A joint whose bolts are all in a row is withheld if a load tips it about that row, and a single

@@ -34,7 +34,7 @@ illustration, and the program has none built in. The file has four lists, whose 
 | | `head_mm` | The diameter that bears under the head and the nut |
 | | `shank_mm`? | The length from the head to the first full thread, 0 if left out |
 | `joints` | `wrench`, `fastener`, `hole_mm` | The same for all of the joint's bolts |
-| | `outer_mm`? | The diameter of material around each bolt. Give it for a boss, a near edge or close bolts. Without it the springs are whole cones, but a layer bears on a ring no wider than the two closest bolts are apart. |
+| | `outer_mm`? | The diameter of material around each bolt. Give it for a boss, a near edge or close bolts. Without it the springs are whole cones. A layer bears on a ring no wider than this, and no wider than the two closest bolts are apart, even if there are only two. |
 | | `bolts` | Each `{name, x_mm, y_mm}`, on the joint's face |
 | | `layers` | Each `{material, thickness_mm}`, from the head to the nut, with any washers |
 | | `friction` | `{min, max}` for each of `thread`, `head` and `faces` |
@@ -84,6 +84,7 @@ a last layer half a bolt diameter thick, and check its thread separately.
 - A joint has the bolts, hole, `outer_mm`, layers, loads, friction, temperatures and assumptions
   that were decoded from the file, and a fastener and materials of the names that it gave. Each
   load has a force or a moment, and `slip_faces` is 1 or is less than the number of layers.
+- The diameter that a layer bears on is no more than `outer_mm`, or than any two bolts are apart.
 - Every load is tried at every bolt.
 - The least force is the worst case of those, at the temperatures that are tried. The greatest is
   the worst of tightening, of the nut's travel, and of the bolt and each layer under the hardest
@@ -99,8 +100,8 @@ mechanics as given, so a slip there could make every limit wrong, or withhold ev
 them true. These are only tested:
 - The size of each bolt's share, that the shares balance the load, whether bolts are in a row, and
   which loads a row or a single bolt can't resist.
-- The springs, settling, thermal growth, the strength and twist of a bolt, what a layer can bear,
-  how far the nut can travel, and the force that a unit of torque makes.
+- The springs, settling, thermal growth, the strength and twist of a bolt, what a layer can bear on
+  its ring, how far the nut can travel, and the force that a unit of torque makes.
 - Which temperatures are tried, and that friction between its extremes passes too.
 - Decoding the file, copying its fasteners' and materials' figures, and refusing its other mistakes.
 - The order being crosswise, the report's text, and the exit code.

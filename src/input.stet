@@ -160,7 +160,7 @@ fn File.stack(self, input: JointInput) -> Stack {
   })
 
   bolt_material = @material(bolt.material, input.temperature_c)
-  room = input.outer_mm else closest_spacing(input.bolts)
+  room = closest_spacing(input.bolts)
   stack = Stack { bolt, bolt_material, layers, hole, outer, room }
   if bolt.shank_mm > stack.grip() {
     fail Invalid { message: "the bolt's shank is longer than the layers, so it can't clamp them" }
