@@ -65,3 +65,42 @@ test "outer_mm doesn't let close bolts crush a soft layer" with scenarios {
       == CommandResult { exit_code: 0, stdout: clamp_block_report }
   })
 }
+
+const pump_cover: Str = embed "../test/cases/pump_cover.json"
+const cold_pump_report: Str = embed "../test/cases/pump_cover_cold.txt"
+const hot_pump_report: Str = embed "../test/cases/pump_cover_hot.txt"
+
+const nylon_at_20 = `{"at_c": 20, "modulus_gpa": 9, "strength_mpa": 160},`
+const nylon_at_25 = `{"at_c": 25, "modulus_gpa": 9, "strength_mpa": 160},`
+const nylon_at_60 = `{"at_c": 60, "modulus_gpa": 5, "strength_mpa": 110},`
+
+// Runs the pump cover with another row before its nylon's 100 °C one, and other temperatures.
+fn run_with_nylon(row: Str, assembly: Int, coldest: Int) -> CommandResult {
+  temperatures = "\"assembly\": {assembly}, \"min\": {coldest}"
+  source = pump_cover.replace(nylon_at_20, row).replace(`"assembly": 20, "min": 10`, temperatures)
+  run_command("", input: source)
+}
+
+fn refusal(message: Str) -> CommandResult {
+  CommandResult { exit_code: 2, stderr: "torque: {message}\n" }
+}
+
+test "a material with only hot data is refused in a joint that gets colder" with scenarios {
+  with_tool(() => {
+    expect run_with_nylon("", assembly: 20, coldest: 10) == refusal(
+      `joint "Pump cover": it gets as cold as 10 °C, but the properties of "Nylon" start at 100 °C`
+    )
+    expect run_with_nylon(nylon_at_60, assembly: 60, coldest: 20) == refusal(
+      `joint "Pump cover": it gets as cold as 20 °C, but the properties of "Nylon" start at 60 °C`
+    )
+  })
+}
+
+test "a row at 25 °C stands for the cold, and a joint that's always hot needs none" with scenarios {
+  with_tool(() => {
+    expect run_with_nylon(nylon_at_25, assembly: 15, coldest: 10)
+      == CommandResult { exit_code: 0, stdout: cold_pump_report }
+    expect run_with_nylon(nylon_at_60, assembly: 60, coldest: 60)
+      == CommandResult { exit_code: 0, stdout: hot_pump_report }
+  })
+}
