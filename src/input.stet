@@ -84,8 +84,14 @@ fn unlisted(kind: Str, name: Str) -> Invalid {
   Invalid { message: "no {kind} is named {json.quote(name)}" }
 }
 
+// No row that's above 25 °C would have to stand for anything colder.
+spec fn has_cold_data(material: Material, temperatures: Temperatures) -> Bool {
+  first = material.properties[0].at_c
+  first <= 25.0 or (first <= temperatures.assembly and first <= temperatures.min)
+}
+
 fn File.material(self, name: Str, temperatures: Temperatures) -> Material {
-  claim if succeeds { result.name == name }
+  claim if succeeds { result.name == name and has_cold_data(result, temperatures) }
 
   material = @materials.first_where(each => each.name == name) else fail unlisted("material", name)
   if material.hottest() < temperatures.hottest() {
@@ -245,6 +251,12 @@ fn File.joint(self, input: JointInput) -> Joint {
 
   // No two bolts bear on the same part of a layer.
   claim if succeeds { are_apart(input.bolts, result.stack.room) }
+
+  // Neither the bolt nor a layer is taken to be the same when cold as it is when hot.
+  claim if succeeds {
+    has_cold_data(result.stack.bolt_material, result.temperatures)
+      and every layer in result.stack.layers { has_cold_data(layer.material, result.temperatures) }
+  }
 
   // No joint is credited with friction at a face that it doesn't have.
   claim if succeeds {

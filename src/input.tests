@@ -265,3 +265,44 @@ test "a joint can't get hotter than its bolts' properties go" {
     message: `joint "Motor bracket": it reaches 121 °C, but the properties of "Class 8.8" stop at 120 °C`,
   }
 }
+
+// Half degrees from 23 to 28 °C, so that ties are common, and so are both sides of 25.
+type HalfDegrees = Int where 46 <= it <= 56
+
+test "a first row stands for something colder only if it's at 25 °C or below" (
+  first: HalfDegrees,
+  assembly: HalfDegrees,
+  coldest: HalfDegrees,
+) {
+  [first_c, assembly_c, min_c] =
+    [first, assembly, coldest].map(halves => F64(halves) / 2.0) else panic("there are three")
+  lowest = min(assembly_c, min_c)
+
+  // These are the cover's bolt, its outer layers and its inner one.
+  for index, name in ["Class 8.8", "Steel", "Aluminium"] {
+    var file = decode(example)
+    file.materials[index].properties[0].at_c = first_c
+    cover = JointInput {
+      ..file.joints[1],
+      temperature_c: Temperatures { assembly: assembly_c, min: min_c, max: 90.0 },
+    }
+
+    if first > 50 and (first > assembly or first > coldest) {
+      expect file.joint(cover) fails Invalid {
+        message: "it gets as cold as {lowest} °C, but the properties of \"{name}\" start at {first_c} °C",
+      }
+    } else {
+      expect entry.of(file.joint(cover)) is :analysed(_, :given(_, _))
+    }
+  }
+}
+
+test "a material that no joint uses may have only hot data, even if a fastener is made of it" {
+  material = `{"name": "Hot", "expansion_ppm_per_c": 13,`
+    + `"properties": [{"at_c": 600, "modulus_gpa": 160, "strength_mpa": 800}]},`
+  fastener = `{"name": "M4", "material": "Hot", "diameter_mm": 4, "pitch_mm": 0.7, "head_mm": 6},`
+  source = example
+    .replace(`"materials": [`, `"materials": [` + material)
+    .replace(`"fasteners": [`, `"fasteners": [` + fastener)
+  expect read(source).size == 3
+}

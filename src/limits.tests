@@ -88,7 +88,7 @@ test "a row is tried if it's between the assembly's temperature and those of ser
   (assembly, at_c) = each((-10.0, -5.5), (40.0, 30.5))
   var joint = plate(central(0.0, 0.0))
   joint.temperatures.assembly = assembly
-  joint.stack.bolt_material.properties.insert(0, Row {
+  joint.stack.bolt_material.properties.insert(1, Row {
     at_c,
     modulus_gpa: 205.0,
     strength_mpa: 640.0,

@@ -23,9 +23,19 @@ pub data Properties { modulus: F64, strength: F64 }
 // Nothing is guessed about a material above this temperature.
 pub fn Material.hottest(self) -> Celsius { @properties[@properties.size - 1].at_c }
 
-// Interpolates between rows. The first row also stands for anything colder.
+pub fn Material.first_row_c(self) -> Celsius { @properties[0].at_c }
+
+const room_temperature = 25.0
+
+// Data from room temperature or below stands for anything colder. Warmer data would hide how much
+// the material softens on its way there.
+pub fn Material.is_known_down_to(self, celsius: Celsius) -> Bool {
+  @first_row_c() <= celsius or @first_row_c() <= room_temperature
+}
+
+// Interpolates between rows. Below the first row, it gives that row.
 pub fn Material.at(self, celsius: Celsius) -> Properties {
-  require celsius <= @hottest()
+  require @is_known_down_to(celsius), celsius <= @hottest()
 
   index = @properties.find_where(row => row.at_c >= celsius) else panic("the last row is as hot")
   above = @properties[index]

@@ -7,7 +7,11 @@ import ./wrench { Scale, Wrench }
 
 // A material that's the same at every temperature up to 300 °C.
 pub fn uniform(modulus_gpa: F64, strength_mpa: F64, expansion_ppm_per_c: F64 = 11.5) -> Material {
-  properties: List<Row> = [Row { at_c: 300.0, modulus_gpa, strength_mpa }]
+  properties: List<Row> = [
+    Row { at_c: -273.15, modulus_gpa, strength_mpa },
+    Row { at_c: 300.0, modulus_gpa, strength_mpa },
+  ]
+
   Material { name: "uniform", expansion_ppm_per_c, properties }
 }
 
