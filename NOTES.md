@@ -13,10 +13,6 @@
 - **Should the file say which layers are washers?** It doesn't, so a `slip_faces` that counts a
   washer's face can't be told from a true one, and is accepted. With a washer and two slip faces,
   the Motor bracket is told that 20 N·m passes, where it needs 24.
-- **Should a material's rows have to reach down to the assembly temperature?** Its first row stands
-  for anything colder, which hides how much it softens as it warms. A plastic plate given only at
-  100 °C was said to need 2,759 N, and with its 20 °C row too, 4,471 N. Refusing that would also
-  refuse a joint that's assembled at 15 °C with data from 20 °C.
 - **How far beside a row of bolts may a load be?** It's about 0.01 mm, so a slanted row that's drawn
   to 0.1 mm is often withheld. Allowing more would leave that part of the load to the faces.
 - **Is the twist in service enough?** It's worked out for a fully plastic section, as in tightening.
@@ -33,6 +29,7 @@
 5. No part of a load goes missing: the bolts' shares balance it, or the entry is withheld.
 6. A mistake in the file is refused, and never turns into a torque.
 7. No bolt is allowed more force than its own part of a layer can bear, whatever `outer_mm` says.
+8. A material's first row stands for something colder only if that row is at 25 °C or below.
 
 ## Other rules
 - A joint whose bolts are all in a row is withheld if a load tips it about that row, and a single
@@ -44,8 +41,8 @@
 - Settling earns no credit against overstretch or crushing.
 - Every load is tried at every whole degree of the joint's range, at its ends, and at each row of
   its materials within it. The range is widened to take in the assembly temperature.
-- A material's properties are interpolated between rows, and its first row stands for anything
-  colder. A joint that gets hotter than the last row is refused.
+- A material's properties are interpolated between rows. A material that no joint uses needn't
+  cover any temperature.
 - Limits are rounded to whole newtons on the safe side.
 - The order starts with the bolts nearest the centre and works outward in opposite pairs. Every
   round uses the same order.

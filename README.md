@@ -29,7 +29,7 @@ illustration, and the program has none built in. The file has four lists, whose 
 | | `scatter_percent` | How far the real torque may be from the setting, either way |
 | | `scale`?, `presets`? | Its settings: `{from, to, step}`, a list, or both |
 | `materials` | `expansion_ppm_per_c` | Thermal expansion |
-| | `properties` | Rows of `{at_c, modulus_gpa, strength_mpa}`, from the assembly's temperature up to the hottest that it gets. The first row stands for anything colder. A bolt's strength is its yield strength, and a layer's is the pressure that crushes it. |
+| | `properties` | Rows of `{at_c, modulus_gpa, strength_mpa}`, from the coldest that a joint gets up to the hottest, assembly included. A first row at 25 °C or below stands for anything colder. The file is refused if a joint gets colder than a warmer first row of its bolt or a layer, or hotter than a last row. A bolt's strength is its yield strength, and a layer's is the pressure that crushes it. |
 | `fasteners` | `material`, `diameter_mm`, `pitch_mm` | A bolt with a 60° thread |
 | | `head_mm` | The diameter that bears under the head and the nut |
 | | `shank_mm`? | The length from the head to the first full thread, 0 if left out |
@@ -84,6 +84,8 @@ a last layer half a bolt diameter thick, and check its thread separately.
 - A joint has the bolts, hole, `outer_mm`, layers, loads, friction, temperatures and assumptions
   that were decoded from the file, and a fastener and materials of the names that it gave. Each
   load has a force or a moment, and `slip_faces` is 1 or is less than the number of layers.
+- The first row of the bolt's material, and of each layer's, is at 25 °C or below, or is no warmer
+  than the joint's `assembly` and `min`.
 - The diameter that a layer bears on is no more than `outer_mm`, or than any two bolts are apart.
 - Every load is tried at every bolt.
 - The least force is the worst case of those, at the temperatures that are tried. The greatest is
@@ -111,4 +113,5 @@ stresses. The model makes up joints with every unit, kind of wrench, kind of loa
 assumption. It judges the printed torques, rounds, limits, failures, forces, shares and kind of
 conflict. It follows the same method, so it can't show that the method suits a real joint.
 
-**Checked as the program runs:** each number in the file is within its range, and no limit is NaN.
+**Checked as the program runs:** each number in the file is within its range, no material is asked
+about a temperature that its rows don't stand for, and no limit is NaN.

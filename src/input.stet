@@ -101,6 +101,13 @@ fn File.material(self, name: Str, temperatures: Temperatures) -> Material {
     }
   }
 
+  if not material.is_known_down_to(temperatures.coldest()) {
+    fail Invalid {
+      message: "it gets as cold as {temperatures.coldest()} °C, but the properties of \"{name}\" "
+        + "start at {material.first_row_c()} °C",
+    }
+  }
+
   material
 }
 
