@@ -104,3 +104,37 @@ test "a row at 25 °C stands for the cold, and a joint that's always hot needs n
       == CommandResult { exit_code: 0, stdout: hot_pump_report }
   })
 }
+
+test "a fraction that's written for a percentage is refused" with scenarios {
+  with_tool(() => {
+    source = pump_cover.replace(`"scatter_percent": 6`, `"scatter_percent": 0.25`)
+    expect run_command("", input: source) == refusal(
+      `"wrenches[0].scatter_percent": is in percent, so 4% is 4, and must be 0 or at least 0.5`
+    )
+  })
+}
+
+test "a fraction that's written for parts per million is refused" with scenarios {
+  with_tool(() => {
+    source = pump_cover.replace(`"expansion_ppm_per_c": 30`, `"expansion_ppm_per_c": 3e-05`)
+    expect run_command("", input: source) == refusal(
+      `"materials[2].expansion_ppm_per_c": is in ppm per °C, so 0.000023 per °C is 23, and must `
+        + "be 0 or at least 0.01 from 0"
+    )
+  })
+}
+
+const withheld_pump_report: Str = embed "../test/cases/pump_cover_withheld.txt"
+
+test "a withheld entry doesn't ask for a wrench that's better than ±0.5%" with scenarios {
+  with_tool(() => {
+    source = pump_cover
+      .replace(`"scatter_percent": 6`, `"scatter_percent": 0.5`)
+      .replace(`"seal_n": 1500`, `"seal_n": 2810`)
+    expect run_command("", input: source) == CommandResult {
+      exit_code: 1,
+      stdout: withheld_pump_report,
+      stderr: "torque: 1 of 1 entry withheld\n",
+    }
+  })
+}
