@@ -1,3 +1,4 @@
+import json
 import ./joint { Load }
 import ./samples { aluminium, central, plate }
 import ./wrench { Mark }
@@ -74,4 +75,28 @@ test "a joint that no torque could save says so" {
   var joint = plate(Load { name: "Tip", moment_nm: [60.0, 0.0, 0.0] })
   joint.bolts.truncate(2)
   expect conflict_of(joint).starts_with(`"Tip" tips the joint about the line`)
+}
+
+// From a joint that a ±4% wrench only just misses, to one that a perfect wrench would miss too.
+type Shear = Int where 12_200 <= it <= 13_400
+
+// Each wrench is read as the file's would be, so one that the file can't list fails the test.
+fn is_too_scattered(joint: Joint, scatter: Str) -> Bool {
+  wrench = json.decode<Wrench>(
+    `{"name": "W", "unit": "nm", "presets": [1], "scatter_percent": ` + scatter + "}"
+  )
+  entry.of(Joint { ..joint, wrench }) is :analysed(_, :withheld(:too_scattered))
+}
+
+test "a better wrench is suggested just when one of ±0.5% would do, and it's no better than that" (
+  shear: Shear,
+) {
+  joint = plate(central(F64(shear), 0.0))
+  words = conflict_of(joint)
+  expect words.contains("No wrench is exact enough") == is_too_scattered(joint, "0.5")
+  if words.cut_text("a wrench good to ±").1 is some(rest) {
+    scatter = rest.trim_suffix("%.")
+    expect scatter.to_float() is some(percent) and percent >= 0.5
+    expect not is_too_scattered(joint, scatter)
+  }
 }

@@ -306,3 +306,58 @@ test "a material that no joint uses may have only hot data, even if a fastener i
     .replace(`"fasteners": [`, `"fasteners": [` + fastener)
   expect read(source).size == 3
 }
+
+// In hundredths of a percent. 50% is left out, since its fraction, 0.5, is a true scatter too.
+type TrueScatter = Int where 50 <= it < 5000
+
+test "any scatter is accepted in percent, and refused as a fraction" (hundredths: TrueScatter) {
+  (percent, fraction) = (F64(hundredths) / 100.0, F64(hundredths) / 10_000.0)
+  spare = `"wrenches": [{"name": "Spare", "unit": "nm", "presets": [1], "scatter_percent": `
+  expect complaint(`"wrenches": [`, spare + "{percent}},") == "accepted"
+  for written in ["{fraction}", "\"{fraction}\""] {
+    expect complaint(`"wrenches": [`, spare + "{written}},")
+      .starts_with(`"wrenches[0].scatter_percent": is in percent`)
+  }
+}
+
+// In hundredths of a ppm.
+type TrueExpansion = Int where -10_000 <= it <= 100_000
+
+test "any expansion is accepted in ppm, and refused as a fraction" (hundredths: TrueExpansion) {
+  ppm = F64(hundredths) / 100.0
+  spare = `"materials": [{"name": "Spare",`
+    + `"properties": [{"at_c": 20, "modulus_gpa": 1, "strength_mpa": 1}], "expansion_ppm_per_c": `
+  expect complaint(`"materials": [`, spare + "{ppm}},") == "accepted"
+  if hundredths != 0 {
+    expect complaint(`"materials": [`, spare + "{ppm / 1e6}},")
+      .starts_with(`"materials[0].expansion_ppm_per_c": is in ppm`)
+  }
+}
+
+test "a scatter is 0 or at least 0.5, and its other mistakes keep their own words" {
+  (scatter, words) = each(
+    ("0", "accepted"),
+    ("0.5", "accepted"),
+    ("50", "accepted"),
+    ("0.01", "is in percent"),
+    ("0.49", "is in percent"),
+    ("0.4999", "is in percent"),
+    ("2.5E-2", "is in percent"),
+    ("1e-30", "is in percent"),
+    ("0.501", "at most 2 digits"),
+    ("-0.25", "must be 0 to 50"),
+  )
+
+  expect complaint(`"scatter_percent": 4`, `"scatter_percent": ` + scatter).contains(words)
+}
+
+test "an expansion is 0 or at least 0.01 from it, with either sign" {
+  field = `"expansion_ppm_per_c": `
+  signed = field + each("", "-")
+  for size in ["0", "0.01"] { expect complaint(field + "23", signed + size) == "accepted" }
+  for size in ["0.009999", "1e-300"] {
+    expect complaint(field + "23", signed + size).contains("is in ppm")
+  }
+
+  expect complaint(field + "23", signed + "1001").ends_with("must be from -100 to 1000")
+}
