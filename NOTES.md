@@ -17,8 +17,7 @@
   to 0.1 mm is often withheld. Allowing more would leave that part of the load to the faces.
 - **Is the twist in service enough?** It's worked out for a fully plastic section, as in tightening.
   An elastic one, which VDI 2230 may ask for, would allow about 2% less where service sets the limit.
-- **Should likely slips of the pen be refused?** A scatter of 0.04 that's meant as 4%, an expansion
-  of 0.000023 that's meant as 23 ppm, and a Latin and a Cyrillic "A" as two bolts are all accepted.
+- **Should names that look alike be refused?** A Latin and a Cyrillic "A" are accepted as two bolts.
 
 ## Rules that must always hold
 1. Every torque that's printed is a setting that the joint's wrench has.
@@ -43,10 +42,13 @@
   its materials within it. The range is widened to take in the assembly temperature.
 - A material's properties are interpolated between rows. A material that no joint uses needn't
   cover any temperature.
+- A withheld entry suggests no wrench that's better than ±0.5%. If it would take one, the entry says
+  that no wrench is exact enough.
 - Limits are rounded to whole newtons on the safe side.
 - The order starts with the bolts nearest the centre and works outward in opposite pairs. Every
   round uses the same order.
 - One mistake in the file refuses all of it, and no report is printed. Mistakes include an unknown
   field, a number outside its physical range, an empty list other than `presets`, a null anywhere,
   bolt heads that overlap, a comma in a bolt's name, and two names in a list that differ only in
-  case, spacing or characters that don't show.
+  case, spacing or characters that don't show. Every wrench's and material's numbers are checked,
+  whether or not a joint uses it.

@@ -26,9 +26,9 @@ illustration, and the program has none built in. The file has four lists, whose 
 | List | Field | Meaning |
 |-|-|-|
 | `wrenches` | `unit` | `nm`, `lbf_ft` or `lbf_in`. Torques are printed in it. |
-| | `scatter_percent` | How far the real torque may be from the setting, either way |
+| | `scatter_percent` | How far the real torque may be from the setting, either way. Write 4 for 4%. One that's above 0 and below 0.5 is refused. |
 | | `scale`?, `presets`? | Its settings: `{from, to, step}`, a list, or both |
-| `materials` | `expansion_ppm_per_c` | Thermal expansion |
+| `materials` | `expansion_ppm_per_c` | Thermal expansion. Write 23 for 0.000023 per °C. One that isn't 0 and is nearer to 0 than 0.01 is refused. |
 | | `properties` | Rows of `{at_c, modulus_gpa, strength_mpa}`, from the coldest that a joint gets up to the hottest, assembly included. A first row at 25 °C or below stands for anything colder. The file is refused if a joint gets colder than a warmer first row of its bolt or a layer, or hotter than a last row. A bolt's strength is its yield strength, and a layer's is the pressure that crushes it. |
 | `fasteners` | `material`, `diameter_mm`, `pitch_mm` | A bolt with a 60° thread |
 | | `head_mm` | The diameter that bears under the head and the nut |

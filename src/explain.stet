@@ -4,7 +4,7 @@ import ./entry { Analysis, Conflict, Corner }
 import ./joint { Joint, UnresistedLoad }
 import ./limits { Case, Failure }
 import ./window { Extreme }
-import ./wrench { Percent, Wrench }
+import ./wrench { Percent, Wrench, least_scatter }
 
 pub fn newtons(force: F64) -> Text { "{force.to_fixed(0).with_commas()} N" }
 
@@ -66,10 +66,11 @@ pub fn upper_limit(joint: Joint, analysis: Analysis) -> Text {
   "At most {newtons(corner.most.force)} at a thread friction of {corner.thread}, or {failure}."
 }
 
-// Returns the greatest scatter that would leave some torque passing, in tenths of a percent.
+// Returns the greatest scatter that would leave some torque passing, in tenths of a percent. It
+// looks no lower than a real wrench goes.
 fn tolerable_scatter(wrench: Wrench, extremes: [Extreme]) -> Int? {
   var better = copy wrench
-  for tenths in reverse 0..=wrench.scatter_percent.units / 10 {
+  for tenths in reverse least_scatter.units / 10..=wrench.scatter_percent.units / 10 {
     better.scatter_percent = Percent.units(tenths * 10)
     passing = window.of(better, extremes)
     if passing.low <= passing.high { return tenths }

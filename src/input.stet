@@ -288,9 +288,26 @@ fn File.joint(self, input: JointInput) -> Joint {
   }
 }
 
+const number_chars = ascii_set("\"0123456789.eE+-")
+
+// Percent refuses every such fraction, but can't word them all: it would only say of 0.025 that it
+// has too many places.
+fn is_about_fraction(error: json.Error, source: [u8]) -> Bool {
+  error.path.ends_with(".scatter_percent")
+    and error.offset is some(at)
+    and source[at..source.skip(at, number_chars)].trim_chars("\"").to_float() is some(scatter)
+    and 0.0 < scatter < 0.5
+}
+
 // It's strict because a misspelled field would otherwise drop a load without a word.
 fn decode(source: [u8]) -> File {
   json.decode_strict<File>(source, accepts_non_finite: false) catch e {
+    if is_about_fraction(e, source) {
+      fail Invalid {
+        message: "\"{e.path}\": is in percent, so 4% is 4, and must be 0 or at least 0.5",
+      }
+    }
+
     fail Invalid { message: "{e}" }
   }
 }

@@ -4,7 +4,11 @@ import json { Json }
 pub type Celsius = F64 where -273.15 <= it <= 2000.0, "must be from -273.15 to 2000"
 pub type Modulus = F64 where 0.001 <= it <= 2000.0, "must be from 0.001 to 2000"
 pub type Strength = F64 where 0.1 <= it <= 10_000.0, "must be from 0.1 to 10000"
-pub type Expansion = F64 where -100.0 <= it <= 1000.0, "must be from -100 to 1000"
+
+pub type Expansion = F64
+  where -100.0 <= it <= 1000.0, "must be from -100 to 1000",
+    it == 0.0 or it.abs() >= 0.01,
+    "is in ppm per °C, so 0.000023 per °C is 23, and must be 0 or at least 0.01 from 0"
 
 // The strength of a bolt is its yield strength. That of a layer is the pressure that crushes it.
 pub data Row { at_c: Celsius, modulus_gpa: Modulus, strength_mpa: Strength }

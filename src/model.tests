@@ -115,7 +115,7 @@ fn tool(edit rng: random.Rng) -> Tool {
   kind = rng.below(3)
   Tool {
     unit,
-    scatter_percent: between(edit rng, 0, 44) / 4.0,
+    scatter_percent: if rng.chance(0.025) { 0.0 } else { between(edit rng, 2, 44) / 4.0 },
     scale: if kind == 0 { none } else { dial },
     presets: if kind == 1 { none } else { presets },
   }

@@ -6,7 +6,11 @@ import json { Json }
 pub type Torque = Int where 0 <= it <= 1_000_000_000_000_000_000
 
 pub type Mark = Decimal(3) where 0.001 <= it <= 1_000_000
-pub type Percent = Decimal(2) where 0 <= it <= 50
+
+// No wrench is better than ±0.5%, so less than that is a fraction that was meant as a percentage.
+pub type Percent = Decimal(2) where 0 <= it <= 50, it == 0 or it >= 0.5
+
+pub const least_scatter: Percent = 0.5
 
 pub table Unit | symbol: Str | newton_mm: F64 {
   nm           | "N·m"       | 1000.0
