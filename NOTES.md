@@ -1,23 +1,10 @@
 # Notes
 
 ## Open questions
-- **May an early round use a part torque?** Manuals often tighten to 30% and then 60%, but SPEC.md
-  says that a printed torque always passes, and those wouldn't. So the first round is "snug", with
-  no number, and the next uses the lowest setting that passes. For the same reason a withheld entry
-  is explained in forces and percentages, and names no torque.
-- **Which passing setting is the one?** SPEC.md doesn't say. It's the one nearest the middle of the
-  passing range, and the higher of two that are equally near.
-- **Is a joint with one layer a mistake?** It may be a plate on T-nuts, or the mating part may have
-  been forgotten. It's accepted, with one slip face. The example's Motor bracket gets 33 N·m with a
-  plate left out, and 32 with both.
-- **Should the file say which layers are washers?** It doesn't, so a `slip_faces` that counts a
-  washer's face can't be told from a true one, and is accepted. With a washer and two slip faces,
-  the Motor bracket is told that 20 N·m passes, where it needs 24.
-- **How far beside a row of bolts may a load be?** It's about 0.01 mm, so a slanted row that's drawn
-  to 0.1 mm is often withheld. Allowing more would leave that part of the load to the faces.
-- **Is the twist in service enough?** It's worked out for a fully plastic section, as in tightening.
-  An elastic one, which VDI 2230 may ask for, would allow about 2% less where service sets the limit.
-- **Should names that look alike be refused?** A Latin and a Cyrillic "A" are accepted as two bolts.
+- **Should other slips of unit be refused?** Rule 6 holds only for mistakes that can be told from a
+  true figure. test/cases/pump_cover.json passes from 6.5 to 9 N·m, yet it's told that 5.5 passes
+  with `settling_um` in millimetres (0.01 for 10), 5 with its force in kilonewtons (3 for 3000), and
+  9.5 with the nylon's expansion in mm/m (0.03 for 30) or a scatter of 0.5 that's meant as 50%.
 
 ## Rules that must always hold
 1. Every torque that's printed is a setting that the joint's wrench has.
@@ -33,8 +20,9 @@
 ## Other rules
 - A joint whose bolts are all in a row is withheld if a load tips it about that row, and a single
   bolt if a load tips or spins it. The file doesn't describe the faces that would carry that.
-  Bolts are in a row if they stray from a line by no more than 0.75 mm, as a root mean square. A
-  load has to be within about 0.01 mm of that line, so a slanted row may need three decimal places.
+  Bolts are in a row if they stray from a line by no more than 0.75 mm, as a root mean square.
+- A withheld entry is explained in forces and percentages, and names no torque. It suggests no
+  wrench that's better than ±0.5%: if it would take one, it says that no wrench is exact enough.
 - Within one load, a push offsets a tipping moment, since they act together. It can bring a bolt's
   tension down to zero and no further: it earns no credit against slip, a seal or another load.
 - Settling earns no credit against overstretch or crushing.
@@ -42,8 +30,6 @@
   its materials within it. The range is widened to take in the assembly temperature.
 - A material's properties are interpolated between rows. A material that no joint uses needn't
   cover any temperature.
-- A withheld entry suggests no wrench that's better than ±0.5%. If it would take one, the entry says
-  that no wrench is exact enough.
 - Limits are rounded to whole newtons on the safe side.
 - The order starts with the bolts nearest the centre and works outward in opposite pairs. Every
   round uses the same order.

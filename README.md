@@ -14,6 +14,10 @@ The report begins with this table. [examples/conveyor.txt](examples/conveyor.txt
     Gearbox cover  6 × M6 8.8   TW-25        6.5 N·m  5 N·m to 9.5 N·m
     Guard hinge    2 × M6 8.8   Preset kit  withheld  none
 
+The torque is the setting nearest the middle of the range that passes, and the higher of two that
+are as near. No round uses a part torque, which might not pass: the first is "snug", with no number,
+and the next uses the lowest setting that passes.
+
 With no file, it reads standard input. It exits with 0 if every joint has a torque, 1 if any is
 withheld, 2 if the file is refused, and 3 if the output couldn't be written.
 
@@ -51,6 +55,17 @@ illustration, and the program has none built in. The file has four lists, whose 
 | `seal_n` | 0 | The clamping force that each bolt has to keep |
 | `slip_faces` | 1 | How many faces have to slide for the joint to slip. It can't be more than the places where two layers meet, and a washer's face doesn't count. |
 
+Take care over these:
+- **A joint may have one layer,** with one slip face. So a forgotten second layer isn't noticed.
+- **Washers aren't marked.** It's for you to leave their faces out of `slip_faces`. Counting one
+  gives too low a torque.
+- **A load on a row of bolts** has to be within about 0.01 mm of the row's line, or the entry is
+  withheld because the load tips it. A slanted row may need three decimal places, and is best drawn
+  along an axis.
+- **Names that look alike in different alphabets are accepted,** such as a Latin and a Cyrillic "A".
+- **A figure in the wrong unit is believed** if it's within its field's range, as a force in
+  kilonewtons is.
+
 ## The method
 
 It borrows from VDI 2230, but isn't a full check to that standard.
@@ -61,7 +76,8 @@ It borrows from VDI 2230, but isn't a full check to that standard.
    pull reaches the bolt, and how much force is lost or gained by settling and temperature.
 3. The **least** safe force keeps the joint closed, and lets friction carry the shear at every bolt.
 4. The **greatest** keeps the bolt's tension and twist within its yield strength, during tightening
-   and in service, crushes no layer, and doesn't run the nut into the shank.
+   and in service, crushes no layer, and doesn't run the nut into the shank. The twist is that of a
+   fully plastic section, in service as in tightening.
 5. A setting passes if it stays between those when the wrench errs either way, at all four
    combinations of the lowest and highest friction in the thread and under the head.
 
@@ -86,7 +102,8 @@ a last layer half a bolt diameter thick, and check its thread separately.
   load has a force or a moment, and `slip_faces` is 1 or is less than the number of layers.
 - The first row of the bolt's material, and of each layer's, is at 25 °C or below, or is no warmer
   than the joint's `assembly` and `min`.
-- The diameter that a layer bears on is no more than `outer_mm`, or than any two bolts are apart.
+- The ring that a layer bears on is no wider than `outer_mm`, and no wider than any two bolts are
+  apart. Measuring that distance, and turning the ring into a force, are only tested.
 - Every load is tried at every bolt.
 - The least force is the worst case of those, at the temperatures that are tried. The greatest is
   the worst of tightening, of the nut's travel, and of the bolt and each layer under the hardest
@@ -102,8 +119,8 @@ mechanics as given, so a slip there could make every limit wrong, or withhold ev
 them true. These are only tested:
 - The size of each bolt's share, that the shares balance the load, whether bolts are in a row, and
   which loads a row or a single bolt can't resist.
-- The springs, settling, thermal growth, the strength and twist of a bolt, what a layer can bear on
-  its ring, how far the nut can travel, and the force that a unit of torque makes.
+- The springs, settling, thermal growth, the strength and twist of a bolt, what a layer can bear,
+  how far the nut can travel, and the force that a unit of torque makes.
 - Which temperatures are tried, and that friction between its extremes passes too.
 - Decoding the file, copying its fasteners' and materials' figures, and refusing its other mistakes.
 - The order being crosswise, the report's text, and the exit code.
