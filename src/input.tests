@@ -224,6 +224,15 @@ test "bolts 25 mm apart don't each get a whole cone of a soft layer" {
   expect most_on_spacer(3, 25, 30) == 15_833.0
 }
 
+const clamp_block: Str = embed "../test/cases/clamp_block.json"
+
+test "two bolts are enough to narrow a ring, and one has all of its outer_mm" {
+  (count, area) = each((2, "395.8"), (1, "1161.6"))
+  var file = decode(clamp_block)
+  file.joints[0].bolts.truncate(count)
+  expect file.joint(file.joints[0]).stack.bearing_area(1).to_fixed(1) == area
+}
+
 type Spacing = Int where 15 <= it <= 120
 type PlateThickness = Int where 7 <= it <= 60
 
