@@ -304,8 +304,7 @@ pub data Heated {
   bolt: F64,
   layers: F64,
   growth: F64,
-  softest: Int,  // the layer that's crushed first
-  crushing: F64,
+  crushing: List<F64>,  // for each layer
   yielding: F64,
 }
 
@@ -331,14 +330,12 @@ fn Sketch.heated(self, celsius: Int) -> Heated {
   root = disc(@diameter - 1.22687 * @pitch)
   lengths = (0.5 * @diameter + @shank + 0.4 * @diameter) / disc(@diameter)
     + (top - @shank + 0.5 * @diameter) / root
-  softest = crushing.find_min_by(force => force) else panic("there's a plate")
   Heated {
     celsius,
     bolt: lengths / at_heat(210e3, 190e3, celsius),
     layers,
     growth,
-    softest,
-    crushing: crushing[softest],
+    crushing,
     yielding: @yielding(celsius),
   }
 }
@@ -428,7 +425,7 @@ fn Rig.thread_margin(self, force: F64) -> F64 {
 }
 
 // How far one bolt is from each failure in service, in newtons.
-data Margins { slip: F64, opening: F64, stretch: F64, crushing: F64 }
+data Margins { slip: F64, opening: F64, stretch: F64, crushing: List<F64> }
 
 fn Rig.in_service(self, force: F64, twist: F64, heat: Heated, portion: Portion) -> Margins {
   give = heat.bolt + heat.layers
@@ -441,7 +438,7 @@ fn Rig.in_service(self, force: F64, twist: F64, heat: Heated, portion: Portion) 
     slip: on_faces - portion.shear / @sketch.faces / @sketch.slip_faces(),
     opening: on_faces - @sketch.seal(),
     stretch: heat.yielding - in_bolt.hypot(twist / 2.0),
-    crushing: heat.crushing - in_bolt,
+    crushing: heat.crushing.map(bearable => bearable - in_bolt),
   }
 }
 
@@ -453,7 +450,8 @@ fn Rig.margins_at(self, force: F64, thread: F64) -> (F64, F64) {
     for portion in @portions {
       margins = @in_service(force, twist, heat, portion)
       loose = min(loose, min(margins.slip, margins.opening))
-      tight = min(tight, min(margins.stretch, margins.crushing))
+      tight = min(tight, margins.stretch)
+      for margin in margins.crushing { tight = min(tight, margin) }
     }
   }
 
@@ -511,7 +509,6 @@ pub fn Rig.failures(self, force: F64, thread: F64, celsius: Int) -> List<Text> {
 
   heat = @sketch.heated(celsius)
   seal = if @sketch.seal() > 0.0 { " its seal" } else { "" }
-  layer = "layer {heat.softest + 1} ({@sketch.plates[heat.softest].stuff.name})"
   for portion in @portions {
     margins = @in_service(force, @sketch.twist(force, thread), heat, portion)
     bolt = "bolt B{portion.bolt}"
@@ -522,7 +519,10 @@ pub fn Rig.failures(self, force: F64, thread: F64, celsius: Int) -> List<Text> {
 
     if margins.opening < 0.0 { failures.push("the joint opens{seal} at {bolt} {when}") }
     if margins.stretch < 0.0 { failures.push("{bolt} is overstretched {when}") }
-    if margins.crushing < 0.0 { failures.push("{layer} is crushed at {bolt} {when}") }
+    for index, margin in margins.crushing {
+      layer = "layer {index + 1} ({@sketch.plates[index].stuff.name})"
+      if margin < 0.0 { failures.push("{layer} is crushed at {bolt} {when}") }
+    }
   }
 
   failures

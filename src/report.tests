@@ -228,6 +228,12 @@ test "the report agrees with the model, and no passing setting is left out" (see
   _ = check_against_model(model.sketch(seed))
 }
 
+test "a pull that crushes two layers however light the tightening names one of them" {
+  sketch = model.sketch(131_113)
+  expect report_for(sketch).contains("However light the tightening, layer 2 (soft) is crushed")
+  expect not check_against_model(sketch)
+}
+
 test "the model's joints reach every kind of wrench and layout, every failure and every conflict" {
   set_time_limit(120s)
   var reports = "", given = List<Sketch>()
