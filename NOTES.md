@@ -1,10 +1,7 @@
 # Notes
 
 ## Open questions
-- **Should other slips of unit be refused?** Rule 6 holds only for mistakes that can be told from a
-  true figure. test/cases/pump_cover.json passes from 6.5 to 9 N·m, yet it's told that 5.5 passes
-  with `settling_um` in millimetres (0.01 for 10), 5 with its force in kilonewtons (3 for 3000), and
-  9.5 with the nylon's expansion in mm/m (0.03 for 30) or a scatter of 0.5 that's meant as 50%.
+None.
 
 ## Rules that must always hold
 1. Every torque that's printed is a setting that the joint's wrench has.
@@ -12,19 +9,30 @@
    either extreme of friction and whichever way the wrench errs.
 3. If no setting passes, I get no torque for that joint, and I'm told why. If one does, I get one.
 4. Each tightening round names every bolt exactly once.
-5. No part of a load goes missing: the bolts' shares balance it, or the entry is withheld.
+5. No part of a load goes missing: the bolts' shares and any heel balance it, or the entry is
+   withheld.
 6. A mistake in the file is refused, and never turns into a torque.
 7. No bolt is allowed more force than its own part of a layer can bear, whatever `outer_mm` says.
 8. A material's first row stands for something colder only if that row is at 25 °C or below.
+9. A heel only pushes, and lies inside the face.
+10. Giving a face to a joint that has no heel never makes another setting pass.
 
 ## Other rules
-- A joint whose bolts are all in a row is withheld if a load tips it about that row, and a single
-  bolt if a load tips or spins it. The file doesn't describe the faces that would carry that.
-  Bolts are in a row if they stray from a line by no more than 0.75 mm, as a root mean square.
+- A load that tips a row of bolts about that row, or tips a single bolt, presses on a heel if the
+  joint has `face_mm`. Without it, the entry is withheld and asks for it. Bolts are in a row if they
+  stray from a line by no more than 0.75 mm, as a root mean square.
+- A single bolt is withheld if a load spins it. If that load tips it too, the entry speaks of
+  spinning with a face, and of tipping without one. It lists neither shares nor heels.
+- Bolts so close together that they're in a row both ways, such as two that are 1.5 mm apart or
+  less, tip as a single bolt does. A heel that was square to their row wouldn't balance the load.
+- Where loads or bolts would crush a layer equally, the one that's pulled hardest is named.
+- A face's corners are taken as written, to within 0.00000001 mm. So a corner on a slanted side that
+  was rounded inward is a dent. A refusal names every bolt whose head is outside the face.
 - A withheld entry is explained in forces and percentages, and names no torque. It suggests no
   wrench that's better than ±0.5%: if it would take one, it says that no wrench is exact enough.
-- Within one load, a push offsets a tipping moment, since they act together. It can bring a bolt's
-  tension down to zero and no further: it earns no credit against slip, a seal or another load.
+- Within one load, a push offsets a tipping moment and the tension from its heel, since they act
+  together. It can bring a bolt's tension down to zero and no further: it earns no credit against
+  slip, a seal or another load.
 - Settling earns no credit against overstretch or crushing.
 - Every load is tried at every whole degree of the joint's range, at its ends, and at each row of
   its materials within it. The range is widened to take in the assembly temperature.
