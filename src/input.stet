@@ -1,11 +1,13 @@
 // Reads the engineer's file, and refuses one that doesn't describe real joints.
 import json { Json }
 import unicode
+import ./face { Face }
 import ./fastener { Diameter, Fastener, Length }
 import ./joint {
   Assumptions, Bolt, Component, Coordinate, Friction, Joint, Load, SlipFaces, Temperatures,
 }
 import ./material { Material }
+import ./pattern { Point }
 import ./stack { Layer, Stack, Thickness }
 import ./wrench { Wrench }
 
@@ -20,6 +22,8 @@ data LoadInput {
   moment_nm: [Component; 3]? = none,
 }
 
+type Corners = List<[Coordinate; 2]> where 3 <= it.size <= 100, "must have from 3 to 100 corners"
+
 data JointInput {
   name: Text,
   wrench: Text,
@@ -27,6 +31,7 @@ data JointInput {
   hole_mm: Diameter,
   outer_mm: Length? = none,
   bolts: List<Bolt>,
+  face_mm: Corners? = none,
   layers: List<LayerInput>,
   friction: Friction,
   loads: List<LoadInput>,
@@ -132,6 +137,13 @@ fn closest_spacing(bolts: [Bolt]) -> F64 {
   closest
 }
 
+fn JointInput.face(self) -> Face? {
+  corners = try @face_mm
+  Face(corners.map(corner => Point { x: corner[0], y: corner[1] })) catch flaw {
+    fail Invalid { message: "face_mm {flaw.words}" }
+  }
+}
+
 spec fn JointInput.is_stacked_as(self, stack: Stack) -> Bool {
   stack.bolt.name == @fastener
     and stack.bolt_material.name == stack.bolt.material
@@ -208,6 +220,15 @@ fn check_bolts(bolts: [Bolt], head: Diameter) {
   }
 }
 
+fn check_heads(face: Face, bolts: [Bolt], head: Diameter) {
+  outside = bolts.filter(bolt => not face.has_circle(bolt.position(), head))
+  if outside.is_empty() { return }
+
+  whose = if outside.size == 1 { "head of bolt" } else { "heads of bolts" }
+  names = outside.map(bolt => "\"{bolt.name}\"").join(", ")
+  fail Invalid { message: "face_mm doesn't take in the whole {whose} {names}" }
+}
+
 spec fn is_kept(given: [Component; 3]?, kept: [Component; 3]) -> Bool {
   if given is some(parts) {
     identical(parts, kept)
@@ -272,15 +293,18 @@ fn File.joint(self, input: JointInput) -> Joint {
 
   wrench = @wrenches.first_where(each => each.name == input.wrench)
     else fail unlisted("wrench", input.wrench)
+  face = input.face()
   stack = @stack(input)
   check_slip_faces(input.assumptions.slip_faces, stack)
   check_bolts(input.bolts, stack.bolt.head_mm)
+  if face is some(outline) { check_heads(outline, input.bolts, stack.bolt.head_mm) }
   check_names("load", input.loads.map(load => load.name[..]))
   Joint {
     name: input.name,
     wrench,
     stack,
     bolts: input.bolts,
+    face,
     friction: input.friction,
     loads: input.loads.map(load => load.load()),
     temperatures: input.temperature_c,

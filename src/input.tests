@@ -370,3 +370,37 @@ test "an expansion is 0 or at least 0.01 from it, with either sign" {
 
   expect complaint(field + "23", signed + "1001").ends_with("must be from -100 to 1000")
 }
+
+// The motor bracket's heads are 14.6 mm across, on a rectangle from (0, 0) to (120, 80).
+fn face_complaint(corners: Str) -> Text {
+  complaint(`"hole_mm": 11,`, "\"hole_mm\": 11, \"face_mm\": {corners},")
+}
+
+test "heads may touch a face's outline, and every one that crosses it is named" {
+  expect face_complaint("[[-7.3, -7.3], [127.3, -7.3], [127.3, 87.3], [-7.3, 87.3]]") == "accepted"
+  expect face_complaint("[[-7.3, -7.3], [127.3, -7.3], [127.3, 87.299], [-7.3, 87.299]]")
+    == `joint "Motor bracket": face_mm doesn't take in the whole heads of bolts "A", "B"`
+  expect face_complaint("[[500, 500], [600, 500], [500, 600]]").ends_with(`"A", "B", "C", "D"`)
+}
+
+test "a face that isn't an outline is refused by its name" {
+  (corners, words) = each(
+    ("null", `"joints[0].face_mm": is null`),
+    ("[]", `"joints[0].face_mm": must have from 3 to 100 corners`),
+    ("[[0, 0], [9, 0]]", `"joints[0].face_mm": must have from 3 to 100 corners`),
+    ("[[0, 0], [9, 0], null]", `"joints[0].face_mm[2]": is null`),
+    ("[[0, 0], [9, 0], [0, 9, 0]]", `"joints[0].face_mm[2][2]": has the wrong number of items`),
+    ("[[0, 0], [9, 0], [0, 2e6]]", `"joints[0].face_mm[2][1]": must be from -1000000 to 1000000`),
+    ("[[0, 0], [9, 0], [0, 9], [0, 0]]", `joint "Motor bracket": face_mm repeats a corner`),
+    ("[[0, 0], [9, 0], [5, 0]]", `joint "Motor bracket": face_mm has no area`),
+  )
+
+  expect face_complaint(corners) == words
+}
+
+test "a face has from 3 to 100 corners" {
+  count = each(3, 100, 101)
+  angles = List.filled_by(count, index => (360.0 * F64(index) / F64(count)).to_radians())
+  corners = angles.map(angle => [1e6 * angle.cos(), 1e6 * angle.sin()])
+  expect (face_complaint(json.encode(corners)) == "accepted") == (count <= 100)
+}

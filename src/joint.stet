@@ -1,5 +1,6 @@
 // All that the engineer says about one joint.
 import json { Json }
+import ./face { Face }
 import ./material { Celsius }
 import ./pattern { Pattern, Point, Resultant, Unresisted, Vector }
 import ./stack { Stack }
@@ -49,6 +50,7 @@ pub data Joint {
   wrench: Wrench,
   stack: Stack,
   bolts: List<Bolt>,
+  face: Face? = none,
   friction: Friction,
   loads: List<Load>,
   temperatures: Temperatures,

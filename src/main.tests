@@ -138,3 +138,14 @@ test "a withheld entry doesn't ask for a wrench that's better than ±0.5%" with 
     }
   })
 }
+
+const shelf_bracket: Str = embed "../test/cases/shelf_bracket.json"
+
+test "a face that cuts through a bolt's head, or has a dent, is refused" with scenarios {
+  with_tool(() => {
+    expect run_command("", input: shelf_bracket.replace("[75, ", "[65, "))
+      == refusal(`joint "Shelf bracket": face_mm doesn't take in the whole head of bolt "Right"`)
+    expect run_command("", input: shelf_bracket.replace("[75, 12]", "[75, 12], [30, 11]"))
+      == refusal(`joint "Shelf bracket": face_mm has a dent, or crosses itself`)
+  })
+}
