@@ -144,6 +144,25 @@ fn JointInput.face(self) -> Face? {
   }
 }
 
+// Rings of this diameter, one round each bolt, don't cross the face's outline.
+spec fn are_on_face(bolts: [Bolt], diameter: F64, face: Face?) -> Bool {
+  if face is some(outline) {
+    every bolt in bolts { not (outline.room(bolt.position()) < diameter) }
+  }
+}
+
+// Returns the diameter of the widest ring that every bolt can have to itself.
+fn widest_ring(bolts: [Bolt], face: Face?) -> F64 {
+  claim are_apart(bolts, result) and are_on_face(bolts, result, face)
+
+  var widest = closest_spacing(bolts)
+  if face is some(outline) {
+    for bolt in bolts { widest = min(widest, outline.room(bolt.position())) }
+  }
+
+  widest
+}
+
 spec fn JointInput.is_stacked_as(self, stack: Stack) -> Bool {
   stack.bolt.name == @fastener
     and stack.bolt_material.name == stack.bolt.material
@@ -156,9 +175,11 @@ spec fn JointInput.is_stacked_as(self, stack: Stack) -> Bool {
     }
 }
 
-fn File.stack(self, input: JointInput) -> Stack {
+fn File.stack(self, input: JointInput, face: Face?) -> Stack {
   claim if succeeds {
-    input.is_stacked_as(result) and are_apart(input.bolts, result.room)
+    input.is_stacked_as(result)
+      and are_apart(input.bolts, result.room)
+      and are_on_face(input.bolts, result.room, face)
   }
 
   bolt = @fasteners.first_where(each => each.name == input.fastener)
@@ -185,7 +206,7 @@ fn File.stack(self, input: JointInput) -> Stack {
   })
 
   bolt_material = @material(bolt.material, input.temperature_c)
-  room = closest_spacing(input.bolts)
+  room = widest_ring(input.bolts, face)
   stack = Stack { bolt, bolt_material, layers, hole, outer, room }
   if bolt.shank_mm > stack.grip() {
     fail Invalid { message: "the bolt's shank is longer than the layers, so it can't clamp them" }
@@ -280,6 +301,9 @@ fn File.joint(self, input: JointInput) -> Joint {
   // No two bolts bear on the same part of a layer.
   claim if succeeds { are_apart(input.bolts, result.stack.room) }
 
+  // No bolt bears on anything beyond the face.
+  claim if succeeds { are_on_face(input.bolts, result.stack.room, result.face) }
+
   // Neither the bolt nor a layer is taken to be the same when cold as it is when hot.
   claim if succeeds {
     has_cold_data(result.stack.bolt_material, result.temperatures)
@@ -294,7 +318,7 @@ fn File.joint(self, input: JointInput) -> Joint {
   wrench = @wrenches.first_where(each => each.name == input.wrench)
     else fail unlisted("wrench", input.wrench)
   face = input.face()
-  stack = @stack(input)
+  stack = @stack(input, face)
   check_slip_faces(input.assumptions.slip_faces, stack)
   check_bolts(input.bolts, stack.bolt.head_mm)
   if face is some(outline) { check_heads(outline, input.bolts, stack.bolt.head_mm) }

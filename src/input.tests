@@ -404,3 +404,20 @@ test "a face has from 3 to 100 corners" {
   corners = angles.map(angle => [1e6 * angle.cos(), 1e6 * angle.sin()])
   expect (face_complaint(json.encode(corners)) == "accepted") == (count <= 100)
 }
+
+type Margin = Int where 8 <= it <= 70
+
+// The nine bolts are on a square from (0, 0). One side of the face is `near`, and the rest are far.
+test "a face never earns a bolt more, and it has nothing beyond the outline" (
+  spacing: Spacing,
+  plate: PlateThickness,
+  near: Margin,
+) {
+  end = 2 * spacing + near
+  face = "\"face_mm\": [[-999, -999], [{end}, -999], [{end}, 999], [-999, 999]],"
+  most = most_on_spacer(3, spacing, plate)
+  most_on_face = most_on_spacer(3, spacing, plate, face)
+  expect most_on_face <= most
+  expect most_on_face <= 40.0 * (3.1416 * F64(near * near) - 95.0)
+  if 2 * near >= spacing { expect most_on_face == most }
+}

@@ -149,3 +149,13 @@ test "a face that cuts through a bolt's head, or has a dent, is refused" with sc
       == refusal(`joint "Shelf bracket": face_mm has a dent, or crosses itself`)
   })
 }
+
+const base_plate: Str = embed "../test/cases/base_plate.json"
+const base_plate_report: Str = embed "../test/cases/base_plate.txt"
+
+test "a face's nearest edge narrows the ring that a soft layer bears on" with scenarios {
+  with_tool(() => {
+    expect run_command("", input: base_plate)
+      == CommandResult { exit_code: 0, stdout: base_plate_report }
+  })
+}

@@ -13,7 +13,7 @@ pub data Stack {
   layers: List<Layer>,  // from the head to the nut
   hole: Diameter,
   outer: F64,  // the diameter of the material around the bolt, which may be infinite
-  room: F64 = F64.infinity(),  // the diameter that the bolt can bear on without its neighbours
+  room: F64 = F64.infinity(),  // the diameter that the bolt has to itself, within any face
 } where layers.size > 0 and hole < bolt.head_mm <= outer
 
 // How far a newton stretches the bolt and squeezes the layers, in millimetres.
@@ -80,7 +80,7 @@ pub fn Stack.thermal_stretch(self, degrees: F64) -> F64 {
 
 // Returns the diameter of the narrowest ring that carries the bolt's force through a layer.
 fn Stack.bearing_diameter(self, index: Size) -> F64 {
-  // It reaches neither past the material's edge nor into a neighbour's ring.
+  // It reaches neither past the material's or the face's edge, nor into a neighbour's ring.
   claim not (result > @outer) and not (result > @room)
 
   above = @layers[..index].sum(layer => layer.thickness)
