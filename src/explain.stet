@@ -133,6 +133,7 @@ pub fn unresisted(load: UnresistedLoad) -> Text {
     :spins_about_bolt => "spins the joint about its only bolt"
   }
 
+  remedy = if load.how is :spins_about_bolt { "Add" } else { "Give the joint's face_mm, add" }
   "\"{load.load}\" {how}. No bolt has leverage against that, so the load can't be shared among "
-    + "them. Add a bolt, or bring the load into line."
+    + "them. {remedy} a bolt, or bring the load into line."
 }

@@ -73,3 +73,14 @@ pub fn Face.room(self, at: Point) -> F64 {
 pub fn Face.has_circle(self, centre: Point, diameter: F64) -> Bool {
   @sides.all(side => side.depth(centre) > 0.0) and @room(centre) >= diameter - float_error
 }
+
+// Returns how far it is from a point on the face to the outline. `direction` has a length of 1.
+pub fn Face.reach(self, from: Point, direction: Point) -> F64 {
+  var nearest = F64.infinity()
+  for side in @sides {
+    approach = side.outward.dot(direction)
+    if approach > 0.0 { nearest = min(nearest, side.depth(from) / approach) }
+  }
+
+  nearest
+}

@@ -69,7 +69,7 @@ pub fn Temperatures.hottest(self) -> Celsius { max(@max, @assembly) }
 pub fn Joint.pattern(self) -> Pattern {
   claim result.offsets.size == @bolts.size
 
-  Pattern(@bolts.map(bolt => bolt.position()))
+  Pattern(@bolts.map(bolt => bolt.position()), @face)
 }
 
 // The estimate is VDI 2230's for faces of Rz 10 to 40 µm under shear: 3 µm in the thread, 4.5 µm
@@ -92,8 +92,8 @@ fn Load.resultant(self, centre: Point, factor: F64) -> Resultant {
 }
 
 // What one load asks of one bolt, with the load factor. Within a load, a push offsets a tipping
-// moment, since they act together. Whatever is left of the push earns no credit, since the load can
-// always be taken away, so tension is never negative.
+// moment and the tension from its heel, since they act together. Whatever is left of the push earns
+// no credit, since the load can always be taken away, so tension is never negative.
 pub data Demand { load: Size, bolt: Size, tension: F64, shear: F64 }
 
 pub fn Joint.demands(self) -> List<Demand> {

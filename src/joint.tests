@@ -1,4 +1,4 @@
-import ./samples { central, plate, steel }
+import ./samples { bracket, central, plate, steel }
 
 fn tensions(joint: Joint) -> List<Text> {
   joint.demands().map(demand => demand.tension.to_fixed(0))
@@ -45,6 +45,13 @@ test "a load that can't be resisted is named" {
     load: "Tip",
     how: :tips_about_row,
   }
+}
+
+test "a heel's push has the load factor, and only its sum with a bolt's share stops at zero" {
+  tip = Load { name: "Tip", moment_nm: [10.0, 0.0, 0.0] }
+  expect tensions(bracket(tip)) == ["600", "600"]
+  expect tensions(bracket(Load { ..tip, force_n: [0.0, 0.0, -400.0] })) == ["360", "360"]
+  expect tensions(bracket(Load { ..tip, force_n: [0.0, 0.0, -4000.0] })) == ["0", "0"]
 }
 
 test "settling is estimated from the layers unless it's given" {

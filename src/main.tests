@@ -159,3 +159,16 @@ test "a face's nearest edge narrows the ring that a soft layer bears on" with sc
       == CommandResult { exit_code: 0, stdout: base_plate_report }
   })
 }
+
+const unresisted: Str = embed "../test/cases/unresisted.json"
+const unresisted_report: Str = embed "../test/cases/unresisted.txt"
+
+test "a tipped joint asks for its face, and a face doesn't stop a bolt spinning" with scenarios {
+  with_tool(() => {
+    expect run_command("", input: unresisted) == CommandResult {
+      exit_code: 1,
+      stdout: unresisted_report,
+      stderr: "torque: 3 of 3 entries withheld\n",
+    }
+  })
+}

@@ -2,6 +2,7 @@
 //
 // The joint's face is the plane z = 0, and a force along +z pulls the joint apart. Lengths are in
 // millimetres and forces in newtons.
+import ./face { Face }
 
 pub data Point { x: F64, y: F64 }
 pub data Vector { x: F64 = 0.0, y: F64 = 0.0, z: F64 = 0.0 }
@@ -11,6 +12,10 @@ pub data Resultant { force: Vector, moment: Vector }
 
 // One bolt's part of a load. Its tension is negative where the load presses the faces together.
 pub data Share { tension: F64, shear: Point }
+
+// Where the face pushes back on a load that tips it. That's `lever` from the pattern's centre,
+// along `direction`, which has a length of 1.
+pub data Heel { direction: Point, lever: F64, push: F64 } where lever > 0.0 and push >= 0.0
 
 // The ways that a load can turn a joint without any bolt resisting it.
 pub type Unresisted = tips_about_row | tips_about_bolt | spins_about_bolt
@@ -22,6 +27,7 @@ const drawing_tolerance = 0.01
 // more than this, as a root mean square, may really be on it, so their offsets give no leverage.
 const least_leverage = 0.75
 
+fn Point.plus(self, other: Point) -> Point { Point { x: @x + other.x, y: @y + other.y } }
 pub fn Point.minus(self, other: Point) -> Point { Point { x: @x - other.x, y: @y - other.y } }
 pub fn Point.dot(self, other: Point) -> F64 { @x * other.x + @y * other.y }
 pub fn Point.length(self) -> F64 { @dot(self).sqrt() }
@@ -53,13 +59,18 @@ fn Axis.new(direction: Point, offsets: [Point]) -> Axis {
   Axis { direction, spread, has_leverage: (spread / F64(offsets.size)).sqrt() > least_leverage }
 }
 
+// Returns the part of a moment that raises the tension along this axis.
+fn Axis.tipping(self, moment: Vector) -> F64 { Point { x: -moment.y, y: moment.x }.dot(@direction) }
+
 pub type Pattern {
   pub readonly centre: Point,
   pub readonly offsets: List<Point>,  // each bolt's position, measured from the centre
   axes: [Axis; 2],
+  pub readonly face: Face?,
 }
 
-pub fn Pattern.new(positions: [Point]) -> Pattern {
+// The bolts have to be inside any face.
+pub fn Pattern.new(positions: [Point], face: Face? = none) -> Pattern {
   require positions.size > 0
   claim result.offsets.size == positions.size
 
@@ -70,7 +81,7 @@ pub fn Pattern.new(positions: [Point]) -> Pattern {
   angle = skew.atan2(offsets.sum(at => at.x * at.x - at.y * at.y)) / 2.0
   major = Axis(Point { x: angle.cos(), y: angle.sin() }, offsets)
   minor = Axis(Point { x: -angle.sin(), y: angle.cos() }, offsets)
-  Pattern { centre, offsets, axes: [major, minor] }
+  Pattern { centre, offsets, axes: [major, minor], face }
 }
 
 // The bolts are within a drawing's rounding of one line, as a single bolt is.
@@ -78,37 +89,79 @@ pub spec fn Pattern.is_row(self) -> Bool {
   @offsets.size == 1 or any axis in @axes { not axis.has_leverage }
 }
 
+fn Pattern.polar_spread(self) -> F64 { @axes.sum(axis => axis.spread) }
+
+// Returns the moment that rounded coordinates could account for: they move the force's line by up
+// to the tolerance, and turn a row of bolts by up to the tolerance over its length.
+fn Pattern.negligible(self, load: Resultant) -> F64 {
+  slant = if @offsets.size == 1 { 0.0 } else { drawing_tolerance / @polar_spread().sqrt() }
+  load.force.length() * drawing_tolerance + load.moment.x.hypot(load.moment.y) * slant
+}
+
+// The load tips the joint in a direction that its bolts have no leverage in.
+fn Pattern.is_tipped_by(self, load: Resultant) -> Bool {
+  negligible = @negligible(load)
+  @axes.any(axis => not axis.has_leverage and axis.tipping(load.moment).abs() > negligible)
+}
+
+pub fn Pattern.heel(self, load: Resultant) -> Heel? {
+  claim (result is not none) == (@face is not none and @is_tipped_by(load))
+  claim result is none or @is_row()
+
+  face = try @face
+  if not @is_tipped_by(load) { return none }
+
+  // This is the moment that the bolts can't resist, pointing to the side that it presses down.
+  var down = Point { x: 0.0, y: 0.0 }
+  for axis in @axes {
+    if not axis.has_leverage {
+      down.x -= axis.direction.x * axis.tipping(load.moment)
+      down.y -= axis.direction.y * axis.tipping(load.moment)
+    }
+  }
+
+  moment = down.x.hypot(down.y)
+  direction = Point { x: down.x / moment, y: down.y / moment }
+  shortest = @offsets.map(at => face.reach(@centre.plus(at), direction)).min()
+    else panic("a pattern has a bolt")
+
+  // A longer lever would let the face open at the bolts.
+  lever = shortest / 3.0
+  Heel { direction, lever, push: moment / lever }
+}
+
 // Returns each bolt's share, in the order of the positions.
 pub fn Pattern.share(self, load: Resultant) -> List<Share> {
   claim if succeeds { result.size == @offsets.size } else { @is_row() }
 
+  // A load that tips the joint has a heel, or isn't shared at all.
+  claim if succeeds and @is_tipped_by(load) { @heel(load) is not none }
+  claim if @face is not none {
+    succeeds or (@offsets.size == 1 and fails Unresisted.spins_about_bolt)
+  }
+
   Resultant { force, moment } = load
   count = F64(@offsets.size)
   is_single = @offsets.size == 1
-
-  // The moment that rounded coordinates could account for: they move the force's line by up to the
-  // tolerance, and turn a row of bolts by up to the tolerance over its length.
-  polar_spread = @axes.sum(axis => axis.spread)
-  slant = if is_single { 0.0 } else { drawing_tolerance / polar_spread.sqrt() }
-  negligible = force.length() * drawing_tolerance + moment.x.hypot(moment.y) * slant
+  if @face is none and @is_tipped_by(load) {
+    fail if is_single { Unresisted.tips_about_bolt } else { Unresisted.tips_about_row }
+  }
 
   // Tension rises by `slope` for each millimetre across the face.
   var slope = Point { x: 0.0, y: 0.0 }
   for axis in @axes {
-    tipping = Point { x: -moment.y, y: moment.x }.dot(axis.direction)
     if axis.has_leverage {
-      slope.x += axis.direction.x * tipping / axis.spread
-      slope.y += axis.direction.y * tipping / axis.spread
-    } else if tipping.abs() > negligible {
-      fail if is_single { Unresisted.tips_about_bolt } else { Unresisted.tips_about_row }
+      slope.x += axis.direction.x * axis.tipping(moment) / axis.spread
+      slope.y += axis.direction.y * axis.tipping(moment) / axis.spread
     }
   }
 
-  if is_single and moment.z.abs() > negligible { fail Unresisted.spins_about_bolt }
-  twist = if is_single { 0.0 } else { moment.z / polar_spread }
+  if is_single and moment.z.abs() > @negligible(load) { fail Unresisted.spins_about_bolt }
+  twist = if is_single { 0.0 } else { moment.z / @polar_spread() }
+  heel_part = if @heel(load) is some(heel) { heel.push / count } else { 0.0 }
 
   @offsets.map(at => Share {
-    tension: force.z / count + slope.dot(at),
+    tension: force.z / count + slope.dot(at) + heel_part,
     shear: Point { x: force.x / count - twist * at.y, y: force.y / count + twist * at.x },
   })
 }

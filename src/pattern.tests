@@ -143,3 +143,105 @@ test "the shares balance the load, and only a row or a single bolt can fail to" 
   expect left.length()
     <= if is_row { 0.01 * force.length() + 0.001 * moment.length() } else { 1e-5 }
 }
+
+fn on_face(points: [(F64, F64)], corners: [(F64, F64)]) -> Pattern {
+  Pattern(points.map(((x, y)) => Point { x, y }), Face(corners.map(((x, y)) => Point { x, y })))
+}
+
+// The foot reaches 30 mm below the left bolt, 45 mm below the right one, and 12 mm above both.
+fn bracket() -> Pattern {
+  on_face([(0.0, 0.0), (60.0, 0.0)], [(-20.0, -25.0), (80.0, -50.0), (80.0, 12.0), (-20.0, 12.0)])
+}
+
+test "a row's heel is on the side that's pressed down, a third of the shortest way to the edge" {
+  (y, lever, expected) = each((20.0, 10.0, "1000 2000"), (-20.0, 4.0, "2500 3500"))
+  load = pull_at(Vector { x: 30.0, y })
+  expect bracket().heel(load) is some(heel)
+    and heel.direction == Point { x: 0.0, y: -y / 20.0 }
+    and heel.lever.is_near(lever, 1e-9)
+  expect tensions(bracket(), load).join(" ") == expected
+}
+
+test "a load has a heel only if it would be withheld without a face" {
+  (x, within, beyond) = each((0.0, 0.009, 0.011), (30.0, 0.017, 0.018))
+  faceless = pattern_of([(0.0, 0.0), (60.0, 0.0)])
+  expect faceless.share(pull_at(Vector { x, y: within })) succeeds
+  expect bracket().heel(pull_at(Vector { x, y: within })) is none
+  expect faceless.share(pull_at(Vector { x, y: beyond })) fails
+  expect bracket().heel(pull_at(Vector { x, y: beyond })) is not none
+}
+
+const square: List<(F64, F64)> = [(-12.0, -12.0), (12.0, -12.0), (12.0, 12.0), (-12.0, 12.0)]
+
+test "a single bolt's heel is in the direction that the load tips it, however slightly" {
+  size = each(1000.0, 1e-200)
+  load = resultant(Vector {}, Vector {}, Vector { x: -4.0 * size, y: 3.0 * size })
+  expect on_face([(0.0, 0.0)], square).heel(load) is some(heel)
+    and heel.direction.distance(Point { x: 0.6, y: 0.8 }) < 1e-9
+    and heel.lever.is_near(5.0, 1e-9)
+    and heel.push.is_near(size, size * 1e-9)
+}
+
+test "a heel's push doesn't make a spin negligible" {
+  load = resultant(Vector { z: 1000.0 }, Vector { x: 500.0 }, Vector { z: 11.0 })
+  expect on_face([(0.0, 0.0)], square).share(load) fails Unresisted.spins_about_bolt
+}
+
+test "bolts that are too close for leverage along their row have a heel along it too" {
+  pattern = on_face([(-0.6, 0.0), (0.6, 0.0)], square)
+  expect tensions(pattern, pull_at(Vector { x: 3.8 })) == ["1000", "1000"]
+}
+
+type Pitch = Int where 12 <= it <= 600  // in tenths of a millimetre
+type Stray = Int where -7 <= it <= 7    // and so is this
+type CornerCount = Int where 3 <= it <= 100
+
+// The row may be crooked, and the face is a regular polygon that's off its centre.
+test "a heel only pushes, lies inside the face, and balances the load with the bolts" (
+  row: (Degrees, Pitch, Stray, List<Stray>),
+  outline: (CornerCount, i8, i8),
+  force_parts: [i8; 3],
+  moment_parts: [i8; 3],
+) {
+  (degrees, pitch, first, others) = row
+  (dx, dy) = (F64(degrees).to_radians().cos(), F64(degrees).to_radians().sin())
+  strays = others + [first]
+  bolts = List.filled_by(strays.size, index => {
+    (along, across) = (F64(index * pitch) / 10.0, F64(strays[index]) / 10.0)
+    (along * dx - across * dy, along * dy + across * dx)
+  })
+
+  (count, x, y) = outline
+  radius = 2.0 * (F64(x).hypot(F64(y)) + F64(strays.size * pitch) / 10.0 + 1.0)
+  angles = List.filled_by(count, index => (360.0 * F64(index) / F64(count)).to_radians())
+  corners = angles.map(angle => (F64(x) + radius * angle.cos(), F64(y) + radius * angle.sin()))
+  pattern = on_face(bolts, corners)
+  force = vector_of(force_parts, 1.0)
+  moment = Vector { ..vector_of(moment_parts, 1000.0), z: 0.0 }
+  load = Resultant { force, moment }
+  shares = pattern.share(load)
+  heel = pattern.heel(load) else {
+    expect shares == pattern_of(bolts).share(load)
+    return
+  }
+
+  expect pattern_of(bolts).share(load) fails
+  expect heel.push > 0.0
+  arm = Point { x: heel.direction.x * heel.lever, y: heel.direction.y * heel.lever }
+  (heel_x, heel_y) = (pattern.centre.x + arm.x, pattern.centre.y + arm.y)
+  for index, (ax, ay) in corners {
+    (bx, by) = corners[(index + 1) % count]
+    expect (bx - ax) * (heel_y - ay) > (by - ay) * (heel_x - ax)
+  }
+
+  var left = Vector { x: moment.x + arm.y * heel.push, y: moment.y - arm.x * heel.push }
+  for index, at in pattern.offsets {
+    left.x -= at.y * shares[index].tension
+    left.y += at.x * shares[index].tension
+  }
+
+  expect left.length() <= 1e-5
+  expect shares.sum(share => share.tension).is_near(force.z + heel.push, 1e-6)
+  expect shares.sum(share => share.shear.x).is_near(force.x, 1e-6)
+  expect shares.sum(share => share.shear.y).is_near(force.y, 1e-6)
+}

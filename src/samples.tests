@@ -1,7 +1,9 @@
 // Parts that the tests of several modules use.
+import ./face { Face }
 import ./fastener { Fastener }
 import ./joint { Assumptions, Bolt, Friction, Joint, Load, Range, Temperatures }
 import ./material { Material, Row }
+import ./pattern { Point }
 import ./stack { Layer, Stack, Thickness }
 import ./wrench { Scale, Wrench }
 
@@ -55,6 +57,13 @@ pub fn plate(load: Load) -> Joint {
     temperatures: Temperatures { assembly: 20.0, min: 20.0, max: 20.0 },
     assumptions: Assumptions {},
   }
+}
+
+// The plate's first two bolts, on a face that gives a heel a lever of 10 mm on either side.
+pub fn bracket(load: Load) -> Joint {
+  joint = plate(load)
+  corners = [(-30.0, -30.0), (130.0, -30.0), (130.0, 30.0), (-30.0, 30.0)]
+  Joint { ..joint, bolts: joint.bolts[..2], face: Face(corners.map(((x, y)) => Point { x, y })) }
 }
 
 // A force through the centre of the bolts.
