@@ -94,7 +94,7 @@ fn Load.resultant(self, centre: Point, factor: F64) -> Resultant {
 // What one load asks of one bolt, with the load factor. Within a load, a push offsets a tipping
 // moment and the tension from its heel, since they act together. Whatever is left of the push earns
 // no credit, since the load can always be taken away, so tension is never negative.
-pub data Demand { load: Size, bolt: Size, tension: F64, shear: F64 }
+pub data Demand { load: Size, bolt: Size, tension: F64, shear: F64, heel_part: F64 }
 
 pub fn Joint.demands(self) -> List<Demand> {
   claim if fails { @pattern().is_row() }
@@ -117,7 +117,8 @@ pub fn Joint.demands(self) -> List<Demand> {
 
     for bolt, share in shares {
       tension = max(share.tension, 0.0)
-      demands.push(Demand { load: index, bolt, tension, shear: share.shear.length() })
+      shear = share.shear.length()
+      demands.push(Demand { load: index, bolt, tension, shear, heel_part: share.heel_part })
     }
   }
 

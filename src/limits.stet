@@ -212,16 +212,17 @@ fn State.stretch_limit(self, stack: Stack, pulled: Demand, twist: F64) -> Limit 
 
 // Returns the force to tighten to, so that a pull leaves the bolt carrying `bearable`.
 fn State.force_to_reach(self, bearable: F64, pulled: Demand) -> F64 {
-  claim if @is_ordinary(pulled) and 0.0 <= bearable <= 1e9 {
+  claim if @is_ordinary(pulled) and bearable.abs() <= 1e9 {
     @in_bolt(result, pulled).is_near(bearable, 0.01)
   }
 
   (bearable - @added(pulled.tension)) / @kept
 }
 
-fn State.crush_limit(self, stack: Stack, pulled: Demand, layer: Size) -> Limit {
+fn State.crush_limit(self, stack: Stack, demand: Demand, layer: Size) -> Limit {
   crushing = stack.layers[layer].material.at(@celsius).strength * stack.bearing_area(layer)
-  ceiling_of(@force_to_reach(crushing, pulled), :crushes(layer, @case(pulled)))
+  from_heel = if stack.bears_heel(layer) { demand.heel_part } else { 0.0 }
+  ceiling_of(@force_to_reach(crushing - from_heel, demand), :crushes(layer, @case(demand)))
 }
 
 fn hardest_pull(demands: [Demand]) -> Demand {
@@ -231,45 +232,97 @@ fn hardest_pull(demands: [Demand]) -> Demand {
   demands.max_by(demand => demand.tension) else panic("a joint has a load")
 }
 
+// Returns what a load adds to the force on a layer that bears the heel.
+fn State.press(self, demand: Demand) -> F64 { @bolt_part * demand.tension + demand.heel_part }
+
+// Only a load with a heel can press harder than the hardest pull does.
+fn with_heels(demands: [Demand]) -> List<Demand> {
+  demands.filter(demand => demand.heel_part > 0.0)
+}
+
+// This depends on the temperature, which changes how much of a pull goes into the bolt.
+fn State.hardest_press(self, pulled: Demand, heeled: [Demand]) -> Demand {
+  claim identical(result, pulled) or any demand in heeled { identical(result, demand) }
+  claim not (@press(pulled) > @press(result))
+  claim every demand in heeled { not (@press(demand) > @press(result)) }
+
+  var hardest = pulled
+  for demand in heeled {
+    wins_tie = @press(demand) == @press(hardest) and demand.tension > hardest.tension
+    if @press(demand) > @press(hardest) or wins_tie { hardest = demand }
+  }
+
+  hardest
+}
+
 // Returns the lowest of the bolt's limit and each layer's, at one temperature.
-fn State.service_limit(self, stack: Stack, pulled: Demand, twist: F64) -> Limit {
+fn State.service_limit(self, stack: Stack, pulled: Demand, heeled: [Demand], twist: F64) -> Limit {
+  spec worst_press = @hardest_press(pulled, heeled)
+
   claim result.force <= @stretch_limit(stack, pulled, twist).force
   claim every layer in 0..stack.layers.size {
-    result.force <= @crush_limit(stack, pulled, layer).force
+    result.force <= @layer_limit(stack, pulled, worst_press, layer).force
   }
 
   claim identical(result, @stretch_limit(stack, pulled, twist))
-    or any layer in 0..stack.layers.size { identical(result, @crush_limit(stack, pulled, layer)) }
+    or any layer in 0..stack.layers.size {
+      identical(result, @layer_limit(stack, pulled, worst_press, layer))
+    }
 
+  pressed = @hardest_press(pulled, heeled)
   var worst = @stretch_limit(stack, pulled, twist)
-  for layer in 0..stack.layers.size { worst = lower(worst, @crush_limit(stack, pulled, layer)) }
+  for layer in 0..stack.layers.size {
+    worst = lower(
+      worst,
+      @crush_limit(stack, if stack.bears_heel(layer) { pressed } else { pulled }, layer),
+    )
+  }
+
   worst
+}
+
+// The first and last layers are at their worst under the hardest pull, and the others under the
+// hardest press.
+spec fn State.layer_limit(
+  self,
+  stack: Stack,
+  pulled: Demand,
+  pressed: Demand,
+  layer: Size,
+) -> Limit {
+  if layer == 0 or layer == stack.layers.size - 1 {
+    @crush_limit(stack, pulled, layer)
+  } else {
+    @crush_limit(stack, pressed, layer)
+  }
 }
 
 // Returns the greatest force that doesn't overstretch a bolt, jam its nut or crush a layer.
 pub fn most(joint: Joint, states: [State], demands: [Demand], thread_friction: F64) -> Limit {
   spec bolt_twist = twist_of(joint, thread_friction)
   spec worst_pull = hardest_pull(demands)
+  spec heel_demands = with_heels(demands)
 
   // It's within both limits on tightening, and the limit in service at every temperature.
   claim result.force <= tightening_limit(joint, bolt_twist).force
   claim result.force <= travel_limit(joint).force
   claim every state in states {
-    result.force <= state.service_limit(joint.stack, worst_pull, bolt_twist).force
+    result.force <= state.service_limit(joint.stack, worst_pull, heel_demands, bolt_twist).force
   }
 
   // It's no lower than one of them, and that one is the failure that's named.
   claim identical(result, tightening_limit(joint, bolt_twist))
     or identical(result, travel_limit(joint))
     or any state in states {
-      identical(result, state.service_limit(joint.stack, worst_pull, bolt_twist))
+      identical(result, state.service_limit(joint.stack, worst_pull, heel_demands, bolt_twist))
     }
 
   twist = twist_of(joint, thread_friction)
   pulled = hardest_pull(demands)
+  heeled = with_heels(demands)
   var worst = lower(tightening_limit(joint, twist), travel_limit(joint))
   for state in states {
-    worst = lower(worst, state.service_limit(joint.stack, pulled, twist))
+    worst = lower(worst, state.service_limit(joint.stack, pulled, heeled, twist))
   }
 
   worst

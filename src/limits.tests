@@ -1,7 +1,7 @@
 import ./fastener { Fastener }
 import ./joint { Load, Temperatures }
 import ./material { Row }
-import ./samples { aluminium, central, m10, plate, steel, uniform }
+import ./samples { aluminium, bracket, central, m10, plate, steel, uniform }
 
 fn least_of(joint: Joint) -> Limit { least(joint, states(joint), joint.demands()) }
 
@@ -144,4 +144,53 @@ test "a hard pull moves the limit to service, and a huge one leaves nothing" {
 test "a bolt that has gone slack has only its twist" {
   expect yield_force(100.0, 0.5, added: -1000.0) == 200.0
   expect yield_force(500.0, 0.6, added: -100.0).is_near(500.0, 1e-9)  // 400² + 300² = 500²
+}
+
+// The load's heel pushes with 2,400 N, and so pulls on each bolt with 1,200 N.
+const tip = Load { name: "Tip", moment_nm: [20.0, 0.0, 0.0] }
+
+// The bracket with three layers, of which one is weak.
+fn with_weak_layer(weak: Size, loads: List<Load>) -> Joint {
+  var joint = Joint { ..bracket(tip), loads }
+  joint.stack.layers = [steel(10.0), steel(10.0), steel(10.0)]
+  joint.stack.layers[weak].material = uniform(205.0, 30.0)
+  joint
+}
+
+test "only a layer between two others bears the heel" {
+  (weak, from_heel) = each((0, 0.0), (1, 1200.0), (2, 0.0))
+  tipped = most_of(with_weak_layer(weak, [tip]))
+  expect tipped.failure == :crushes(weak, first)
+  expect tipped.force == most_of(with_weak_layer(weak, [central(0.0, 2000.0)])).force - from_heel
+}
+
+test "a layer bears the heel even if the load leaves no tension in the bolts" {
+  pressing = Load { ..tip, force_n: [0.0, 0.0, -9000.0] }
+  expect most_of(with_weak_layer(1, [pressing])).force
+    == most_of(with_weak_layer(1, [central(0.0, 0.0)])).force - 1200.0
+}
+
+test "an inner layer is crushed by the load that presses hardest, and an outer by the hardest pull" {
+  (weak, pull, load) = each((1, 4000.0, 1), (1, 40_000.0, 0), (0, 4000.0, 0), (2, 1000.0, 1))
+  joint = with_weak_layer(weak, [central(0.0, pull), tip])
+  expect most_of(joint).failure == :crushes(weak, Case { ..first, load })
+}
+
+test "the load that presses hardest may change with the temperature" {
+  var joint = with_weak_layer(1, [tip, central(0.0, 10_000.0)])
+  joint.temperatures.max = 100.0
+  joint.stack.layers[1].material.properties = [
+    Row { at_c: 20.0, modulus_gpa: 205.0, strength_mpa: 30.0 },
+    Row { at_c: 100.0, modulus_gpa: 2.0, strength_mpa: 5.0 },
+  ]
+
+  expect most(joint, [state_at(joint, 20.0)], joint.demands(), 0.12).failure == :crushes(1, first)
+  expect most_of(joint).failure == :crushes(1, Case { ..first, load: 1, celsius: 100.0 })
+}
+
+test "of bolts that press equally, the one that's pulled hardest is named" {
+  off_centre = Load { ..tip, force_n: [0.0, 0.0, 100.0], at_mm: [90.0, 0.0, 0.0] }
+  var joint = with_weak_layer(1, [off_centre, central(0.0, each(0.0, 4000.0))])
+  joint.assumptions.load_introduction = 0.0
+  expect most_of(joint).failure == :crushes(1, Case { ..first, bolt: 1 })
 }

@@ -10,8 +10,9 @@ pub data Vector { x: F64 = 0.0, y: F64 = 0.0, z: F64 = 0.0 }
 // A force through the pattern's centre, and a moment about that centre in N·mm.
 pub data Resultant { force: Vector, moment: Vector }
 
-// One bolt's part of a load. Its tension is negative where the load presses the faces together.
-pub data Share { tension: F64, shear: Point }
+// One bolt's part of a load. Its tension is negative where the load presses the faces together, and
+// includes `heel_part`, which is its part of any heel's push.
+pub data Share { tension: F64, shear: Point, heel_part: F64 }
 
 // Where the face pushes back on a load that tips it. That's `lever` from the pattern's centre,
 // along `direction`, which has a length of 1.
@@ -163,5 +164,6 @@ pub fn Pattern.share(self, load: Resultant) -> List<Share> {
   @offsets.map(at => Share {
     tension: force.z / count + slope.dot(at) + heel_part,
     shear: Point { x: force.x / count - twist * at.y, y: force.y / count + twist * at.x },
+    heel_part,
   })
 }

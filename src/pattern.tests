@@ -132,7 +132,7 @@ test "the shares balance the load, and only a row or a single bolt can fail to" 
 
   var left = copy moment
   for index, at in pattern.offsets {
-    Share { tension, shear } = shares[index]
+    Share { tension, shear, .. } = shares[index]
     left.x -= at.y * tension
     left.y += at.x * tension
     left.z -= at.x * shear.y - at.y * shear.x

@@ -40,6 +40,9 @@ pub fn Stack.row_temperatures(self) -> List<Celsius> {
 // Faces slide only where two layers meet. A lone layer slides on whatever holds the nut.
 pub fn Stack.most_slip_faces(self) -> Int { max(@layers.size - 1, 1) }
 
+// A heel is squeezed between the first layer and the last, so its push goes through the others.
+pub fn Stack.bears_heel(self, index: Size) -> Bool { 0 < index < @layers.size - 1 }
+
 // Returns the diameter that's under pressure at a distance from the head or the nut.
 fn Stack.cone(self, distance: F64) -> F64 { min(@bolt.head_mm + widening * distance, @outer) }
 
