@@ -2,7 +2,7 @@
 import json { Json }
 import ./face { Face }
 import ./material { Celsius }
-import ./pattern { Pattern, Point, Resultant, Unresisted, Vector }
+import ./pattern { Heel, Pattern, Point, Resultant, Unresisted, Vector }
 import ./stack { Stack }
 import ./wrench { Wrench }
 
@@ -89,6 +89,15 @@ fn Load.resultant(self, centre: Point, factor: F64) -> Resultant {
   }
 
   pattern.resultant(scaled(@force_n, factor), arm, scaled(@moment_nm, factor * 1000.0))
+}
+
+// Returns the name of each load that presses on a heel, and that heel, with the load factor.
+pub fn Joint.heels(self) -> List<(Text, Heel)> {
+  bolts = @pattern()
+  @loads.filter_map(load => {
+    heel = try bolts.heel(load.resultant(bolts.centre, @assumptions.load_factor))
+    (load.name, heel)
+  })
 }
 
 // What one load asks of one bolt, with the load factor. Within a load, a push offsets a tipping

@@ -172,3 +172,33 @@ test "a tipped joint asks for its face, and a face doesn't stop a bolt spinning"
     }
   })
 }
+
+const shelf_bracket_report: Str = embed "../test/cases/shelf_bracket.txt"
+const sensor_post: Str = embed "../test/cases/sensor_post.json"
+const sensor_post_report: Str = embed "../test/cases/sensor_post.txt"
+const oval_flange: Str = embed "../test/cases/oval_flange.json"
+const oval_flange_report: Str = embed "../test/cases/oval_flange.txt"
+const insulated_foot: Str = embed "../test/cases/insulated_foot.json"
+const insulated_foot_report: Str = embed "../test/cases/insulated_foot.txt"
+
+fn expect_report(source: Str, report: Str) {
+  with_tool(() => {
+    expect run_command("", input: source) == CommandResult { exit_code: 0, stdout: report }
+  })
+}
+
+test "each load that tips a bracket has its own heel" with scenarios {
+  expect_report(shelf_bracket, shelf_bracket_report)
+}
+
+test "a single bolt's heel is where each load tips it" with scenarios {
+  expect_report(sensor_post, sensor_post_report)
+}
+
+test "a slanted row's heel is square to it, even under a push" with scenarios {
+  expect_report(oval_flange, oval_flange_report)
+}
+
+test "a heel crushes a pad that the hardest pull doesn't" with scenarios {
+  expect_report(insulated_foot, insulated_foot_report)
+}

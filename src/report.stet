@@ -131,6 +131,19 @@ fn load_shares(joint: Joint, analysis: Analysis) -> Text {
     + indented(unicode.format_table(rows, [:left, :right, :right]), "    ")
 }
 
+fn heel_table(joint: Joint) -> Text? {
+  heels = joint.heels()
+  if heels.is_empty() { return none }
+
+  var rows: List<List<Text>> = [["Load", "Lever", "Push"]]
+  for (load, heel) in heels {
+    rows.push([load, "{heel.lever.to_fixed(1)} mm", newtons(heel.push)])
+  }
+
+  "  Loads that press on a heel, with the load factor\n"
+    + indented(unicode.format_table(rows, [:left, :right, :right]), "    ")
+}
+
 fn assumptions(joint: Joint) -> Text {
   given = joint.assumptions
   source = if given.settling_um is none { " (estimated)" } else { "" }
@@ -147,7 +160,7 @@ fn section(item: Item) -> Text {
   match item.entry {
     :unresisted(load) => heading(joint, "withheld") + paragraph(explain.unresisted(load), "  ")
     :analysed(analysis, verdict) => {
-      parts: List<Text> = match verdict {
+      var parts: List<Text> = match verdict {
         :given(choice, rounds) => [
           heading(joint, joint.wrench.show(choice.chosen)) + tightening_order(joint, rounds),
           force_limits(joint, analysis),
@@ -159,7 +172,10 @@ fn section(item: Item) -> Text {
         ]
       }
 
-      (parts + [load_shares(joint, analysis), assumptions(joint)]).join("\n")
+      parts.push(load_shares(joint, analysis))
+      if heel_table(joint) is some(heels) { parts.push(heels) }
+      parts.push(assumptions(joint))
+      parts.join("\n")
     }
   }
 }

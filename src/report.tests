@@ -1,7 +1,8 @@
 // These tests read the printed report as a writer would, and judge it by the model.
 import ./input
+import ./joint { Load }
 import ./model { Push, Rig, Sketch }
-import ./samples { central, plate }
+import ./samples { bracket, central, plate }
 
 fn report_for(sketch: Sketch) -> Text {
   text(input.read(sketch.json()).map(joint => Item { joint, entry: entry.of(joint) }))
@@ -277,6 +278,13 @@ test "a bolt's greatest tension and its greatest shear may come from different l
   joint = Joint { ..plate(loads[0]), loads: loads[..] }
   rows = rows_under(text([Item { joint, entry: entry.of(joint) }]), "Each bolt's greatest share")
   expect rows.size == 4 and rows.all(row => numbers_in(row) == [2400.0, 1200.0])
+}
+
+test "an entry that's withheld still lists its heels" {
+  joint = bracket(Load { name: "Tip", moment_nm: [1000.0, 0.0, 0.0] })
+  report = text([Item { joint, entry: entry.of(joint) }])
+  expect report.contains("Plate: withheld")
+  expect rows_under(report, "Loads that press on a heel") == ["    Tip   10.0 mm  120,000 N"]
 }
 
 test "a long order is wrapped between names, and never inside one" {
