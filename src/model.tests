@@ -1,5 +1,6 @@
 // A slow, plain model of a joint, which shares no code with the program. The program works backward
 // from each failure to a force. This goes forward, from a torque to the stresses that it causes.
+import arrays
 import json { Json }
 import math { pi }
 import random
@@ -68,6 +69,7 @@ pub data Sketch {
   tool: Tool,
   layout: Layout,
   bolts: List<(F64, F64)>,
+  face: List<(F64, F64)>? = none,
   plates: List<Plate>,
   pushes: List<Push>,
   thread: [F64; 2],
@@ -201,10 +203,9 @@ fn stacked(edit rng: random.Rng) -> List<Plate> {
 }
 
 // Makes up a plausible joint.
-pub fn sketch(seed: Int) -> Sketch {
-  var rng = random.new(seed)
+fn drawn(edit rng: random.Rng, layouts: [Layout]) -> Sketch {
   diameter = between(edit rng, 8, 14)
-  layout = [Layout.spread, :spread, :spread, :spread, :spread, :row, :row, :single][rng.below(8)]
+  layout = layouts[rng.below(layouts.size)]
   (bolts, pushes) = match layout {
     :spread => spread_out(edit rng)
     :row => in_a_row(edit rng)
@@ -237,6 +238,60 @@ pub fn sketch(seed: Int) -> Sketch {
   }
 }
 
+pub fn sketch(seed: Int) -> Sketch {
+  var rng = random.new(seed)
+  drawn(edit rng, [:spread, :spread, :spread, :spread, :spread, :row, :row, :single])
+}
+
+fn is_right_of(a: (F64, F64), b: (F64, F64), point: (F64, F64)) -> Bool {
+  (b.0 - a.0) * (point.1 - a.1) < (b.1 - a.1) * (point.0 - a.0)
+}
+
+// Wraps a string round an uneven hexagon at each bolt, either way round.
+fn outline(edit rng: random.Rng, sketch: Sketch) -> List<(F64, F64)> {
+  margin = between(edit rng, 1, 40)
+  points = List.filled_by(6 * sketch.bolts.size, index => {
+    (x, y) = sketch.bolts[index / 6]
+    (radius, angle) = (0.87 * sketch.diameter + margin * rng.float(), F64(index % 6) * pi / 3.0)
+    (x + radius * angle.cos(), y + radius * angle.sin())
+  })
+
+  first = points.min_by(point => point.0) else panic("there's a bolt")
+  var corners = List<(F64, F64)>(), corner = first
+  loop {
+    corners.push(corner)
+    var next = corner
+    for point in points {
+      if next == corner or is_right_of(corner, next, point) { next = point }
+    }
+
+    if next == first {
+      return if rng.chance(0.5) { corners } else { corners.reversed() }
+    }
+
+    corner = next
+  }
+}
+
+// Makes up a joint with a face. Its extra loads are in round figures, so they either plainly tip a
+// row or don't at all.
+pub fn sketch_with_face(seed: Int) -> Sketch {
+  var rng = random.new(seed)
+  var sketch = drawn(edit rng, [:spread, :row, :row, :single])
+  sketch.face = outline(edit rng, sketch)
+  (x, y) = sketch.bolts[0]
+  for index in 0..rng.below(3) {
+    sketch.pushes.push(Push {
+      name: "T{index}",
+      force_n: arrays.map([2, 2, 30], limit => signed(edit rng, limit) * 100.0),
+      at_mm: [x, y, between(edit rng, 0, 5) * 10.0],
+      moment_nm: [signed(edit rng, 10), signed(edit rng, 10), 0.0],
+    })
+  }
+
+  sketch
+}
+
 fn material_json(name: Str, expansion: F64, cold: (Int, Int), hot: (Int, Int)) -> Text {
   """
     \{"name": "{name}", "expansion_ppm_per_c": {expansion}, "properties": [
@@ -255,6 +310,7 @@ pub fn Sketch.json(self) -> Text {
     plate => "\{\"material\": \"{plate.stuff.name}\", \"thickness_mm\": {plate.thickness}}"
   )
   outer = if @outer is some(diameter) { "\"outer_mm\": {diameter}," } else { "" }
+  face = if @face is some(corners) { "\"face_mm\": {json.encode(corners)}," } else { "" }
   """
     \{"wrenches": [{json.encode(@tool)}],
     "materials": [{material_json("bolt", 11.0, (210, 660), (190, 540))},
@@ -264,7 +320,7 @@ pub fn Sketch.json(self) -> Text {
     "fasteners": [\{"name": "F", "material": "bolt", "diameter_mm": {@diameter},
       "pitch_mm": {@pitch}, "head_mm": {@diameter * 1.5}, "shank_mm": {@shank}}],
     "joints": [\{"name": "J", "wrench": "W", "fastener": "F", "hole_mm": {@diameter + 1.0},
-      {outer} "bolts": [{bolts.join(", ")}], "layers": [{layers.join(", ")}],
+      {outer} {face} "bolts": [{bolts.join(", ")}], "layers": [{layers.join(", ")}],
       "loads": {json.encode(@pushes)},
       "friction": \{"thread": \{"min": {@thread[0]}, "max": {@thread[1]}},
         "head": \{"min": {@head[0]}, "max": {@head[1]}}, "faces": \{"min": {@faces}, "max": 0.5}},
@@ -286,12 +342,35 @@ fn Sketch.area_at(self, depth: F64) -> F64 {
   disc(min(cone, @outer else cone)) - disc(@diameter + 1.0)
 }
 
-// A layer bears on a ring no wider than any two bolts are apart. Its spring takes no notice.
+// Returns the two ends of each side of the face, if there is one.
+fn Sketch.sides(self) -> List<((F64, F64), (F64, F64))> {
+  corners = @face else return []
+  List.filled_by(corners.size, index => (corners[index], corners[(index + 1) % corners.size]))
+}
+
+// A line that goes right from a point on the face crosses the outline an odd number of times.
+fn Sketch.is_on_face(self, x: F64, y: F64) -> Bool {
+  crossings = @sides().count(((a, b)) => {
+    (a.1 > y) != (b.1 > y) and x < a.0 + (y - a.1) / (b.1 - a.1) * (b.0 - a.0)
+  })
+
+  crossings % 2 == 1
+}
+
+// A layer bears on a ring no wider than any two bolts are apart, and on none that would cross the
+// outline at any bolt. Its spring takes no notice.
 fn Sketch.bearing_at(self, depth: F64) -> F64 {
   var area = @area_at(depth)
   for index, (x, y) in @bolts {
     for other in @bolts[index + 1..] {
       area = min(area, disc((x - other.0).hypot(y - other.1)) - disc(@diameter + 1.0))
+    }
+
+    for (a, b) in @sides() {
+      (dx, dy) = (b.0 - a.0, b.1 - a.1)
+      part = (((x - a.0) * dx + (y - a.1) * dy) / (dx * dx + dy * dy)).clamp(0.0, 1.0)
+      to_side = (a.0 + part * dx - x).hypot(a.1 + part * dy - y)
+      area = min(area, disc(2.0 * to_side) - disc(@diameter + 1.0))
     }
   }
 
@@ -341,14 +420,27 @@ fn Sketch.heated(self, celsius: Int) -> Heated {
 }
 
 // What one load puts on one bolt. Its tension is negative where the faces are pressed together.
-pub data Portion { load: Text, bolt: Int, tension: F64, shear: F64 }
+pub data Portion { load: Text, bolt: Int, tension: F64, shear: F64, heel: Prop? }
+
+// A load's heel.
+pub data Prop { lever: F64, push: F64 }
+
+// Props up a moment that lifts the side towards (x, y). It walks all of the bolts the other way, in
+// steps of 10 nm, until one leaves the face.
+fn Sketch.prop(self, x: F64, y: F64) -> Prop {
+  moment = x.hypot(y)
+  (dx, dy) = (-x / moment * 1e-5, -y / moment * 1e-5)
+  steps = threshold(n => @bolts.any(b => not @is_on_face(b.0 + n * dx, b.1 + n * dy)))
+  lever = steps * 1e-5 / 3.0
+  Prop { lever, push: moment / lever }
+}
 
 fn times(given: [F64; 3]?, factor: F64) -> (F64, F64, F64) {
   [x, y, z] = (given else [0.0; 3])
   (x * factor, y * factor, z * factor)
 }
 
-// Shares one load by Cramer's rule. Returns none if the shares don't balance it.
+// Shares one load by Cramer's rule. Returns none if the shares and a heel can't balance it.
 pub fn Sketch.portions(self, push: Push) -> List<Portion>? {
   n = F64(@bolts.size)
   (cx, cy) = (@bolts.sum(b => b.0) / n, @bolts.sum(b => b.1) / n)
@@ -368,13 +460,16 @@ pub fn Sketch.portions(self, push: Push) -> List<Portion>? {
   }
 
   spin = if @layout is :single { 0.0 } else { turn / (xx + yy) }
-  unbalanced = [along_x - a * xx - b * xy, along_y - a * xy - b * yy, turn - spin * (xx + yy)]
-  if unbalanced.any(moment => moment.abs() > 1.0) { return none }
+  (left_x, left_y) = (along_x - a * xx - b * xy, along_y - a * xy - b * yy)
+  is_tipped = left_x.abs() > 1.0 or left_y.abs() > 1.0
+  if (turn - spin * (xx + yy)).abs() > 1.0 or (is_tipped and @face is none) { return none }
 
+  heel: Prop? = if is_tipped { @prop(left_x, left_y) } else { none }
+  pull = fz + (heel?.push else 0.0)
   List.filled_by(bolts.size, bolt => {
     (bx, by) = bolts[bolt]
     shear = (fx / n - spin * by).hypot(fy / n + spin * bx)
-    Portion { load: push.name, bolt, tension: fz / n + a * bx + b * by, shear }
+    Portion { load: push.name, bolt, tension: pull / n + a * bx + b * by, shear, heel }
   })
 }
 
@@ -434,11 +529,14 @@ fn Rig.in_service(self, force: F64, twist: F64, heat: Heated, portion: Portion) 
   pull = max(portion.tension, 0.0)  // A push may be taken away at any time.
   in_bolt = max(fresh + bolt_part * pull, 0.0)
   on_faces = fresh - @sketch.settling() / 1e3 / give - (1.0 - bolt_part) * pull
+  from_heel = (portion.heel?.push else 0.0) / F64(@sketch.bolts.size)
+  var crushing = heat.crushing.map(bearable => bearable - in_bolt)
+  for index in 1..crushing.size - 1 { crushing[index] -= from_heel }
   Margins {
     slip: on_faces - portion.shear / @sketch.faces / @sketch.slip_faces(),
     opening: on_faces - @sketch.seal(),
     stretch: heat.yielding - in_bolt.hypot(twist / 2.0),
-    crushing: heat.crushing.map(bearable => bearable - in_bolt),
+    crushing,
   }
 }
 

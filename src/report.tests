@@ -180,6 +180,22 @@ fn check_shares(report: Str, rig: Rig) {
   }
 }
 
+fn check_heels(report: Str, rig: Rig) {
+  heeled = rig.portions.filter(portion => portion.bolt == 0 and portion.heel is not none)
+  expect report.contains("heel") == not heeled.is_empty()
+  if heeled.is_empty() { return }
+
+  rows = rows_under(after(report, "Each bolt's greatest share"), "Loads that press on a heel")
+  expect rows.size == heeled.size
+  for index, portion in heeled {
+    expect rows[index].trim().starts_with("{portion.load} ")
+    expect portion.heel is some(heel)
+      and numbers_in(rows[index]) is [lever, push]
+      and lever.is_near(heel.lever, 0.0501)
+      and push.is_near(heel.push, 0.501)
+  }
+}
+
 fn check_assumptions(report: Str, sketch: Sketch) {
   expect numbers_in(after(report, "Assumptions")) == [
     sketch.load_factor(),
@@ -202,6 +218,7 @@ fn check_unbalanced(report: Str, sketch: Sketch, push: Push) {
   }
 
   expect report.contains("J: withheld\n") and report.contains("\"{push.name}\" {how}")
+  expect unwrapped(report).contains("Give the joint's face_mm") == how.starts_with("tips")
 }
 
 // Returns whether the joint got a torque.
@@ -221,12 +238,53 @@ fn check_against_model(sketch: Sketch) -> Bool {
   check_rounds(report, sketch)
   check_limits(report, rig)
   check_shares(report, rig)
+  check_heels(report, rig)
   check_assumptions(report, sketch)
   is_given
 }
 
 test "the report agrees with the model, and no passing setting is left out" (seed: u32) {
   _ = check_against_model(model.sketch(seed))
+}
+
+test "the report agrees with the model of a joint that has a face" (seed: u32) {
+  _ = check_against_model(model.sketch_with_face(seed))
+}
+
+test "giving a face to a joint that has no heel never makes another setting pass" (seed: u32) {
+  sketch = model.sketch_with_face(seed)
+  if report_for(sketch).contains("heel") { return }
+
+  [with_face, without] = [sketch, Sketch { ..sketch, face: none }].map(either => {
+    joint = input.read(either.json())[0]
+    Item { joint, entry: entry.of(joint) }.choice()
+  }) else panic("there are two")
+
+  if with_face is some(choice) {
+    expect without is some(wider)
+      and wider.lowest <= choice.lowest
+      and choice.highest <= wider.highest
+  }
+}
+
+test "the model's faces reach a heel that passes, one that's withheld and one that crushes" {
+  set_time_limit(120s)
+  var heeled = List<(model.Layout, Bool)>(), crushed = 0
+  for seed in 0..150 {
+    sketch = model.sketch_with_face(seed)
+    is_given = check_against_model(sketch)
+    report = unwrapped(report_for(sketch))
+    if report.contains("heel") {
+      heeled.push((sketch.layout, is_given))
+      if report.contains("(soft) is crushed at bolt B0 under \"T") { crushed += 1 }
+    }
+  }
+
+  for layout in [model.Layout.row, :single] {
+    expect heeled.has((layout, true)) and heeled.has((layout, false))
+  }
+
+  expect crushed > 0
 }
 
 test "a pull that crushes two layers however light the tightening names one of them" {
