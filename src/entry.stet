@@ -152,6 +152,11 @@ pub fn of(joint: Joint) -> Entry {
   // A joint is always analysed, unless its bolts are in a row.
   claim result is :analysed(_, _) or joint.pattern().is_row()
 
+  // With a face, the only load that can't be resisted is one that spins a single bolt.
+  claim if joint.face is not none and result is :unresisted(load) {
+    joint.bolts.size == 1 and load.how is :spins_about_bolt
+  }
+
   // Every torque in an entry is a setting of the joint's wrench, and passes at every extreme.
   claim if result is :analysed(analysis, :given(choice, rounds)) {
     (every torque in [choice.lowest, choice.chosen, choice.highest] {

@@ -301,8 +301,17 @@ fn File.joint(self, input: JointInput) -> Joint {
   // No two bolts bear on the same part of a layer.
   claim if succeeds { are_apart(input.bolts, result.stack.room) }
 
-  // No bolt bears on anything beyond the face.
-  claim if succeeds { are_on_face(input.bolts, result.stack.room, result.face) }
+  // A face isn't dropped or made up, and no bolt bears on anything beyond it.
+  claim if succeeds {
+    (result.face is none) == (input.face_mm is none)
+      and are_on_face(input.bolts, result.stack.room, result.face)
+  }
+
+  claim if succeeds and result.face is some(outline) {
+    every bolt in result.bolts {
+      outline.has_circle(bolt.position(), result.stack.bolt.head_mm)
+    }
+  }
 
   // Neither the bolt nor a layer is taken to be the same when cold as it is when hot.
   claim if succeeds {

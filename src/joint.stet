@@ -107,6 +107,9 @@ pub data Demand { load: Size, bolt: Size, tension: F64, shear: F64, heel_part: F
 
 pub fn Joint.demands(self) -> List<Demand> {
   claim if fails { @pattern().is_row() }
+  claim if fails and @face is not none {
+    @bolts.size == 1 and fails UnresistedLoad { how: :spins_about_bolt, .. }
+  }
 
   // No load misses any bolt.
   claim if succeeds {

@@ -210,19 +210,20 @@ fn State.stretch_limit(self, stack: Stack, pulled: Demand, twist: F64) -> Limit 
   ceiling_of(force, :yields_in_service(@case(pulled)))
 }
 
-// Returns the force to tighten to, so that a pull leaves the bolt carrying `bearable`.
-fn State.force_to_reach(self, bearable: F64, pulled: Demand) -> F64 {
-  claim if @is_ordinary(pulled) and bearable.abs() <= 1e9 {
-    @in_bolt(result, pulled).is_near(bearable, 0.01)
+// Returns the force to tighten to, so that the bolt's force under a pull and `from_heel` add up to
+// `bearable`.
+fn State.force_to_reach(self, bearable: F64, pulled: Demand, from_heel: F64) -> F64 {
+  claim if @is_ordinary(pulled) and 0.0 <= bearable <= 1e9 and 0.0 <= from_heel <= 1e9 {
+    (@in_bolt(result, pulled) + from_heel).is_near(bearable, 0.01)
   }
 
-  (bearable - @added(pulled.tension)) / @kept
+  (bearable - from_heel - @added(pulled.tension)) / @kept
 }
 
 fn State.crush_limit(self, stack: Stack, demand: Demand, layer: Size) -> Limit {
   crushing = stack.layers[layer].material.at(@celsius).strength * stack.bearing_area(layer)
   from_heel = if stack.bears_heel(layer) { demand.heel_part } else { 0.0 }
-  ceiling_of(@force_to_reach(crushing - from_heel, demand), :crushes(layer, @case(demand)))
+  ceiling_of(@force_to_reach(crushing, demand, from_heel), :crushes(layer, @case(demand)))
 }
 
 fn hardest_pull(demands: [Demand]) -> Demand {
@@ -237,6 +238,12 @@ fn State.press(self, demand: Demand) -> F64 { @bolt_part * demand.tension + dema
 
 // Only a load with a heel can press harder than the hardest pull does.
 fn with_heels(demands: [Demand]) -> List<Demand> {
+  claim every demand in demands {
+    if demand.heel_part > 0.0 {
+      any kept in result { identical(kept, demand) }
+    }
+  }
+
   demands.filter(demand => demand.heel_part > 0.0)
 }
 
@@ -272,10 +279,8 @@ fn State.service_limit(self, stack: Stack, pulled: Demand, heeled: [Demand], twi
   pressed = @hardest_press(pulled, heeled)
   var worst = @stretch_limit(stack, pulled, twist)
   for layer in 0..stack.layers.size {
-    worst = lower(
-      worst,
-      @crush_limit(stack, if stack.bears_heel(layer) { pressed } else { pulled }, layer),
-    )
+    demand = if stack.bears_heel(layer) { pressed } else { pulled }
+    worst = lower(worst, @crush_limit(stack, demand, layer))
   }
 
   worst
