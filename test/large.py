@@ -1,5 +1,5 @@
 #!/usr/bin/env python3
-"""Runs the built program on a manual of 2,000 joints, and on a flange of 3,000 bolts."""
+"""Runs the built program on a manual of 2,000 joints, and on a flange and a row of 3,000 bolts."""
 import json
 import math
 import os
@@ -34,3 +34,11 @@ rounds = re.findall(r"^    Round .*\n((?:      .*\n)+)", flange, re.M)
 assert len(rounds) >= 3
 for listed in rounds:
     assert sorted(re.findall(r"B\d+", listed)) == sorted(bolt["name"] for bolt in bolts)
+
+# The row's face is a circle of 100 corners, and each load tips it by 1.2 * 3,000 N·m.
+row = [{"name": f"B{n}", "x_mm": 20 * (n - count // 2), "y_mm": 0} for n in range(count)]
+face = [[1e6 * math.cos(angle), 1e6 * math.sin(angle)] for angle in angles[:: count // 100]]
+loads = [{"name": f"Tip {n}", "moment_nm": [3000 * (-1) ** n, 0, 0]} for n in range(100)]
+rail = report_for([{**bracket, "bolts": row, "face_mm": face, "loads": loads}])
+heels = re.findall(r"^    (Tip \d+) +333019.1 mm +11 N$", rail, re.M)
+assert heels == [load["name"] for load in loads]
