@@ -40,6 +40,7 @@ illustration, and the program has none built in. The file has four lists, whose 
 | `joints` | `wrench`, `fastener`, `hole_mm` | The same for all of the joint's bolts |
 | | `outer_mm`? | The diameter of material around each bolt. Give it for a boss, a near edge or close bolts. Without it the springs are whole cones. A layer bears on a ring no wider than this, and no wider than the two closest bolts are apart, even if there are only two. |
 | | `bolts` | Each `{name, x_mm, y_mm}`, on the joint's face |
+| | `face_mm`? | The outline of the face where the parts touch, as 3 to 100 corners, each `[x, y]`. See [The face](#the-face). |
 | | `layers` | Each `{material, thickness_mm}`, from the head to the nut, with any washers |
 | | `friction` | `{min, max}` for each of `thread`, `head` and `faces` |
 | | `loads` | Each `{name, force_n?, at_mm?, moment_nm?}`, as `[x, y, z]`. +z pulls the joint apart, and moments are right-handed. A load needs a force or a moment, and `at_mm` needs a force. Without `at_mm`, the force is at the bolts' centre. For a joint with no load, give a force of `[0, 0, 0]`. |
@@ -59,12 +60,43 @@ Take care over these:
 - **A joint may have one layer,** with one slip face. So a forgotten second layer isn't noticed.
 - **Washers aren't marked.** It's for you to leave their faces out of `slip_faces`. Counting one
   gives too low a torque.
-- **A load on a row of bolts** has to be within about 0.01 mm of the row's line, or the entry is
-  withheld because the load tips it. A slanted row may need three decimal places, and is best drawn
-  along an axis.
+- **A load on a row of bolts** has to be within about 0.01 mm of the row's line, or it tips the
+  joint, and the entry is withheld unless there's a `face_mm`. A slanted row may need three decimal
+  places, and is best drawn along an axis.
 - **Names that look alike in different alphabets are accepted,** such as a Latin and a Cyrillic "A".
 - **A figure in the wrong unit is believed** if it's within its field's range, as a force in
   kilonewtons is.
+
+## The face
+
+A row of bolts has no leverage against a load that tips it, and nor has a single bolt. A real
+bracket presses on the heel of its foot, so give that foot's outline, as
+[test/cases/shelf_bracket.json](test/cases/shelf_bracket.json) does:
+
+    "face_mm": [[-15, -30], [75, -30], [75, 12], [-15, 12]]
+
+The corners use the bolts' axes and range, and go in order, either way round. One may lie on a
+straight side. The file is refused if a corner is repeated, if the outline has a dent, crosses itself
+or has no area, or if a bolt's head is even partly outside it. A head may touch it.
+
+Each load that tips a row or a single bolt has its own **heel**, on the side that it presses down.
+That's square to a row, and for a single bolt it's in the direction that the part tips.
+- The **lever** is a third of the shortest distance from a bolt's centre to the outline in that
+  direction, so that the face stays shut at the bolts. The heel is that far from the bolts' centre.
+- The **push** is the tipping moment that the bolts can't resist, with the load factor, divided by
+  the lever. The report lists each lever and push after the bolts' shares.
+- Each bolt takes an equal part of the push as extra tension, which counts in every limit. The heel
+  earns no friction.
+- Each layer but the first and the last bears the heel too. Under each load, its ring has to take a
+  bolt's force plus that bolt's part of the push.
+
+In any joint with a face, a layer's ring is also no wider than twice the least distance from any
+bolt's centre to the outline. The springs don't change. Bolts that aren't in a row have no heel, and
+a single bolt that a load spins is still withheld.
+
+**Two things aren't checked:** the face's far edge lifting, and a push crushing a layer. Layers are
+only checked on their rings round the bolts, and not for the pressure at the heel itself, or from a
+load that presses the joint together.
 
 ## The method
 
@@ -93,7 +125,8 @@ a last layer half a bolt diameter thick, and check its thread separately.
   extremes of friction, each with its own upper limit and its own force for a unit of torque.
 - No setting that stays within those limits is left out of the range. Unless the bolts are in a row,
   or there's only one, an entry is withheld only if there's no such setting, and names the true
-  kind of conflict.
+  kind of conflict. With a face, that holds for a row too, and for a single bolt unless the entry
+  says that it spins.
 - Each round has every bolt exactly once, and the last is at the chosen torque.
 
 **Proved of the steps that lead to it:**
@@ -102,16 +135,22 @@ a last layer half a bolt diameter thick, and check its thread separately.
   load has a force or a moment, and `slip_faces` is 1 or is less than the number of layers.
 - The first row of the bolt's material, and of each layer's, is at 25 °C or below, or is no warmer
   than the joint's `assembly` and `min`.
-- The ring that a layer bears on is no wider than `outer_mm`, and no wider than any two bolts are
-  apart. Measuring that distance, and turning the ring into a force, are only tested.
+- A joint has a face just when the file gave one, and then every head fits on it. The ring that a
+  layer bears on is no wider than `outer_mm`, no wider than any two bolts are apart, and no wider
+  than twice any bolt's distance from the outline. Measuring those distances, telling whether a head
+  fits, and turning the ring into a force, are only tested.
+- A load has a heel just when there's a face and the load tips a row or a single bolt. Telling
+  whether it tips them is only tested.
 - Every load is tried at every bolt.
 - The least force is the worst case of those, at the temperatures that are tried. The greatest is
   the worst of tightening, of the nut's travel, and of the bolt and each layer under the hardest
-  pull. Each limit carries the failure of the case that sets it.
+  pull. For an inner layer, a load with a heel takes that pull's place if it presses harder. Each
+  limit carries the failure of the case that sets it.
 - In each case, the least force keeps the seal and carries the shear, and a newton less doesn't, to
-  within 0.01 N. The formulas for the greatest force take a layer to its strength to within 0.01 N,
-  and a bolt to within one part in a million, unless cooling has slackened it, which is only tested.
-  These hold within wide ranges that src/limits.stet gives, such as forces of up to 10⁹ N.
+  within 0.01 N. The formulas for the greatest force take a layer, with the part of a heel's push
+  that it's given, to its strength to within 0.01 N, and a bolt to within one part in a million,
+  unless cooling has slackened it, which is only tested. These hold within wide ranges that
+  src/limits.stet gives, such as forces of up to 10⁹ N.
 - No setting is nearer the middle of the passing range than the chosen one.
 
 **Where the proofs stop.** They're about runs that finish, and don't rule out a crash. They take the
@@ -119,16 +158,21 @@ mechanics as given, so a slip there could make every limit wrong, or withhold ev
 them true. These are only tested:
 - The size of each bolt's share, that the shares balance the load, whether bolts are in a row, and
   which loads a row or a single bolt can't resist.
+- A heel's direction, lever and push, that it lies inside the face and balances the load with the
+  shares, and how much of it each bolt and layer is given.
+- That giving a face to a joint with no heel never makes another setting pass.
 - The springs, settling, thermal growth, the strength and twist of a bolt, what a layer can bear,
   how far the nut can travel, and the force that a unit of torque makes.
 - Which temperatures are tried, and that friction between its extremes passes too.
-- Decoding the file, copying its fasteners' and materials' figures, and refusing its other mistakes.
+- Decoding the file, copying its fasteners' and materials' figures and its face's corners, and
+  refusing its other mistakes, such as a dent.
 - The order being crosswise, the report's text, and the exit code.
 
 The tests use textbook formulas, and a separate model that goes forward from a torque to its
 stresses. The model makes up joints with every unit, kind of wrench, kind of load, layout and
-assumption. It judges the printed torques, rounds, limits, failures, forces, shares and kind of
-conflict. It follows the same method, so it can't show that the method suits a real joint.
+assumption, with and without a face. It judges the printed torques, rounds, limits, failures, forces,
+shares, heels and kind of conflict. It follows the same method, so it can't show that the method
+suits a real joint.
 
 **Checked as the program runs:** each number in the file is within its range, no material is asked
-about a temperature that its rows don't stand for, and no limit is NaN.
+about a temperature that its rows don't stand for, no limit is NaN, and no heel pulls.
