@@ -1,6 +1,5 @@
 // A slow, plain model of a joint, which shares no code with the program. The program works backward
 // from each failure to a force. This goes forward, from a torque to the stresses that it causes.
-import arrays
 import json { Json }
 import math { pi }
 import random
@@ -281,9 +280,10 @@ pub fn sketch_with_face(seed: Int) -> Sketch {
   sketch.face = outline(edit rng, sketch)
   (x, y) = sketch.bolts[0]
   for index in 0..rng.below(3) {
+    (fx, fy, fz) = (signed(edit rng, 2), signed(edit rng, 2), signed(edit rng, 30))
     sketch.pushes.push(Push {
       name: "T{index}",
-      force_n: arrays.map([2, 2, 30], limit => signed(edit rng, limit) * 100.0),
+      force_n: [fx * 100.0, fy * 100.0, fz * 100.0],
       at_mm: [x, y, between(edit rng, 0, 5) * 10.0],
       moment_nm: [signed(edit rng, 10), signed(edit rng, 10), 0.0],
     })
