@@ -1,7 +1,11 @@
 # Notes
 
 ## Open questions
-None.
+- **What should a joint get if its house torque doesn't pass, or isn't a setting of its wrench?**
+  The ticket says that joints take the house torque, but there that would break rule 1 or 2, and
+  withholding the entry would break rule 3. So the joint gets the entry that it would have with no
+  house torque. The only sign is that its heading has no "(house torque)". Should the report say why,
+  or choose the passing setting that's nearest the chart's?
 
 ## Rules that must always hold
 1. Every torque that's printed is a setting that the joint's wrench has.
@@ -16,8 +20,15 @@ None.
 8. A material's first row stands for something colder only if that row is at 25 °C or below.
 9. A heel only pushes, and lies inside the face.
 10. Giving a face to a joint that has no heel never makes another setting pass.
+11. An entry gives one final torque. The table, the heading, the last round and the clamping forces
+    agree on it.
+12. A heading says "house torque" only if its torque is the one that I gave that joint's fastener.
+13. A house torque changes nothing for a joint that uses another fastener.
 
 ## Other rules
+- A joint takes its fastener's `house_torque` whenever that's exactly a setting of its wrench, and
+  passes. It's never rounded. So one in lbf·ft can suit a wrench in lbf·in, at 12 to 1, or the other
+  way round, and is printed in the wrench's unit. One in N·m only suits a wrench in N·m.
 - A load that tips a row of bolts about that row, or tips a single bolt, presses on a heel if the
   joint has `face_mm`. Without it, the entry is withheld and asks for it. Bolts are in a row if they
   stray from a line by no more than 0.75 mm, as a root mean square.
@@ -44,5 +55,5 @@ None.
 - One mistake in the file refuses all of it, and no report is printed. Mistakes include an unknown
   field, a number outside its physical range, an empty list other than `presets`, a null anywhere,
   bolt heads that overlap, a comma in a bolt's name, and two names in a list that differ only in
-  case, spacing or characters that don't show. Every wrench's and material's numbers are checked,
-  whether or not a joint uses it.
+  case, spacing or characters that don't show. Every wrench's, material's and fastener's numbers
+  are checked, whether or not a joint uses it.
