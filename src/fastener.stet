@@ -2,6 +2,7 @@
 // millimetres.
 import json { Json }
 import math { pi }
+import ./house { HouseTorque }
 
 pub type Diameter = F64 where 1.0 <= it <= 1000.0, "must be from 1 to 1000"
 pub type Pitch = F64 where 0.1 <= it <= 50.0, "must be from 0.1 to 50"
@@ -14,9 +15,10 @@ pub data Fastener {
   pitch_mm: Pitch,
   head_mm: Diameter,       // the diameter of the face that bears under the head and the nut
   shank_mm: Length = 0.0,  // the length up to the first full thread
+  house_torque: HouseTorque? = none,
 } where pitch_mm <= diameter_mm / 3.0, "has a pitch of more than a third of its diameter"
 
-pub Fastener is Json
+pub Fastener is Json { null_is_none = false }
 
 pub fn circle_area(diameter: F64) -> F64 { pi / 4.0 * diameter * diameter }
 

@@ -421,3 +421,46 @@ test "a face never earns a bolt more, and it has nothing beyond the outline" (
   expect most_on_face <= 40.0 * (3.1416 * F64(near * near) - 95.0)
   if 2 * near >= spacing { expect most_on_face == most }
 }
+
+// No joint uses the fastener that this adds.
+fn house_complaint(house_torque: Str) -> Text {
+  spare = `{"name": "M4", "material": "Steel", "diameter_mm": 4, "pitch_mm": 0.7, "head_mm": 6,`
+  complaint(`"fasteners": [`, `"fasteners": [` + spare + "\"house_torque\": {house_torque}},")
+}
+
+test "a house torque needs a value and a unit, and is refused by its name" {
+  (house_torque, words) = each(
+    ("null", `": is null`),
+    ("18", `": must be an object`),
+    (`[18, "nm"]`, `": must be an object`),
+    (`{"unit": "nm"}`, `.value": is needed`),
+    (`{"value": 18}`, `.unit": is needed`),
+    (`{"value": null, "unit": "nm"}`, `.value": is null`),
+    (`{"value": 18, "unit": null}`, `.unit": is null`),
+    (`{"value": 18, "unit": "kgf_m"}`, `.unit": must be nm, lbf_ft or lbf_in`),
+    (
+      `{"value": 18, "unit": "nm", "x": 1}`,
+      `": line 22: the name at column 145 isn't allowed here`,
+    ),
+  )
+
+  expect house_complaint(house_torque) == `"fasteners[0].house_torque` + words
+}
+
+test "a house torque's value is written as a preset is" {
+  (value, words) = each(
+    ("0.001", "accepted"),
+    ("1000000", "accepted"),
+    ("1.8e1", "accepted"),
+    (`"18"`, "accepted"),
+    ("0", "must be 0.001 to 1000000"),
+    ("-18", "must be 0.001 to 1000000"),
+    ("1000000.001", "must be 0.001 to 1000000"),
+    ("18.0001", "must have at most 3 digits after the point"),
+    ("true", "must be a number"),
+  )
+
+  unit = each("nm", "lbf_ft", "lbf_in")
+  expect house_complaint("\{\"value\": {value}, \"unit\": \"{unit}\"}").ends_with(words)
+  expect complaint("[25, 50, 100]", "[{value}]").ends_with(words)
+}

@@ -202,3 +202,23 @@ test "a slanted row's heel is square to it, even under a push" with scenarios {
 test "a heel crushes a pad that the hardest pull doesn't" with scenarios {
   expect_report(insulated_foot, insulated_foot_report)
 }
+
+// Gives a house torque to the fastener whose head is 11.6 mm across, which is the M8.
+fn with_house_torque(source: Str, house_torque: Str) -> Text {
+  head = `"head_mm": 11.6`
+  expect source.contains(head)
+  source.replace(head, "{head}, \"house_torque\": {house_torque}")
+}
+
+test "a wrong house torque is refused, even in a fastener that no joint uses" with scenarios {
+  spare = `"head_mm": 11.6}, {"name": "M6 8.8", "material": "Class 8.8", "diameter_mm": 6,`
+    + `"pitch_mm": 1, "head_mm": 8.9, "house_torque": {"value": 0, "unit": "nm"}`
+  with_tool(() => {
+    expect run_command("", input: shelf_bracket.replace(`"head_mm": 11.6`, spare))
+      == refusal(`"fasteners[1].house_torque.value": must be 0.001 to 1000000`)
+    expect run_command("", input: with_house_torque(shelf_bracket, `{"value": 18}`))
+      == refusal(`"fasteners[0].house_torque.unit": is needed`)
+    expect run_command("", input: with_house_torque(shelf_bracket, "null"))
+      == refusal(`"fasteners[0].house_torque": is null`)
+  })
+}
