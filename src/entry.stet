@@ -131,7 +131,7 @@ fn decide(joint: Joint, analysis: Analysis) -> Verdict {
   if not analysis.has_safe_force() { return :withheld(:no_safe_force) }
 
   extremes = analysis.extremes()
-  if window.choose(joint.wrench, extremes) is some(choice) {
+  if window.choose(joint.wrench, extremes, joint.house_torque()) is some(choice) {
     return :given(choice, rounds(joint, choice))
   }
 

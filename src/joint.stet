@@ -4,7 +4,7 @@ import ./face { Face }
 import ./material { Celsius }
 import ./pattern { Heel, Pattern, Point, Resultant, Unresisted, Vector }
 import ./stack { Stack }
-import ./wrench { Wrench }
+import ./wrench { Torque, Wrench }
 
 pub type Coordinate = F64 where -1e6 <= it <= 1e6, "must be from -1000000 to 1000000"
 pub type Component = F64 where -1e9 <= it <= 1e9, "must be from -1e9 to 1e9"
@@ -71,6 +71,9 @@ pub fn Joint.pattern(self) -> Pattern {
 
   Pattern(@bolts.map(bolt => bolt.position()), @face)
 }
+
+// Returns the fastener's house torque in the wrench's unit, whether or not the joint can take it.
+pub fn Joint.house_torque(self) -> Torque? { (try @stack.bolt.house_torque).in_unit(@wrench.unit) }
 
 // The estimate is VDI 2230's for faces of Rz 10 to 40 µm under shear: 3 µm in the thread, 4.5 µm
 // under each of the head and the nut, and 2.5 µm wherever two layers meet.

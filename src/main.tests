@@ -222,3 +222,70 @@ test "a wrong house torque is refused, even in a fastener that no joint uses" wi
       == refusal(`"fasteners[0].house_torque": is null`)
   })
 }
+
+fn shelf_with(value: Str, unit: Str = "nm") -> Text {
+  with_house_torque(shelf_bracket, "\{\"value\": {value}, \"unit\": \"{unit}\"}")
+}
+
+const house_18_report: Str = embed "../test/cases/house_18.txt"
+const house_12_report: Str = embed "../test/cases/house_12.txt"
+const house_preset_report: Str = embed "../test/cases/house_preset.txt"
+const house_manual: Str = embed "../test/cases/house_manual.json"
+const house_manual_report: Str = embed "../test/cases/house_manual.txt"
+
+test "a joint takes its fastener's house torque" with scenarios {
+  expect_report(shelf_with("18"), house_18_report)
+}
+
+test "a house torque that's the lowest setting to pass has one tightening round" with scenarios {
+  expect_report(shelf_with("12"), house_12_report)
+}
+
+test "a house torque serves each joint that uses the fastener, and no other" with scenarios {
+  expect_report(house_manual, house_manual_report)
+}
+
+// Swaps the shelf bracket's wrench for one with presets in lbf·in.
+fn with_preset_kit(source: Str) -> Text {
+  source
+    .replace("TW-50", "Preset kit")
+    .replace(`"nm",`, `"lbf_in",`)
+    .replace(
+      `"scale": {"from": 5, "to": 50, "step": 1}`,
+      `"presets": [100, 125, 137.5, 162.5, 200]`,
+    )
+}
+
+test "a house torque may be the highest preset that passes" with scenarios {
+  expect_report(with_preset_kit(shelf_with("162.5", "lbf_in")), house_preset_report)
+}
+
+test "a house torque is marked even if it would have been chosen anyway" with scenarios {
+  marked = shelf_bracket_report.replace(": 16 N·m\n", ": 16 N·m (house torque)\n{"-".repeat(15)}")
+  expect_report(shelf_with("16"), marked)
+}
+
+// The wrench has whole newton metres from 5 to 50, and 12 to 20 pass. 13.276 lbf·ft and
+// 159.313 lbf·in are as near to 18 N·m as a file can write.
+test "a house torque that's unsafe, or not on the wrench, leaves the entry alone" with scenarios {
+  (value, unit) = each(
+    ("11", "nm"),
+    ("21", "nm"),
+    ("17.5", "nm"),
+    ("16.001", "nm"),
+    ("16", "lbf_ft"),
+    ("18", "lbf_in"),
+    ("13.276", "lbf_ft"),
+    ("159.313", "lbf_in"),
+  )
+
+  expect_report(shelf_with(value, unit), shelf_bracket_report)
+}
+
+test "a house torque doesn't give a withheld entry a torque" with scenarios {
+  house_torque = `"head_mm": 8.9, "house_torque": {"value": 50, "unit": "lbf_in"}`
+  with_tool(() => {
+    run = run_command("", input: example.replace(`"head_mm": 8.9`, house_torque))
+    expect run.exit_code == 1 and run.stdout == printed
+  })
+}

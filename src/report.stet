@@ -155,6 +155,11 @@ fn assumptions(joint: Joint) -> Text {
   )
 }
 
+fn final_torque(joint: Joint, choice: Choice) -> Text {
+  mark = if joint.house_torque() == choice.chosen { " (house torque)" } else { "" }
+  joint.wrench.show(choice.chosen) + mark
+}
+
 fn section(item: Item) -> Text {
   joint = item.joint
   match item.entry {
@@ -162,7 +167,7 @@ fn section(item: Item) -> Text {
     :analysed(analysis, verdict) => {
       var parts: List<Text> = match verdict {
         :given(choice, rounds) => [
-          heading(joint, joint.wrench.show(choice.chosen)) + tightening_order(joint, rounds),
+          heading(joint, final_torque(joint, choice)) + tightening_order(joint, rounds),
           force_limits(joint, analysis),
           forces_given(joint, analysis, choice.chosen),
         ]

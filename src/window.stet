@@ -91,8 +91,9 @@ spec fn Window.prefers(self, first: Int, second: Int) -> Bool {
   first_gap < second_gap or (first_gap == second_gap and first > second)
 }
 
-// Chooses the setting nearest the middle of the window, which leaves a margin on both sides.
-pub fn choose(wrench: Wrench, extremes: [Extreme]) -> Choice? {
+// Chooses `preferred` if it's a setting that passes. Otherwise chooses the setting nearest the
+// middle of the window, which leaves a margin on both sides.
+pub fn choose(wrench: Wrench, extremes: [Extreme], preferred: Torque? = none) -> Choice? {
   require extremes.size > 0
   claim if result is some(choice) {
     is_printable(wrench, extremes, choice.lowest)
@@ -107,11 +108,16 @@ pub fn choose(wrench: Wrench, extremes: [Extreme]) -> Choice? {
     }
   }
 
-  // No setting at all is nearer the middle, and of two that are as near, the higher is chosen.
+  // The preferred torque is chosen if it can be printed. Otherwise no setting at all is nearer the
+  // middle, and of two that are as near, the higher is chosen.
   claim if result is some(choice) {
-    every torque: Int {
-      if wrench.has(torque) and torque != choice.chosen {
-        of(wrench, extremes).prefers(choice.chosen, torque)
+    if preferred is some(wanted) and is_printable(wrench, extremes, wanted) {
+      choice.chosen == wanted
+    } else {
+      every torque: Int {
+        if wrench.has(torque) and torque != choice.chosen {
+          of(wrench, extremes).prefers(choice.chosen, torque)
+        }
       }
     }
   }
@@ -120,6 +126,10 @@ pub fn choose(wrench: Wrench, extremes: [Extreme]) -> Choice? {
   lowest = try wrench.at_or_above(low)
   highest = try wrench.at_or_below(high)
   if lowest > highest { return none }
+
+  if preferred is some(wanted) and low <= wanted <= high and wrench.at_or_below(wanted) == wanted {
+    return Choice { lowest, chosen: wanted, highest }
+  }
 
   below = wrench.at_or_below((low + high) / 2) else lowest
   above = wrench.at_or_above((low + high + 1) / 2) else highest

@@ -39,3 +39,16 @@ test "nothing is chosen if the extremes leave no window" {
   fine = Wrench { ..with_presets([1], 35), scale: Scale { from: 1, to: 100, step: 0.001 } }
   expect choose(fine, extremes) is none
 }
+
+test "a preferred setting is chosen if it passes, even on a limit, and the range stays" {
+  preferred = each(20_000, 28_000, 33_000, 40_000)
+  expect choose(with_presets([19.999, 20, 28, 33, 40, 40.001]), extremes, preferred)
+    == Choice { lowest: 20_000, chosen: preferred, highest: 40_000 }
+}
+
+test "a preferred torque counts for nothing if it doesn't pass, or the wrench lacks it" {
+  preferred = each(1, 19_999, 20_001, 30_000, 39_999, 40_001, 1_000_000_000)
+  expect choose(with_presets([19.999, 20, 28, 33, 40, 40.001]), extremes, preferred)
+    == Choice { lowest: 20_000, chosen: 28_000, highest: 40_000 }
+  expect choose(with_presets([19.999, 40.001]), extremes, preferred) is none
+}

@@ -1,0 +1,40 @@
+Torque table
+============
+Joint          Bolts       Wrench  Torque  Settings that pass
+Shelf bracket  2 × M8 8.8  TW-50   12 N·m  12 N·m to 20 N·m
+
+Shelf bracket: 12 N·m (house torque)
+------------------------------------
+  Tightening order, with TW-50
+    Round 1, run down until snug:
+      Left, Right
+    Round 2, tighten to 12 N·m:
+      Left, Right
+    Round 3, check at 12 N·m:
+      Left, Right
+
+  Safe clamping force for each bolt
+    At least 6,569 N, or the joint slips at bolt Left under "Weight" at 60 °C.
+    At most 19,103 N at a thread friction of 0.1, or a bolt is overstretched
+    while it's being tightened.
+
+  Clamping force from 12 N·m ±4%, at each extreme of friction
+    Thread  Head     Least      Most  Most that's safe
+    0.1     0.1   10,204 N  11,055 N          19,103 N
+    0.1     0.16   8,011 N   8,679 N          19,103 N
+    0.16    0.1    8,360 N   9,057 N          17,625 N
+    0.16    0.16   6,829 N   7,398 N          17,625 N
+
+  Each bolt's greatest share of any load, with the load factor
+    Bolt   Tension  Shear
+    Left   2,160 N  240 N
+    Right  2,160 N  120 N
+
+  Loads that press on a heel, with the load factor
+    Load      Lever     Push
+    Weight  10.0 mm  4,320 N
+    Knock    4.0 mm  3,600 N
+
+  Assumptions
+    Load factor 1.2, yield use 0.9, load introduction 0.5, settling 14.5 µm
+    (estimated), seal 0 N, 1 slip face with friction 0.2.
