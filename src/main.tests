@@ -289,3 +289,16 @@ test "a house torque doesn't give a withheld entry a torque" with scenarios {
     expect run.exit_code == 1 and run.stdout == printed
   })
 }
+
+test "a house torque in lbf·ft suits a wrench in lbf·in, and is printed in that" with scenarios {
+  with_tool(() => {
+    [in_feet, in_inches] = [shelf_with("13.5", "lbf_ft"), shelf_with("162", "lbf_in")].map(
+      source => {
+        run_command("", input: with_preset_kit(source).replace("162.5", "162"))
+      }
+    ) else panic("there are two")
+
+    expect in_feet.stdout.contains("\nShelf bracket: 162 lbf·in (house torque)\n")
+    expect in_feet == in_inches
+  })
+}
