@@ -48,6 +48,11 @@ pub fn Tool.settings(self) -> List<F64> {
   settings
 }
 
+// A house torque, as the file has it.
+pub data Charted { value: F64, unit: Measure }
+
+Charted is Json
+
 // Each is none if the file leaves it out.
 pub data Assumed {
   load_factor: F64?,
@@ -64,6 +69,7 @@ pub data Sketch {
   diameter: F64,
   pitch: F64,
   shank: F64,
+  house: Charted? = none,
   outer: F64?,
   tool: Tool,
   layout: Layout,
@@ -85,6 +91,14 @@ pub fn Sketch.load_introduction(self) -> F64 { @assumed.load_introduction else 0
 pub fn Sketch.settling(self) -> F64 { @assumed.settling_um else (9.5 + 2.5 * F64(@plates.size)) }
 pub fn Sketch.seal(self) -> F64 { @assumed.seal_n else 0.0 }
 pub fn Sketch.slip_faces(self) -> F64 { @assumed.slip_faces else 1.0 }
+
+// Returns the setting that turns a bolt just as hard as the house torque does, if there is one.
+pub fn Sketch.house_setting(self) -> F64? {
+  house = try @house
+  torque = house.value * house.unit.newton_mm
+  @tool.settings()
+    .first_where(each => (each * @tool.unit.newton_mm).is_near(torque, torque * 1e-12))
+}
 
 fn between(edit rng: random.Rng, low: Int, high: Int) -> F64 {
   F64(low + rng.below(high - low + 1))
@@ -292,6 +306,29 @@ pub fn sketch_with_face(seed: Int) -> Sketch {
   sketch
 }
 
+// Returns the settings that pass or nearly do, or all of them if there are none.
+fn Sketch.likely_settings(self) -> List<F64> {
+  settings = @tool.settings()
+  if @unbalanced() is not none { return settings }
+
+  (low, high) = @rig().window()
+  near = settings.filter(setting => 0.8 * low <= setting <= 1.1 * high)
+  if near.is_empty() { settings } else { near }
+}
+
+// Makes up a joint with a house torque. That's one of the wrench's settings, or is just off one,
+// and is then written in any unit, to three places.
+pub fn sketch_with_house_torque(seed: Int) -> Sketch {
+  var rng = random.new(seed)
+  var sketch = drawn(edit rng, [:spread, :spread, :row, :single])
+  settings = sketch.likely_settings()
+  setting = settings[rng.below(settings.size)] + if rng.chance(0.2) { 0.001 } else { 0.0 }
+  unit = Measure.all[rng.below(3)]
+  value = (setting * sketch.tool.unit.newton_mm / unit.newton_mm * 1000.0).round() / 1000.0
+  sketch.house = Charted { value, unit }
+  sketch
+}
+
 fn material_json(name: Str, expansion: F64, cold: (Int, Int), hot: (Int, Int)) -> Text {
   """
     \{"name": "{name}", "expansion_ppm_per_c": {expansion}, "properties": [
@@ -311,6 +348,7 @@ pub fn Sketch.json(self) -> Text {
   )
   outer = if @outer is some(diameter) { "\"outer_mm\": {diameter}," } else { "" }
   face = if @face is some(corners) { "\"face_mm\": {json.encode(corners)}," } else { "" }
+  house = if @house is some(torque) { "\"house_torque\": {json.encode(torque)}," } else { "" }
   """
     \{"wrenches": [{json.encode(@tool)}],
     "materials": [{material_json("bolt", 11.0, (210, 660), (190, 540))},
@@ -318,7 +356,7 @@ pub fn Sketch.json(self) -> Text {
       {material_json("al", 23.0, (70, 450), (60, 350))},
       {material_json("soft", 15.0, (20, 25), (18, 20))}],
     "fasteners": [\{"name": "F", "material": "bolt", "diameter_mm": {@diameter},
-      "pitch_mm": {@pitch}, "head_mm": {@diameter * 1.5}, "shank_mm": {@shank}}],
+      {house} "pitch_mm": {@pitch}, "head_mm": {@diameter * 1.5}, "shank_mm": {@shank}}],
     "joints": [\{"name": "J", "wrench": "W", "fastener": "F", "hole_mm": {@diameter + 1.0},
       {outer} {face} "bolts": [{bolts.join(", ")}], "layers": [{layers.join(", ")}],
       "loads": {json.encode(@pushes)},

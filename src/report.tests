@@ -61,7 +61,8 @@ fn check_torques(report: Str, rig: Rig) {
   }
 }
 
-// The table, the heading and the rounds have to agree, on the setting that's nearest the middle.
+// The table, the heading and the rounds have to agree. They give the house torque if it's a setting
+// that passes, and otherwise the setting that's nearest the middle.
 fn check_choice(report: Str, rig: Rig) {
   symbol = rig.sketch.tool.unit.symbol
   in_table = torques_in(report.lines()[3], symbol)
@@ -70,20 +71,29 @@ fn check_choice(report: Str, rig: Rig) {
   expect report.lines()[3].ends_with("no other") == (lowest == highest)
   expect lowest <= chosen <= highest
   expect torques_in(report, symbol).all(torque => in_table.has(torque))
-  expect report.contains("\nJ: {chosen} {symbol}\n") and report.contains("from {chosen} {symbol} ±")
+
+  house = rig.sketch.house_setting()
+  if house is some(setting) and rig.margin(setting) > rounding { expect chosen == setting }
+  title = "J: {chosen} {symbol}{if house == chosen { " (house torque)" } else { "" }}"
+  expect report.contains("\n{title}\n{"-".repeat(title.char_count())}\n")
+  expect report.count("house") == if house == chosen { 1 } else { 0 }
+  expect report.contains("from {chosen} {symbol} ±")
 
   first = if lowest < chosen { "tighten to {lowest} {symbol}: " } else { "" }
   actions = report.lines().filter(line => line.contains("Round ")).map(line => after(line, ", "))
   expect actions.join(" ")
     == "run down until snug: {first}tighten to {chosen} {symbol}: check at {chosen} {symbol}:"
 
+  if house != chosen { check_nearest_middle(rig, chosen) }
+  check_forces(report, rig, chosen)
+}
+
+fn check_nearest_middle(rig: Rig, chosen: F64) {
   (low, high) = rig.window()
   middle = (low + high) / 2.0
   for setting in rig.sketch.tool.settings() {
     expect (chosen - middle).abs() <= (setting - middle).abs() + middle * torque_error
   }
-
-  check_forces(report, rig, chosen)
 }
 
 fn check_forces(report: Str, rig: Rig, chosen: F64) {
@@ -285,6 +295,51 @@ test "the model's faces reach a heel that passes, one that's withheld and one th
   }
 
   expect crushed > 0
+}
+
+test "the report agrees with the model of a joint that has a house torque" (seed: u32) {
+  _ = check_against_model(model.sketch_with_house_torque(seed))
+}
+
+// Returns the settings that pass, the safe forces, and all that follows the clamping forces.
+fn beside_the_torque(report: Str, symbol: Str) -> (List<F64>, Text, Text) {
+  (
+    torques_in(report.lines()[3], symbol)[1..],
+    after(report, "Safe clamping force").cut_text("\n\n").0,
+    after(report, "Each bolt's greatest share"),
+  )
+}
+
+test "a house torque changes only the torque, and nothing if it isn't taken" (seed: u32) {
+  sketch = model.sketch_with_house_torque(seed)
+  (with_house, without) = (report_for(sketch), report_for(Sketch { ..sketch, house: none }))
+  if with_house.contains("(house torque)") {
+    symbol = sketch.tool.unit.symbol
+    expect beside_the_torque(with_house, symbol) == beside_the_torque(without, symbol)
+  } else {
+    expect with_house == without
+  }
+}
+
+test "the model's house torques are taken, converted, unsafe and missing from the wrench" {
+  set_time_limit(120s)
+  var taken = List<(model.Measure, model.Measure)>(), unsafe = 0, missing = 0
+  for seed in 0..300 {
+    sketch = model.sketch_with_house_torque(seed)
+    if not check_against_model(sketch) { continue }
+
+    if report_for(sketch).contains("(house torque)") {
+      taken.push_unique((sketch.house?.unit else panic("it has one"), sketch.tool.unit))
+    } else if sketch.house_setting() is none {
+      missing += 1
+    } else {
+      unsafe += 1
+    }
+  }
+
+  for unit in model.Measure.all { expect taken.has((unit, unit)) }
+  expect taken.has((:lbf_ft, :lbf_in)) and taken.has((:lbf_in, :lbf_ft))
+  expect unsafe > 0 and missing > 0
 }
 
 test "a pull that crushes two layers however light the tightening names one of them" {
