@@ -131,6 +131,10 @@ fn decide(joint: Joint, analysis: Analysis) -> Verdict {
   if not analysis.has_safe_force() { return :withheld(:no_safe_force) }
 
   extremes = analysis.extremes()
+  prove every torque: Int {
+    analysis.passes(joint.wrench, torque) == window.passes(joint.wrench, extremes, torque)
+  }
+
   if window.choose(joint.wrench, extremes, joint.house_torque()) is some(choice) {
     return :given(choice, rounds(joint, choice))
   }
@@ -175,6 +179,22 @@ pub fn of(joint: Joint) -> Entry {
       if analysis.is_printable(joint.wrench, torque) {
         verdict is :given(choice, _) and choice.lowest <= torque <= choice.highest
       }
+    }
+  }
+
+  // The house torque is chosen whenever it's a setting that passes.
+  claim if result is :analysed(analysis, verdict) {
+    every torque: Int {
+      if joint.is_house_torque(torque) and analysis.is_printable(joint.wrench, torque) {
+        verdict is :given(choice, _) and choice.chosen == torque
+      }
+    }
+  }
+
+  // The bolts are tightened to the chosen torque, and no round takes them past it.
+  claim if result is :analysed(_, :given(choice, rounds)) {
+    (any round in rounds { round.step == :tighten(choice.chosen) }) and every round in rounds {
+      if round.step is :tighten(torque) | :check(torque) { torque <= choice.chosen }
     }
   }
 

@@ -175,11 +175,16 @@ spec fn JointInput.is_stacked_as(self, stack: Stack) -> Bool {
     }
 }
 
+spec fn File.lists(self, fastener: Fastener) -> Bool {
+  any listed in @fasteners { identical(listed, fastener) }
+}
+
 fn File.stack(self, input: JointInput, face: Face?) -> Stack {
   claim if succeeds {
     input.is_stacked_as(result)
       and are_apart(input.bolts, result.room)
       and are_on_face(input.bolts, result.room, face)
+      and @lists(result.bolt)
   }
 
   bolt = @fasteners.first_where(each => each.name == input.fastener)
@@ -285,6 +290,11 @@ fn LoadInput.load(self) -> Load {
 fn File.joint(self, input: JointInput) -> Joint {
   claim if succeeds {
     result.wrench.name == input.wrench and @wrenches.has(result.wrench)
+  }
+
+  // A joint has its own fastener's figures, so no other's house torque can reach it.
+  claim if succeeds {
+    result.stack.bolt.name == input.fastener and @lists(result.stack.bolt)
   }
 
   // Nothing that the engineer wrote is dropped or replaced by a default.

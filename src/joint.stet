@@ -72,6 +72,10 @@ pub fn Joint.pattern(self) -> Pattern {
   Pattern(@bolts.map(bolt => bolt.position()), @face)
 }
 
+pub spec fn Joint.is_house_torque(self, torque: Int) -> Bool {
+  @stack.bolt.house_torque is some(house) and house.is_exactly(torque, @wrench.unit)
+}
+
 // Returns the fastener's house torque in the wrench's unit, whether or not the joint can take it.
 pub fn Joint.house_torque(self) -> Torque? { (try @stack.bolt.house_torque).in_unit(@wrench.unit) }
 

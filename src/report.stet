@@ -156,6 +156,14 @@ fn assumptions(joint: Joint) -> Text {
 }
 
 fn final_torque(joint: Joint, choice: Choice) -> Text {
+  // The mark is there just when the torque is exactly the one that the fastener was given.
+  claim result
+    == if joint.is_house_torque(choice.chosen) {
+      joint.wrench.show(choice.chosen) + " (house torque)"
+    } else {
+      joint.wrench.show(choice.chosen)
+    }
+
   mark = if joint.house_torque() == choice.chosen { " (house torque)" } else { "" }
   joint.wrench.show(choice.chosen) + mark
 }
