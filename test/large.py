@@ -1,5 +1,5 @@
 #!/usr/bin/env python3
-"""Runs the built program on a manual of 2,000 joints, and on a flange and a row of 3,000 bolts."""
+"""Runs the built program on manuals of 2,000 joints, and on a flange and a row of 3,000 bolts."""
 import json
 import math
 import os
@@ -11,8 +11,8 @@ example = json.loads((Path(__file__).parent.parent / "examples/conveyor.json").r
 bracket = example["joints"][0]
 
 
-def report_for(joints):
-    source = json.dumps({**example, "joints": joints})
+def report_for(joints, **lists):
+    source = json.dumps({**example, **lists, "joints": joints})
     command = [os.environ["PROGRAM"]]
     run = subprocess.run(command, input=source, capture_output=True, encoding="utf-8", timeout=120)
     assert run.returncode == 0, run.stderr
@@ -21,6 +21,17 @@ def report_for(joints):
 
 manual = report_for([{**bracket, "name": f"Joint {n}"} for n in range(2000)])
 assert len(re.findall(r"^Joint \d+: 32 N·m$", manual, re.M)) == 2000
+
+# Each joint has its own fastener, with a house torque from 1 to 50 N·m. Only 23 to 40 pass.
+chart = {f"M10 {n}": 1 + n % 50 for n in range(2000)}
+fasteners = [
+    {**example["fasteners"][1], "name": name, "house_torque": {"value": value, "unit": "nm"}}
+    for name, value in chart.items()
+]
+manual = report_for([{**bracket, "name": name, "fastener": name} for name in chart], fasteners=fasteners)
+assert re.findall(r"^M10 \d+: (.*)$", manual, re.M) == [
+    f"{value} N·m (house torque)" if 23 <= value <= 40 else "32 N·m" for value in chart.values()
+]
 
 count = 3000
 angles = [math.tau * n / count for n in range(count)]
