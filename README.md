@@ -14,9 +14,10 @@ The report begins with this table. [examples/conveyor.txt](examples/conveyor.txt
     Gearbox cover  6 × M6 8.8   TW-25        6.5 N·m  5 N·m to 9.5 N·m
     Guard hinge    2 × M6 8.8   Preset kit  withheld  none
 
-The torque is the setting nearest the middle of the range that passes, and the higher of two that
-are as near. No round uses a part torque, which might not pass: the first is "snug", with no number,
-and the next uses the lowest setting that passes.
+The torque is the fastener's [house torque](#the-house-torque), if it has one that the joint can
+take. Otherwise it's the setting nearest the middle of the range that passes, and the higher of two
+that are as near. No round uses a part torque, which might not pass: the first is "snug", with no
+number, and the next uses the lowest setting that passes.
 
 With no file, it reads standard input. It exits with 0 if every joint has a torque, 1 if any is
 withheld, 2 if the file is refused, and 3 if the output couldn't be written.
@@ -37,6 +38,7 @@ illustration, and the program has none built in. The file has four lists, whose 
 | `fasteners` | `material`, `diameter_mm`, `pitch_mm` | A bolt with a 60° thread |
 | | `head_mm` | The diameter that bears under the head and the nut |
 | | `shank_mm`? | The length from the head to the first full thread, 0 if left out |
+| | `house_torque`? | Your chart's torque for it, as `{value, unit}`. See [The house torque](#the-house-torque). |
 | `joints` | `wrench`, `fastener`, `hole_mm` | The same for all of the joint's bolts |
 | | `outer_mm`? | The diameter of material around each bolt. Give it for a boss, a near edge or close bolts. Without it the springs are whole cones. A layer bears on a ring no wider than this, and no wider than the two closest bolts are apart, even if there are only two. |
 | | `bolts` | Each `{name, x_mm, y_mm}`, on the joint's face |
@@ -66,6 +68,26 @@ Take care over these:
 - **Names that look alike in different alphabets are accepted,** such as a Latin and a Cyrillic "A".
 - **A figure in the wrong unit is believed** if it's within its field's range, as a force in
   kilonewtons is.
+
+## The house torque
+
+If your factory has one standard torque for a fastener, give it in that fastener:
+
+    "house_torque": {"value": 18, "unit": "nm"}
+
+Both fields are needed. The unit is `nm`, `lbf_ft` or `lbf_in`, and the value is from 0.001 to
+1,000,000, with three decimal places at most. Anything else is refused, even in a fastener that no
+joint uses.
+
+A joint that uses the fastener takes that torque in the table, the heading, the rounds and the
+clamping forces. Its heading says so, as in "Shelf bracket: 18 N·m (house torque)", even if the
+figure would have been chosen anyway. The settings that pass, the safe forces, the shares and the
+heels don't change.
+
+**A joint only takes a house torque that's exactly a setting of its wrench, and that passes.**
+Otherwise it gets the entry that it would have had without one, with no mark and no warning, so look
+for the mark. The figure is never rounded. 13.5 lbf·ft suits a wrench that has 162 lbf·in, and is
+printed as that, but no figure in N·m suits a wrench in pounds, or the other way round.
 
 ## The face
 
@@ -127,12 +149,15 @@ a last layer half a bolt diameter thick, and check its thread separately.
   or there's only one, an entry is withheld only if there's no such setting, and names the true
   kind of conflict. With a face, that holds for a row too, and for a single bolt unless the entry
   says that it spins.
-- Each round has every bolt exactly once, and the last is at the chosen torque.
+- Each round has every bolt exactly once, the last is at the chosen torque, and none goes past it.
+- The fastener's house torque is the chosen torque whenever it's exactly a setting of the wrench,
+  and stays within those limits.
 
 **Proved of the steps that lead to it:**
 - A joint has the bolts, hole, `outer_mm`, layers, loads, friction, temperatures and assumptions
-  that were decoded from the file, and a fastener and materials of the names that it gave. Each
-  load has a force or a moment, and `slip_faces` is 1 or is less than the number of layers.
+  that were decoded from the file, and a fastener and materials of the names that it gave. The
+  fastener is as it was decoded, so it has its own house torque and no other's. Each load has a
+  force or a moment, and `slip_faces` is 1 or is less than the number of layers.
 - The first row of the bolt's material, and of each layer's, is at 25 °C or below, or is no warmer
   than the joint's `assembly` and `min`.
 - A joint has a face just when the file gave one, and then every head fits on it. The ring that a
@@ -151,7 +176,10 @@ a last layer half a bolt diameter thick, and check its thread separately.
   that it's given, to its strength to within 0.01 N, and a bolt to within one part in a million,
   unless cooling has slackened it, which is only tested. These hold within wide ranges that
   src/limits.stet gives, such as forces of up to 10⁹ N.
-- No setting is nearer the middle of the passing range than the chosen one.
+- Unless the house torque is taken, no setting is nearer the middle of the passing range than the
+  chosen one.
+- The torque that's written for a heading has "(house torque)" just when it's exactly the
+  fastener's, in whatever unit. Putting that in the report is only tested.
 
 **Where the proofs stop.** They're about runs that finish, and don't rule out a crash. They take the
 mechanics as given, so a slip there could make every limit wrong, or withhold every entry, and leave
@@ -164,15 +192,17 @@ them true. These are only tested:
 - The springs, settling, thermal growth, the strength and twist of a bolt, what a layer can bear,
   how far the nut can travel, and the force that a unit of torque makes.
 - Which temperatures are tried, and that friction between its extremes passes too.
-- Decoding the file, copying its fasteners' and materials' figures and its face's corners, and
-  refusing its other mistakes, such as a dent.
+- Decoding the file, copying its materials' figures and its face's corners, and refusing its other
+  mistakes, such as a dent.
+- That the table, the heading, the rounds and the clamping forces print the same torque, and that a
+  house torque changes nothing else in the report.
 - The order being crosswise, the report's text, and the exit code.
 
 The tests use textbook formulas, and a separate model that goes forward from a torque to its
 stresses. The model makes up joints with every unit, kind of wrench, kind of load, layout and
-assumption, with and without a face. It judges the printed torques, rounds, limits, failures, forces,
-shares, heels and kind of conflict. It follows the same method, so it can't show that the method
-suits a real joint.
+assumption, with and without a face or a house torque. It judges the printed torques, headings,
+rounds, limits, failures, forces, shares, heels and kind of conflict. It follows the same method, so
+it can't show that the method suits a real joint.
 
 **Checked as the program runs:** each number in the file is within its range, no material is asked
 about a temperature that its rows don't stand for, no limit is NaN, and no heel pulls.
