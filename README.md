@@ -15,9 +15,10 @@ The report begins with this table. [examples/conveyor.txt](examples/conveyor.txt
     Guard hinge    2 × M6 8.8   Preset kit  withheld  none
 
 The torque is the fastener's [house torque](#the-house-torque), if it has one that the joint can
-take. Otherwise it's the setting nearest the middle of the range that passes, and the higher of two
-that are as near. No round uses a part torque, which might not pass: the first is "snug", with no
-number, and the next uses the lowest setting that passes.
+take. Otherwise it's the setting nearest the middle of all the torques that pass, and the higher of
+two that are as near. That counts torques that the wrench doesn't have, so it needn't be the middle
+of "Settings that pass". No round uses a part torque, which might not pass: the first is "snug", with
+no number, and the next uses the lowest setting that passes.
 
 With no file, it reads standard input. It exits with 0 if every joint has a torque, 1 if any is
 withheld, 2 if the file is refused, and 3 if the output couldn't be written.
@@ -141,62 +142,68 @@ a last layer half a bolt diameter thick, and check its thread separately.
 
 ## What's proved, and what's tested
 
-**Proved, for every joint, of the entry that the report is written from:**
-- Each torque is a setting of the joint's wrench.
-- With the wrench's scatter, each torque gives a force within the joint's limits at all four
-  extremes of friction, each with its own upper limit and its own force for a unit of torque.
-- No setting that stays within those limits is left out of the range. Unless the bolts are in a row,
-  or there's only one, an entry is withheld only if there's no such setting, and names the true
-  kind of conflict. With a face, that holds for a row too, and for a single bolt unless the entry
-  says that it spins.
+A joint's **limits** are the least and the greatest safe clamping force that the program works out
+for it. A torque **passes** if it stays within them, whichever way the wrench errs, at all four
+extremes of friction. The proofs show that the torques keep to the limits. That the limits are right
+for the joint is partly proved, and partly only tested.
+
+**Proved of each joint's entry, before it's printed:**
+- Each torque is a setting of the joint's wrench, and passes.
+- No setting that passes is left out of the range.
+- An entry is withheld only if no setting passes, and then it names the true kind of conflict. The
+  exception is a row or a single bolt, which may be withheld for a load that it can't resist. With a
+  face, that can only be a single bolt that's said to spin.
 - Each round has every bolt exactly once, the last is at the chosen torque, and none goes past it.
-- The fastener's house torque is the chosen torque whenever it's exactly a setting of the wrench,
-  and stays within those limits.
+- The fastener's house torque is chosen whenever it's exactly a setting of the wrench, and passes.
 
 **Proved of the steps that lead to it:**
-- A joint has the bolts, hole, `outer_mm`, layers, loads, friction, temperatures and assumptions
-  that were decoded from the file, and a fastener and materials of the names that it gave. The
-  fastener is as it was decoded, so it has its own house torque and no other's. Each load has a
-  force or a moment, and `slip_faces` is 1 or is less than the number of layers.
+- A joint keeps the bolts, hole, `outer_mm`, layers, loads, friction, temperatures and assumptions
+  that were read from the file, and has the wrench, fastener and materials that it names. So it has
+  its own fastener's house torque, and no other's.
+- Each load has a force or a moment, and `slip_faces` is 1 or is less than the number of layers.
 - The first row of the bolt's material, and of each layer's, is at 25 °C or below, or is no warmer
   than the joint's `assembly` and `min`.
-- A joint has a face just when the file gave one, and then every head fits on it. The ring that a
-  layer bears on is no wider than `outer_mm`, no wider than any two bolts are apart, and no wider
-  than twice any bolt's distance from the outline. Measuring those distances, telling whether a head
-  fits, and turning the ring into a force, are only tested.
-- A load has a heel just when there's a face and the load tips a row or a single bolt. Telling
-  whether it tips them is only tested.
-- Every load is tried at every bolt.
-- The least force is the worst case of those, at the temperatures that are tried. The greatest is
-  the worst of tightening, of the nut's travel, and of the bolt and each layer under the hardest
-  pull. For an inner layer, a load with a heel takes that pull's place if it presses harder. Each
-  limit carries the failure of the case that sets it.
-- In each case, the least force keeps the seal and carries the shear, and a newton less doesn't, to
-  within 0.01 N. The formulas for the greatest force take a layer, with the part of a heel's push
-  that it's given, to its strength to within 0.01 N, and a bolt to within one part in a million,
-  unless cooling has slackened it, which is only tested. These hold within wide ranges that
-  src/limits.stet gives, such as forces of up to 10⁹ N.
-- Unless the house torque is taken, no setting is nearer the middle of the passing range than the
-  chosen one.
-- The torque that's written for a heading has "(house torque)" just when it's exactly the
-  fastener's, in whatever unit. Putting that in the report is only tested.
+- A joint has a face just when the file gave one, and then every head fits on it.
+- The ring that a layer bears on is no wider than `outer_mm`, no wider than any two bolts are apart,
+  and no wider than twice any bolt's distance from the face's outline.
+- A load has a heel just when there's a face and the load tips a row or a single bolt.
+- The least force is the most that any bolt needs, under any load, at any temperature that's tried.
+  That's enough to keep the seal and carry the shear, and a newton less isn't.
+- The greatest force is the lowest of the separate limits for tightening, for the nut's travel, and
+  for the bolt and each layer at each temperature that's tried.
+- Given a strength, and the force that heat and a load add, the formulas for those limits take a
+  layer or a bolt just to that strength. That they're given the right figures is only tested, and so
+  is the formula for a bolt that cooling has slackened.
+- Unless the house torque is taken, no setting is nearer than the chosen one to the middle of all the
+  torques that pass.
+- The text that's made for a heading has "(house torque)" just when its torque is exactly the
+  fastener's, in whatever unit.
+
+The formulas for force are proved to within 0.01 N, or one part in a million for a bolt's strength.
+That's within wide ranges that src/limits.stet gives, such as forces of up to 10⁹ N.
 
 **Where the proofs stop.** They're about runs that finish, and don't rule out a crash. They take the
 mechanics as given, so a slip there could make every limit wrong, or withhold every entry, and leave
 them true. These are only tested:
+- Which failure is named for a limit, such as slipping or opening, and at which bolt, load and
+  temperature.
+- That `load_factor` and `yield_use` are applied, and that the greatest force allows for the hardest
+  pull and for heat.
 - The size of each bolt's share, that the shares balance the load, whether bolts are in a row, and
-  which loads a row or a single bolt can't resist.
+  which loads tip or spin a row or a single bolt.
+- The distances between bolts and to the face's outline, and so whether a head fits.
 - A heel's direction, lever and push, that it lies inside the face and balances the load with the
   shares, and how much of it each bolt and layer is given.
 - That giving a face to a joint with no heel never makes another setting pass.
-- The springs, settling, thermal growth, the strength and twist of a bolt, what a layer can bear,
-  how far the nut can travel, and the force that a unit of torque makes.
+- The springs, settling, thermal growth, the strength and twist of a bolt, what a layer's ring can
+  bear, how far the nut can travel, and the force that a unit of torque makes.
 - Which temperatures are tried, and that friction between its extremes passes too.
-- Decoding the file, copying its materials' figures and its face's corners, and refusing its other
+- Reading the file, copying its materials' figures and its face's corners, and refusing its other
   mistakes, such as a dent.
-- That the table, the heading, the rounds and the clamping forces print the same torque, and that a
-  house torque changes nothing else in the report.
-- The order being crosswise, the report's text, and the exit code.
+- All that's printed: that every joint in the file is there, that each figure, unit and mark is the
+  entry's, and that the table, the heading, the rounds and the clamping forces give the same torque.
+- That a house torque changes nothing else in the report.
+- The order being crosswise, and the exit code.
 
 The tests use textbook formulas, and a separate model that goes forward from a torque to its
 stresses. The model makes up joints with every unit, kind of wrench, kind of load, layout and
