@@ -52,3 +52,63 @@ with 12 to 20 N·m passing.
   x = 100 and 111.6.
 - An unknown field `"scatter_percent": 0.1` inside `house_torque` is refused with the message about
   percentages.
+
+## 2027-01-09, a second look
+
+**One bug found.** Each input below starts from test/cases/shelf_bracket.json.
+
+### Bug: a bolt whose shank jams in a tapped hole gets a torque
+- **Input.** A 6 mm plate is bolted to a tapped steel block, by an M8 with 8 mm of plain shank.
+  README.md says to list the tapped part as a last layer half a diameter thick. So make the second
+  layer 4 mm, and give the fastener `"shank_mm": 8`.
+- **The right answer** is no torque. The shank is 2 mm longer than the plate, so it jams in the
+  tapped thread before the head touches, and no torque clamps anything. Rule 2 in NOTES.md rules a
+  torque out, and README.md says that running into the shank is checked. It does say of a tapped hole
+  to "check its thread separately", but that reads as stripping, the check that it has just left out.
+- **The program** gives 18 N·m, says that 15 to 20 N·m pass, and exits with 0, even for a shank
+  of 9.9 mm. With the 6 mm plate alone, it refuses the same bolt: "the bolt's shank is longer than
+  the layers, so it can't clamp them".
+
+### What I tried
+- README.md's own advice, and the gaps that it names and the last review didn't list.
+- 3,000 joints from M1.6 to M64, in every unit. I followed each withheld entry's advice (a better
+  wrench, or a setting so many percent away) and ran it again. All of it held. Each of the 1,096
+  torques that were given also passed at a friction between the extremes.
+- 1,000 joints that were moved, turned, mirrored and listed backwards. Their torques, shares and
+  heels stayed the same.
+- The order for 624 circles of up to 120 bolts, rounded and shuffled, and for circles with a centre,
+  missing or offset bolt, half circles and the rims of rectangles.
+- About 60 odd numbers, lists, units and names, a link, a folder, a slow pipe and a closed output.
+- 160 bolts under 10,000 loads from -196 to 650 °C, and 2,000 joints over that range whose materials
+  have 900 rows. Each took 10 s.
+
+### For the owner to decide
+The last review's six gaps still stand. These could hurt a user too, and the report gives no warning.
+README.md names all but the last. The worst come first.
+
+1. **Loads act one at a time, even one that never goes away.** With `[1500, 0, 0]` and
+   `[0, 0, 6000]` as the only two forces, the entry gives 17 N·m. As one load, only 20 N·m passes.
+   The shelf itself has "Weight" and "Pull" apart, and the report's assumptions don't mention this.
+2. **A forgotten layer isn't noticed.** With no load, and a second layer of aluminium (23 ppm, 70 GPa
+   and 300 MPa at 20 °C, 68 GPa and 290 MPa at 100 °C), nothing above 12 N·m passes. Leave that layer
+   out, and the entry gives 14 N·m.
+3. **A lock nut's drag, and stripping, aren't allowed for.** With only `"force_n": [2000, 0, 0]`, the
+   entry gives 19 N·m, and nothing under 17 passes. So a nut that takes 3 N·m to turn can let it
+   slip. A tapped part is always listed as half a diameter, so thin sheet gets a deep block's torque.
+4. **A narrow face doesn't soften the springs.** Take two 20 mm layers of that aluminium at a steady
+   20 °C, the face `[[-7, -7], [67, -7], [67, 7], [-7, 7]]`, and only `"force_n": [0, 0, 5000]`.
+   13 N·m passes. With `"outer_mm": 14`, the face's own width, it crushes a layer.
+5. **The far edge may lift under a seal.** With only "Weight" and `"seal_n": 1000`, the report is the
+   same whether the face ends 12 mm or 300 mm above the bolts.
+6. **Only half of a bolt's twist counts in service.** That's VDI 2230's figure, but only a comment in
+   src/limits.stet gives it, and README.md's "in service as in tightening" reads as all of it. Clamp
+   2 mm of steel, 30 mm of aluminium (23 ppm, 70 GPa, 600 MPa) and 2 mm of steel, with no face or
+   load, from 20 to 200 °C. 14 N·m passes, which with the whole twist is 102% of yield.
+
+### Small things, which give no wrong torque
+- Five bolts don't always get a star. On a 35 mm circle in whole millimetres, at (17, 5), (0, 18),
+  (-17, 5), (-10, -14) and (10, -14), the order is 1, 3, 2, 4, 5. To 0.1 mm, it's a star. Turning
+  one hole of five by 5° on a 200 mm circle also puts two neighbours in a row.
+- Bolts named with a Latin and a Cyrillic "A" are accepted, as README.md says, so a round reads
+  "A, А". So are a name with a full-width comma, and one that's only the blank U+2800.
+- A joint that only just fails can be told that it "may give 595 N where only 595 N is safe".
