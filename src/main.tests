@@ -302,3 +302,17 @@ test "a house torque in lbf·ft suits a wrench in lbf·in, and is printed in tha
     expect in_feet == in_inches
   })
 }
+
+const touching_heads: Str = embed "../test/cases/touching_heads.json"
+const touching_heads_report: Str = embed "../test/cases/touching_heads.txt"
+
+test "heads that just touch are accepted away from the origin" with scenarios {
+  expect_report(touching_heads, touching_heads_report)
+}
+
+test "heads that overlap by 0.001 mm are refused" with scenarios {
+  with_tool(() => {
+    expect run_command("", input: touching_heads.replace("111.6", "111.599"))
+      == refusal(`joint "Shelf bracket": the heads of bolts "Left" and "Right" overlap`)
+  })
+}
