@@ -111,6 +111,64 @@ test "a joint that only just fits is accepted" {
   expect complaint(piece, replacement) == "accepted"
 }
 
+// Floats hold few decimals exactly, so the next tests try many figures that are just at a limit.
+// Their lengths are in micrometres.
+fn mm(micrometres: Int) -> F64 { F64(micrometres) / 1000.0 }
+
+fn File.takes_bracket(self) -> Bool {
+  _ = @joint(@joints[0]) catch _ { return false }
+  true
+}
+
+type Place = Int where -900_000_000 <= it <= 900_000_000
+type Tenths = Int where 120 <= it <= 999
+
+test "heads may touch wherever they are, and may not overlap" (x: Place, y: Place, head: Tenths) {
+  (dx, dy) = each((100, 0), (0, 100), (60, 80), (-96, 28))
+  var file = decode(example)
+  file.joints[0].bolts = [
+    Bolt { name: "A", x_mm: mm(x), y_mm: mm(y) },
+    Bolt { name: "B", x_mm: mm(x + dx * head), y_mm: mm(y + dy * head) },
+  ]
+
+  for overlap in [0, 1] {
+    file.fasteners[1].head_mm = mm(100 * head + overlap)
+    expect file.takes_bracket() == (overlap == 0)
+  }
+}
+
+test "a head of any size may be just 0.1 mm wider than its hole" (head: Tenths) {
+  var file = decode(example)
+  file.joints[0].bolts.truncate(1)
+  file.fasteners[1].head_mm = mm(100 * head)
+  for excess in [0, 1] {
+    file.joints[0].hole_mm = mm(100 * head - 100 + excess)
+    expect file.takes_bracket() == (excess == 0)
+  }
+}
+
+test "a shank may be just as long as any layers" (first: Tenths, second: Tenths) {
+  var file = decode(example)
+  file.joints[0].layers =
+    [first, second].map(tenths => LayerInput { material: "Steel", thickness_mm: mm(100 * tenths) })
+
+  for excess in [0, 1] {
+    file.fasteners[1].shank_mm = mm(100 * (first + second) + excess)
+    expect file.takes_bracket() == (excess == 0)
+  }
+
+  file.fasteners[1].shank_mm = mm(100 * (first + second))
+  expect entry.of(file.joint(file.joints[0])) is :analysed(_, :withheld(:no_safe_force))
+}
+
+test "any pitch may be just a third of the diameter" (pitch: Tenths) {
+  for excess in [0, 1] {
+    sizes = "\"diameter_mm\": {mm(30 * pitch)}, \"pitch_mm\": {mm(10 * pitch + excess)}"
+    spare = `{"name": "Spare", "material": "Steel", "head_mm": 50, ` + sizes + "},"
+    expect (complaint(`"fasteners": [`, `"fasteners": [` + spare) == "accepted") == (excess == 0)
+  }
+}
+
 test "a joint needs bolts, layers and loads" {
   (list, kind) = each(
     (`[{"name": "Top", "x_mm": 0, "y_mm": 50}, {"name": "Bottom", "x_mm": 0, "y_mm": 0}]`, "bolt"),

@@ -245,3 +245,11 @@ test "a heel only pushes, lies inside the face, and balances the load with the b
   expect shares.sum(share => share.shear.x).is_near(force.x, 1e-6)
   expect shares.sum(share => share.shear.y).is_near(force.y, 1e-6)
 }
+
+test "bolts that stray just 0.75 mm from a line are a row wherever they are" (tenths: i16) {
+  for excess in [0.0, 0.001] {
+    (low, high) = (F64(tenths) / 10.0, F64(Int(tenths) + 15) / 10.0 + excess)
+    pattern = pattern_of([(0.0, low), (0.0, high), (60.0, low), (60.0, high)])
+    expect pattern.is_tipped_by(pull_at(Vector { y: 10.0 })) == (excess == 0.0)
+  }
+}
