@@ -37,8 +37,9 @@
 - Bolts so close together that they're in a row both ways, such as two that are 1.5 mm apart or
   less, tip as a single bolt does. A heel that was square to their row wouldn't balance the load.
 - Where loads or bolts would crush a layer equally, the one that's pulled hardest is named.
-- A face's corners are taken as written, to within 0.00000001 mm. So a corner on a slanted side that
-  was rounded inward is a dent. A refusal names every bolt whose head is outside the face.
+- Lengths are taken as written, to within 0.00000001 mm. So heads may touch wherever the origin is,
+  and a face's corner on a slanted side that was rounded inward is a dent.
+- A refusal names every bolt whose head is outside the face.
 - A withheld entry is explained in forces and percentages, and names no torque. It suggests no
   wrench that's better than ±0.5%: if it would take one, it says that no wrench is exact enough.
 - Within one load, a push offsets a tipping moment and the tension from its heel, since they act

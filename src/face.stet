@@ -1,9 +1,6 @@
 // The outline of the face where a joint's parts touch. Lengths are in millimetres.
+import ./length { float_error }
 import ./pattern { Point }
-
-// Floats don't hold decimals exactly. This is more than they can move a corner or a bolt, and far
-// less than a drawing can show.
-const float_error = 1e-8
 
 pub table Flaw    | words: Str {
   repeated_corner | "repeats a corner"

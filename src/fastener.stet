@@ -3,6 +3,7 @@
 import json { Json }
 import math { pi }
 import ./house { HouseTorque }
+import ./length { exceeds }
 
 pub type Diameter = F64 where 1.0 <= it <= 1000.0, "must be from 1 to 1000"
 pub type Pitch = F64 where 0.1 <= it <= 50.0, "must be from 0.1 to 50"
@@ -16,7 +17,7 @@ pub data Fastener {
   head_mm: Diameter,       // the diameter of the face that bears under the head and the nut
   shank_mm: Length = 0.0,  // the length up to the first full thread
   house_torque: HouseTorque? = none,
-} where pitch_mm <= diameter_mm / 3.0, "has a pitch of more than a third of its diameter"
+} where not exceeds(pitch_mm, diameter_mm / 3.0), "has a pitch of more than a third of its diameter"
 
 pub Fastener is Json { null_is_none = false }
 
@@ -46,7 +47,7 @@ pub fn Fastener.torsion(self, friction: F64) -> F64 {
 // Returns how far a newton stretches the bolt. The head, the nut and the thread in the nut give
 // too, as if they were 0.5, 0.4 and 0.5 diameters of extra length.
 pub fn Fastener.compliance(self, grip: F64, modulus: F64) -> F64 {
-  require @shank_mm <= grip
+  require not exceeds(@shank_mm, grip)
 
   solid = @shank_mm + 0.9 * @diameter_mm
   threaded = grip - @shank_mm + 0.5 * @diameter_mm

@@ -6,6 +6,7 @@ import ./fastener { Diameter, Fastener, Length }
 import ./joint {
   Assumptions, Bolt, Component, Coordinate, Friction, Joint, Load, SlipFaces, Temperatures,
 }
+import ./length { exceeds }
 import ./material { Material }
 import ./pattern { Point }
 import ./stack { Layer, Stack, Thickness }
@@ -195,7 +196,7 @@ fn File.stack(self, input: JointInput, face: Face?) -> Stack {
     fail Invalid { message: "the hole is narrower than the bolt" }
   }
 
-  if hole + least_overlap > bolt.head_mm {
+  if exceeds(hole + least_overlap, bolt.head_mm) {
     fail Invalid { message: "the hole leaves the bolt's head nothing to bear on" }
   }
 
@@ -213,7 +214,7 @@ fn File.stack(self, input: JointInput, face: Face?) -> Stack {
   bolt_material = @material(bolt.material, input.temperature_c)
   room = widest_ring(input.bolts, face)
   stack = Stack { bolt, bolt_material, layers, hole, outer, room }
-  if bolt.shank_mm > stack.grip() {
+  if exceeds(bolt.shank_mm, stack.grip()) {
     fail Invalid { message: "the bolt's shank is longer than the layers, so it can't clamp them" }
   }
 
@@ -239,7 +240,7 @@ fn check_bolts(bolts: [Bolt], head: Diameter) {
     }
 
     for other in bolts[..index] {
-      if other.position().distance(bolt.position()) < head {
+      if exceeds(head, other.position().distance(bolt.position())) {
         fail Invalid { message: "the heads of bolts \"{other.name}\" and \"{bolt.name}\" overlap" }
       }
     }

@@ -3,6 +3,7 @@
 // The joint's face is the plane z = 0, and a force along +z pulls the joint apart. Lengths are in
 // millimetres and forces in newtons.
 import ./face { Face }
+import ./length { exceeds }
 
 pub data Point { x: F64, y: F64 }
 pub data Vector { x: F64 = 0.0, y: F64 = 0.0, z: F64 = 0.0 }
@@ -57,7 +58,8 @@ type Axis {
 
 fn Axis.new(direction: Point, offsets: [Point]) -> Axis {
   spread = offsets.sum(offset => offset.dot(direction).powi(2))
-  Axis { direction, spread, has_leverage: (spread / F64(offsets.size)).sqrt() > least_leverage }
+  has_leverage = exceeds((spread / F64(offsets.size)).sqrt(), least_leverage)
+  Axis { direction, spread, has_leverage }
 }
 
 // Returns the part of a moment that raises the tension along this axis.
