@@ -316,3 +316,28 @@ test "heads that overlap by 0.001 mm are refused" with scenarios {
       == refusal(`joint "Shelf bracket": the heads of bolts "Left" and "Right" overlap`)
   })
 }
+
+test "a shank that's longer than the plate over a tapped block is refused" with scenarios {
+  source = shelf_bracket
+    .replace(`"head_mm": 11.6`, `"head_mm": 11.6, "shank_mm": 8`)
+    .replace(`"thickness_mm": 10`, `"thickness_mm": 4`)
+  with_tool(() => {
+    expect run_command("", input: source) == refusal(
+      `joint "Shelf bracket": the bolt's shank is longer than the layers above the tapped one, so `
+        + "it can't clamp them (a last layer half a diameter thick counts as tapped)"
+    )
+  })
+}
+
+const tapped_block: Str = embed "../test/cases/tapped_block.json"
+const tapped_block_report: Str = embed "../test/cases/tapped_block.txt"
+
+test "a tapped layer leaves no thread for tightening, and one under a nut does" with scenarios {
+  with_tool(() => {
+    expect run_command("", input: tapped_block) == CommandResult {
+      exit_code: 1,
+      stdout: tapped_block_report,
+      stderr: "torque: 1 of 3 entries withheld\n",
+    }
+  })
+}

@@ -1,0 +1,102 @@
+Torque table
+============
+Joint               Bolts                  Wrench    Torque  Settings that pass
+No thread left      2 × M8, 6 mm shank     TW-50   withheld  none
+Little thread left  2 × M8, 5.95 mm shank  TW-50     16 N·m  15 N·m to 17 N·m
+With a nut          2 × M8, 8 mm shank     TW-50     18 N·m  15 N·m to 20 N·m
+
+No thread left: withheld
+------------------------
+  No clamping force is safe, because the least that the joint needs is more than
+  the most that it can take. No wrench can mend that: the joint or its loads
+  have to change.
+
+  Safe clamping force for each bolt
+    At least 8,011 N, or the joint slips at bolt Left under "Weight" at 60 °C.
+    However light the tightening, the shank jams in the tapped hole.
+
+  Each bolt's greatest share of any load, with the load factor
+    Bolt   Tension  Shear
+    Left   2,160 N  240 N
+    Right  2,160 N  120 N
+
+  Loads that press on a heel, with the load factor
+    Load      Lever     Push
+    Weight  10.0 mm  4,320 N
+
+  Assumptions
+    Load factor 1.2, yield use 0.9, load introduction 0.5, settling 14.5 µm
+    (estimated), seal 0 N, 1 slip face with friction 0.2.
+
+Little thread left: 16 N·m
+--------------------------
+  Tightening order, with TW-50
+    Round 1, run down until snug:
+      Left, Right
+    Round 2, tighten to 15 N·m:
+      Left, Right
+    Round 3, tighten to 16 N·m:
+      Left, Right
+    Round 4, check at 16 N·m:
+      Left, Right
+
+  Safe clamping force for each bolt
+    At least 8,007 N, or the joint slips at bolt Left under "Weight" at 60 °C.
+    At most 16,538 N, or the shank jams in the tapped hole.
+
+  Clamping force from 16 N·m ±4%, at each extreme of friction
+    Thread  Head     Least      Most  Most that's safe
+    0.1     0.1   13,606 N  14,739 N          16,538 N
+    0.1     0.16  10,682 N  11,572 N          16,538 N
+    0.16    0.1   11,147 N  12,076 N          16,538 N
+    0.16    0.16   9,105 N   9,864 N          16,538 N
+
+  Each bolt's greatest share of any load, with the load factor
+    Bolt   Tension  Shear
+    Left   2,160 N  240 N
+    Right  2,160 N  120 N
+
+  Loads that press on a heel, with the load factor
+    Load      Lever     Push
+    Weight  10.0 mm  4,320 N
+
+  Assumptions
+    Load factor 1.2, yield use 0.9, load introduction 0.5, settling 14.5 µm
+    (estimated), seal 0 N, 1 slip face with friction 0.2.
+
+With a nut: 18 N·m
+------------------
+  Tightening order, with TW-50
+    Round 1, run down until snug:
+      Left, Right
+    Round 2, tighten to 15 N·m:
+      Left, Right
+    Round 3, tighten to 18 N·m:
+      Left, Right
+    Round 4, check at 18 N·m:
+      Left, Right
+
+  Safe clamping force for each bolt
+    At least 8,144 N, or the joint slips at bolt Left under "Weight" at 60 °C.
+    At most 19,103 N at a thread friction of 0.1, or a bolt is overstretched
+    while it's being tightened.
+
+  Clamping force from 18 N·m ±4%, at each extreme of friction
+    Thread  Head     Least      Most  Most that's safe
+    0.1     0.1   15,306 N  16,582 N          19,103 N
+    0.1     0.16  12,017 N  13,019 N          19,103 N
+    0.16    0.1   12,540 N  13,585 N          17,625 N
+    0.16    0.16  10,243 N  11,097 N          17,625 N
+
+  Each bolt's greatest share of any load, with the load factor
+    Bolt   Tension  Shear
+    Left   2,160 N  240 N
+    Right  2,160 N  120 N
+
+  Loads that press on a heel, with the load factor
+    Load      Lever     Push
+    Weight  10.0 mm  4,320 N
+
+  Assumptions
+    Load factor 1.2, yield use 0.9, load introduction 0.5, settling 14.5 µm
+    (estimated), seal 0 N, 1 slip face with friction 0.2.
