@@ -306,6 +306,19 @@ pub fn sketch_with_face(seed: Int) -> Sketch {
   sketch
 }
 
+// Makes up a joint whose last layer is half a diameter thick, or is up to 0.1 mm from that. Its shank
+// ends in that layer, or just short of it.
+pub fn sketch_with_tapped_layer(seed: Int) -> Sketch {
+  var rng = random.new(seed)
+  var sketch = drawn(edit rng, [:spread, :spread, :row, :single])
+  above = sketch.grip()
+  sketch.plates.push(Plate { stuff: :fe, thickness: 4 + rng.below(4) })
+  sketch.diameter = (20.0 * (sketch.grip() - above) + signed(edit rng, 2)) / 10.0
+  sketch.outer = sketch.outer.map(outer => max(outer, 2.0 * sketch.diameter))
+  sketch.shank = above + between(edit rng, -12, 4) / 64.0 + if rng.chance(0.1) { 3.0 } else { 0.0 }
+  sketch
+}
+
 // Returns the settings that pass or nearly do, or all of them if there are none.
 fn Sketch.likely_settings(self) -> List<F64> {
   settings = @tool.settings()
@@ -374,6 +387,17 @@ fn at_heat(cold: F64, hot: F64, celsius: Int) -> F64 {
 fn disc(diameter: F64) -> F64 { pi * diameter * diameter / 4.0 }
 
 fn Sketch.grip(self) -> F64 { F64(@plates.sum(plate => plate.thickness)) }
+
+// The last of two or more layers is tapped if it's half a diameter thick, to within 50 µm.
+pub fn Sketch.is_tapped(self) -> Bool {
+  @plates is [_, .., last] and (1000.0 * F64(last.thickness) - 500.0 * @diameter).round().abs() <= 50.0
+}
+
+// Returns how far below the head the bolt meets a thread, in the nut or in a tapped layer.
+pub fn Sketch.thread_depth(self) -> F64 {
+  drilled = if @is_tapped() { @plates[..@plates.size - 1] } else { @plates[..] }
+  F64(drilled.sum(plate => plate.thickness))
+}
 
 fn Sketch.area_at(self, depth: F64) -> F64 {
   cone = @diameter * 1.5 + 2.0 * (pi / 6.0).tan() * min(depth, @grip() - depth)
@@ -551,10 +575,10 @@ fn Rig.tightening_margin(self, force: F64, thread: F64) -> F64 {
   allowed - force.hypot(@sketch.twist(force, thread))
 }
 
-// The nut travels as far as the bolt stretches and the layers squeeze, and stops at the shank.
+// The thread travels as far as the bolt stretches and the layers squeeze, and stops at the shank.
 fn Rig.thread_margin(self, force: F64) -> F64 {
   give = @built.bolt + @built.layers
-  (@sketch.grip() - force * give - @sketch.shank) / give
+  (@sketch.thread_depth() - force * give - @sketch.shank) / give
 }
 
 // How far one bolt is from each failure in service, in newtons.
@@ -641,7 +665,11 @@ pub fn Rig.failures(self, force: F64, thread: F64, celsius: Int) -> List<Text> {
     failures.push("a bolt is overstretched while it's being tightened")
   }
 
-  if @thread_margin(force) < 0.0 { failures.push("the nut runs out of thread") }
+  if @thread_margin(force) < 0.0 {
+    failures.push(
+      if @sketch.is_tapped() { "the shank jams in the tapped hole" } else { "the nut runs out of thread" }
+    )
+  }
 
   heat = @sketch.heated(celsius)
   seal = if @sketch.seal() > 0.0 { " its seal" } else { "" }

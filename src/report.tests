@@ -4,8 +4,10 @@ import ./joint { Load }
 import ./model { Push, Rig, Sketch }
 import ./samples { bracket, central, plate }
 
+// Returns the complaint if the file is refused.
 fn report_for(sketch: Sketch) -> Text {
-  text(input.read(sketch.json()).map(joint => Item { joint, entry: entry.of(joint) }))
+  joints = input.read(sketch.json()) catch e { return e.message }
+  text(joints.map(joint => Item { joint, entry: entry.of(joint) }))
 }
 
 fn after(report: Str, words: Str) -> Str {
@@ -234,6 +236,13 @@ fn check_unbalanced(report: Str, sketch: Sketch, push: Push) {
 // Returns whether the joint got a torque.
 fn check_against_model(sketch: Sketch) -> Bool {
   report = report_for(sketch)
+  is_refused = not report.starts_with("Torque table")
+  expect is_refused == (sketch.shank > sketch.thread_depth())
+  if is_refused {
+    expect report.contains("shank is longer") and report.contains("tapped") == sketch.is_tapped()
+    return false
+  }
+
   is_given = not torques_in(report, sketch.tool.unit.symbol).is_empty()
   expect report.contains("withheld") == not is_given
   expect report.contains("Round ") == is_given
@@ -263,7 +272,7 @@ test "the report agrees with the model of a joint that has a face" (seed: u32) {
 
 test "giving a face to a joint that has no heel never makes another setting pass" (seed: u32) {
   sketch = model.sketch_with_face(seed)
-  if report_for(sketch).contains("heel") { return }
+  if sketch.shank > sketch.thread_depth() or report_for(sketch).contains("heel") { return }
 
   [with_face, without] = [sketch, Sketch { ..sketch, face: none }].map(either => {
     joint = input.read(either.json())[0]
@@ -295,6 +304,28 @@ test "the model's faces reach a heel that passes, one that's withheld and one th
   }
 
   expect crushed > 0
+}
+
+test "no printed torque runs a shank into a tapped layer" (seed: u32) {
+  _ = check_against_model(model.sketch_with_tapped_layer(seed))
+}
+
+test "the model's tapped layers refuse a shank, limit a torque and withhold one" {
+  set_time_limit(120s)
+  var refused = 0, limited = 0, withheld = 0, with_nut = 0
+  for seed in 0..150 {
+    sketch = model.sketch_with_tapped_layer(seed)
+    is_given = check_against_model(sketch)
+    report = unwrapped(report_for(sketch))
+    if report.contains("shank is longer") { refused += 1 }
+    if report.contains("the shank jams") {
+      if is_given { limited += 1 } else { withheld += 1 }
+    }
+
+    if is_given and not sketch.is_tapped() { with_nut += 1 }
+  }
+
+  expect refused > 0 and limited > 0 and withheld > 0 and with_nut > 0
 }
 
 test "the report agrees with the model of a joint that has a house torque" (seed: u32) {
