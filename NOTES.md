@@ -24,6 +24,7 @@
     agree on it.
 12. A heading says "house torque" only if its torque is the one that I gave that joint's fastener.
 13. A house torque changes nothing for a joint that uses another fastener.
+14. No printed torque runs a shank into a tapped layer.
 
 ## Other rules
 - A joint takes its fastener's `house_torque` whenever that's exactly a setting of its wrench, and

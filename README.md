@@ -44,7 +44,7 @@ illustration, and the program has none built in. The file has four lists, whose 
 | | `outer_mm`? | The diameter of material around each bolt. Give it for a boss, a near edge or close bolts. Without it the springs are whole cones. A layer bears on a ring no wider than this, and no wider than the two closest bolts are apart, even if there are only two. |
 | | `bolts` | Each `{name, x_mm, y_mm}`, on the joint's face |
 | | `face_mm`? | The outline of the face where the parts touch, as 3 to 100 corners, each `[x, y]`. See [The face](#the-face). |
-| | `layers` | Each `{material, thickness_mm}`, from the head to the nut, with any washers |
+| | `layers` | Each `{material, thickness_mm}`, from the head to the nut, with any washers. See [Tapped holes](#tapped-holes). |
 | | `friction` | `{min, max}` for each of `thread`, `head` and `faces` |
 | | `loads` | Each `{name, force_n?, at_mm?, moment_nm?}`, as `[x, y, z]`. +z pulls the joint apart, and moments are right-handed. A load needs a force or a moment, and `at_mm` needs a force. Without `at_mm`, the force is at the bolts' centre. For a joint with no load, give a force of `[0, 0, 0]`. |
 | | `temperature_c` | `{assembly, min, max}` |
@@ -69,6 +69,20 @@ Take care over these:
 - **Names that look alike in different alphabets are accepted,** such as a Latin and a Cyrillic "A".
 - **A figure in the wrong unit is believed** if it's within its field's range, as a force in
   kilonewtons is.
+
+## Tapped holes
+
+List a tapped part as a last layer half a bolt diameter thick. The last of two or more layers counts
+as **tapped** if it's that thick, to within 0.05 mm. Then the file is refused if the shank is longer
+than the other layers, and the thread that's left for tightening is those layers less the shank.
+Where that sets the limit, the report says that "the shank jams in the tapped hole". Nothing else
+treats the layer differently, so check separately that its thread won't strip.
+
+The rule goes by thickness alone, so it can be wrong both ways:
+- **A plate of that thickness under a nut counts as tapped,** so a shank that reaches into it is
+  refused, though it would clamp.
+- **A tapped part of another thickness doesn't count.** It's taken to have a nut, and a shank that
+  would jam in it isn't noticed.
 
 ## The house torque
 
@@ -131,14 +145,13 @@ It borrows from VDI 2230, but isn't a full check to that standard.
    pull reaches the bolt, and how much force is lost or gained by settling and temperature.
 3. The **least** safe force keeps the joint closed, and lets friction carry the shear at every bolt.
 4. The **greatest** keeps the bolt's tension and twist within its yield strength, during tightening
-   and in service, crushes no layer, and doesn't run the nut into the shank. The twist is that of a
-   fully plastic section, in service as in tightening.
+   and in service, crushes no layer, and doesn't run the nut or a tapped hole into the shank. The
+   twist is that of a fully plastic section, in service as in tightening.
 5. A setting passes if it stays between those when the wrench errs either way, at all four
    combinations of the lowest and highest friction in the thread and under the head.
 
 It doesn't check fatigue, thread stripping, prying by a flexible flange or creep, or allow for a
-lock nut's drag or for parts at different temperatures. For a tapped hole, list the tapped part as
-a last layer half a bolt diameter thick, and check its thread separately.
+lock nut's drag or for parts at different temperatures.
 
 ## What's proved, and what's tested
 

@@ -24,6 +24,7 @@ fn failure_text(joint: Joint, failure: Failure) -> Text {
     :opens(case) => "the joint opens {circumstances(joint, case)}"
     :yields_on_tightening => "a bolt is overstretched while it's being tightened"
     :runs_out_of_thread => "the nut runs out of thread"
+    :jams_in_tapped_hole => "the shank jams in the tapped hole"
     :yields_in_service(case) =>
       "bolt {joint.bolts[case.bolt].name} is overstretched {conditions(joint, case)}"
     :crushes(layer, case) => {

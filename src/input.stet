@@ -214,11 +214,21 @@ fn File.stack(self, input: JointInput, face: Face?) -> Stack {
   bolt_material = @material(bolt.material, input.temperature_c)
   room = widest_ring(input.bolts, face)
   stack = Stack { bolt, bolt_material, layers, hole, outer, room }
-  if exceeds(bolt.shank_mm, stack.grip()) {
-    fail Invalid { message: "the bolt's shank is longer than the layers, so it can't clamp them" }
+  check_shank(stack)
+  stack
+}
+
+fn check_shank(stack: Stack) {
+  if not exceeds(stack.bolt.shank_mm, stack.thread_depth()) { return }
+
+  if stack.is_tapped() {
+    fail Invalid {
+      message: "the bolt's shank is longer than the layers above the tapped one, so it can't clamp "
+        + "them (a last layer half a diameter thick counts as tapped)",
+    }
   }
 
-  stack
+  fail Invalid { message: "the bolt's shank is longer than the layers, so it can't clamp them" }
 }
 
 // Each face that isn't there would be credited with friction, and the torque would be too low.

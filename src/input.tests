@@ -147,11 +147,15 @@ test "a head of any size may be just 0.1 mm wider than its hole" (head: Tenths) 
   }
 }
 
-test "a shank may be just as long as any layers" (first: Tenths, second: Tenths) {
+test "a shank may be just as long as any layers that aren't tapped" (
+  first: Tenths,
+  second: Tenths,
+) {
   var file = decode(example)
+  var listed: List<Int> = [first, second]
+  if each(false, true) { listed.push(50) }
   file.joints[0].layers =
-    [first, second].map(tenths => LayerInput { material: "Steel", thickness_mm: mm(100 * tenths) })
-
+    listed.map(tenths => LayerInput { material: "Steel", thickness_mm: mm(100 * tenths) })
   for excess in [0, 1] {
     file.fasteners[1].shank_mm = mm(100 * (first + second) + excess)
     expect file.takes_bracket() == (excess == 0)

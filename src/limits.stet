@@ -12,6 +12,7 @@ pub type Failure =
   | opens(Case)
   | yields_on_tightening
   | runs_out_of_thread
+  | jams_in_tapped_hole
   | yields_in_service(Case)
   | crushes(layer: Size, Case)
 
@@ -196,12 +197,18 @@ fn tightening_limit(joint: Joint, twist: F64) -> Limit {
   ceiling_of(yield_force(capacity, twist), :yields_on_tightening)
 }
 
-// The nut travels as far as the bolt stretches and the layers squeeze. Once it jams on the shank,
-// more torque gives no more force.
+// The nut or the tapped thread travels as far as the bolt stretches and the layers squeeze. Once it
+// jams on the shank, more torque gives no more force.
 fn travel_limit(joint: Joint) -> Limit {
-  free_thread = joint.stack.grip() - joint.stack.bolt.shank_mm
+  free_thread = joint.stack.thread_depth() - joint.stack.bolt.shank_mm
   compliance = joint.stack.springs(joint.temperatures.assembly).total()
-  ceiling_of(free_thread / compliance, :runs_out_of_thread)
+  failure: Failure = if joint.stack.is_tapped() {
+    :jams_in_tapped_hole
+  } else {
+    :runs_out_of_thread
+  }
+
+  ceiling_of(free_thread / compliance, failure)
 }
 
 fn State.stretch_limit(self, stack: Stack, pulled: Demand, twist: F64) -> Limit {
@@ -302,7 +309,7 @@ spec fn State.layer_limit(
   }
 }
 
-// Returns the greatest force that doesn't overstretch a bolt, jam its nut or crush a layer.
+// Returns the greatest force that doesn't overstretch a bolt, jam its shank or crush a layer.
 pub fn most(joint: Joint, states: [State], demands: [Demand], thread_friction: F64) -> Limit {
   spec bolt_twist = twist_of(joint, thread_friction)
   spec worst_pull = hardest_pull(demands)

@@ -306,8 +306,8 @@ pub fn sketch_with_face(seed: Int) -> Sketch {
   sketch
 }
 
-// Makes up a joint whose last layer is half a diameter thick, or is up to 0.1 mm from that. Its shank
-// ends in that layer, or just short of it.
+// Makes up a joint whose last layer is half a diameter thick, or is up to 0.1 mm from that. Its
+// shank ends in that layer, or just short of it.
 pub fn sketch_with_tapped_layer(seed: Int) -> Sketch {
   var rng = random.new(seed)
   var sketch = drawn(edit rng, [:spread, :spread, :row, :single])
@@ -390,7 +390,8 @@ fn Sketch.grip(self) -> F64 { F64(@plates.sum(plate => plate.thickness)) }
 
 // The last of two or more layers is tapped if it's half a diameter thick, to within 50 µm.
 pub fn Sketch.is_tapped(self) -> Bool {
-  @plates is [_, .., last] and (1000.0 * F64(last.thickness) - 500.0 * @diameter).round().abs() <= 50.0
+  @plates is [_, .., last]
+    and (1000.0 * F64(last.thickness) - 500.0 * @diameter).round().abs() <= 50.0
 }
 
 // Returns how far below the head the bolt meets a thread, in the nut or in a tapped layer.
@@ -667,7 +668,11 @@ pub fn Rig.failures(self, force: F64, thread: F64, celsius: Int) -> List<Text> {
 
   if @thread_margin(force) < 0.0 {
     failures.push(
-      if @sketch.is_tapped() { "the shank jams in the tapped hole" } else { "the nut runs out of thread" }
+      if @sketch.is_tapped() {
+        "the shank jams in the tapped hole"
+      } else {
+        "the nut runs out of thread"
+      }
     )
   }
 

@@ -1,6 +1,7 @@
 // One bolt and the layers that it clamps, as two springs that pull against each other.
 import math { pi }
 import ./fastener { Diameter, Fastener, circle_area }
+import ./length { exceeds }
 import ./material { Celsius, Material }
 
 pub type Thickness = F64 where 0.01 <= it <= 10_000.0, "must be from 0.01 to 10000"
@@ -10,7 +11,7 @@ pub data Layer { material: Material, thickness: Thickness }
 pub data Stack {
   bolt: Fastener,
   bolt_material: Material,
-  layers: List<Layer>,  // from the head to the nut
+  layers: List<Layer>,  // from the head to the nut, or to the tapped part
   hole: Diameter,
   outer: F64,  // the diameter of the material around the bolt, which may be infinite
   room: F64 = F64.infinity(),  // the diameter that the bolt has to itself, within any face
@@ -28,6 +29,19 @@ pub fn Springs.bolt_part(self) -> F64 { @layers / @total() }
 const widening = 1.1547005383792515
 
 pub fn Stack.grip(self) -> F64 { @layers.sum(layer => layer.thickness) }
+
+// A tapped part is listed as a last layer half a diameter thick, to within this.
+const tapped_tolerance = 0.05
+
+pub fn Stack.is_tapped(self) -> Bool {
+  @layers is [_, .., last]
+    and not exceeds((last.thickness - @bolt.diameter_mm / 2.0).abs(), tapped_tolerance)
+}
+
+// Returns how far from the head the bolt meets the thread that holds it. A shank stops there.
+pub fn Stack.thread_depth(self) -> F64 {
+  if @is_tapped() { @layers[..@layers.size - 1].sum(layer => layer.thickness) } else { @grip() }
+}
 
 // Returns each temperature at which the bolt's or a layer's material has a row of properties.
 pub fn Stack.row_temperatures(self) -> List<Celsius> {

@@ -44,3 +44,17 @@ test "a washer spreads the force on the layer under it" {
   stack = m10_through([steel(2.0), aluminium(10.0), aluminium(10.0)])
   expect [0, 1, 2].map(index => stack.bearing_area(index).to_fixed(0)) == ["72", "130", "72"]
 }
+
+// In tenths of a millimetre.
+type BoltSize = Int where 10 <= it <= 140
+
+test "the last of two or more layers is tapped within 0.05 mm of half a diameter" (size: BoltSize) {
+  bolt = Fastener { ..m10(), diameter_mm: F64(size) / 10.0, pitch_mm: 0.25 }
+  for micrometres in [-51, -50, 0, 50, 51] {
+    half = steel(F64(50 * size + micrometres) / 1000.0)
+    stack = Stack { ..m10_through([steel(20.0), half]), bolt }
+    expect stack.is_tapped() == (micrometres.abs() <= 50)
+    expect not Stack { ..stack, layers: [half] }.is_tapped()
+    expect not Stack { ..stack, layers: [half, steel(20.0)] }.is_tapped()
+  }
+}
