@@ -341,3 +341,10 @@ test "a tapped layer leaves no thread for tightening, and one under a nut does" 
     }
   })
 }
+
+const belt_and_pull: Str = embed "../test/cases/belt_and_pull.json"
+const belt_and_pull_report: Str = embed "../test/cases/belt_and_pull.txt"
+
+test "a joint with two loads says that they act one at a time" with scenarios {
+  expect_report(belt_and_pull, belt_and_pull_report)
+}
