@@ -219,6 +219,9 @@ fn check_assumptions(report: Str, sketch: Sketch) {
     sketch.faces,
   ]
   expect report.contains("(estimated)") == (sketch.assumed.settling_um is none)
+
+  caveat = if sketch.pushes.size >= 2 { " Loads act one at a time." } else { "" }
+  expect unwrapped(report).ends_with("with friction {sketch.faces}.{caveat}")
 }
 
 fn check_unbalanced(report: Str, sketch: Sketch, push: Push) {
