@@ -140,7 +140,7 @@ load that presses the joint together.
 It borrows from VDI 2230, but isn't a full check to that standard.
 
 1. Each load is shared as a rigid part on equal springs would share it. Loads act one at a time, so
-   list those that act together as one.
+   list those that act together as one. If a joint has two or more, its assumptions say so.
 2. The bolt is a spring, and so are the layers, as two 30° cones. The springs decide how much of a
    pull reaches the bolt, and how much force is lost or gained by settling and temperature.
 3. The **least** safe force keeps the joint closed, and lets friction carry the shear at every bolt.

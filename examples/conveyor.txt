@@ -38,7 +38,8 @@ Motor bracket: 32 N·m
 
   Assumptions
     Load factor 1.2, yield use 0.9, load introduction 0.5, settling 14.5 µm
-    (estimated), seal 0 N, 1 slip face with friction 0.2.
+    (estimated), seal 0 N, 1 slip face with friction 0.2. Loads act one at a
+    time.
 
 Gearbox cover: 6.5 N·m
 ----------------------

@@ -147,11 +147,12 @@ fn heel_table(joint: Joint) -> Text? {
 fn assumptions(joint: Joint) -> Text {
   given = joint.assumptions
   source = if given.settling_um is none { " (estimated)" } else { "" }
+  caveat = if joint.loads.size >= 2 { " Loads act one at a time." } else { "" }
   "  Assumptions\n" + paragraph(
     "Load factor {given.load_factor}, yield use {given.yield_use}, load introduction "
       + "{given.load_introduction}, settling {joint.settling_um()} µm{source}, seal "
       + "{newtons(given.seal_n)}, {given.slip_faces.with_noun("slip face", "slip faces")} with "
-      + "friction {joint.friction.faces.min}."
+      + "friction {joint.friction.faces.min}.{caveat}"
   )
 }
 

@@ -39,4 +39,5 @@ Shelf bracket: 162.5 lbf·in (house torque)
 
   Assumptions
     Load factor 1.2, yield use 0.9, load introduction 0.5, settling 14.5 µm
-    (estimated), seal 0 N, 1 slip face with friction 0.2.
+    (estimated), seal 0 N, 1 slip face with friction 0.2. Loads act one at a
+    time.
