@@ -282,6 +282,25 @@ test "a house torque that's unsafe, or not on the wrench, leaves the entry alone
   expect_report(shelf_with(value, unit), shelf_bracket_report)
 }
 
+const house_unused: Str = embed "../test/cases/house_unused.json"
+const house_unused_report: Str = embed "../test/cases/house_unused.txt"
+const house_in_pounds: Str = embed "../test/cases/house_in_pounds.json"
+const house_in_pounds_report: Str = embed "../test/cases/house_in_pounds.txt"
+
+test "an entry says why its house torque isn't used" with scenarios {
+  expect_report(house_unused, house_unused_report)
+}
+
+test "a house torque is judged in any unit, but not in a withheld entry" with scenarios {
+  with_tool(() => {
+    expect run_command("", input: house_in_pounds) == CommandResult {
+      exit_code: 1,
+      stdout: house_in_pounds_report,
+      stderr: "torque: 1 of 3 entries withheld\n",
+    }
+  })
+}
+
 test "a house torque doesn't give a withheld entry a torque" with scenarios {
   house_torque = `"head_mm": 8.9, "house_torque": {"value": 50, "unit": "lbf_in"}`
   with_tool(() => {

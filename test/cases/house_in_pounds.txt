@@ -1,0 +1,108 @@
+Torque table
+============
+Joint           Bolts     Wrench    Torque  Settings that pass
+High in pounds  2 × M8 A  TW-50     16 N·m  12 N·m to 20 N·m
+Safe in pounds  2 × M8 B  TW-50     16 N·m  12 N·m to 20 N·m
+Overloaded      2 × M8 C  TW-50   withheld  none
+
+High in pounds: 16 N·m
+----------------------
+  The house torque isn't used: it's too high for this joint.
+
+  Tightening order, with TW-50
+    Round 1, run down until snug:
+      Left, Right
+    Round 2, tighten to 12 N·m:
+      Left, Right
+    Round 3, tighten to 16 N·m:
+      Left, Right
+    Round 4, check at 16 N·m:
+      Left, Right
+
+  Safe clamping force for each bolt
+    At least 6,569 N, or the joint slips at bolt Left under "Weight" at 60 °C.
+    At most 19,103 N at a thread friction of 0.1, or a bolt is overstretched
+    while it's being tightened.
+
+  Clamping force from 16 N·m ±4%, at each extreme of friction
+    Thread  Head     Least      Most  Most that's safe
+    0.1     0.1   13,606 N  14,739 N          19,103 N
+    0.1     0.16  10,682 N  11,572 N          19,103 N
+    0.16    0.1   11,147 N  12,076 N          17,625 N
+    0.16    0.16   9,105 N   9,864 N          17,625 N
+
+  Each bolt's greatest share of any load, with the load factor
+    Bolt   Tension  Shear
+    Left   2,160 N  240 N
+    Right  2,160 N  120 N
+
+  Loads that press on a heel, with the load factor
+    Load      Lever     Push
+    Weight  10.0 mm  4,320 N
+    Knock    4.0 mm  3,600 N
+
+  Assumptions
+    Load factor 1.2, yield use 0.9, load introduction 0.5, settling 14.5 µm
+    (estimated), seal 0 N, 1 slip face with friction 0.2. Loads act one at a
+    time.
+
+Safe in pounds: 16 N·m
+----------------------
+  The house torque isn't used: it passes, but TW-50 has no such setting.
+
+  Tightening order, with TW-50
+    Round 1, run down until snug:
+      Left, Right
+    Round 2, tighten to 12 N·m:
+      Left, Right
+    Round 3, tighten to 16 N·m:
+      Left, Right
+    Round 4, check at 16 N·m:
+      Left, Right
+
+  Safe clamping force for each bolt
+    At least 6,569 N, or the joint slips at bolt Left under "Weight" at 60 °C.
+    At most 19,103 N at a thread friction of 0.1, or a bolt is overstretched
+    while it's being tightened.
+
+  Clamping force from 16 N·m ±4%, at each extreme of friction
+    Thread  Head     Least      Most  Most that's safe
+    0.1     0.1   13,606 N  14,739 N          19,103 N
+    0.1     0.16  10,682 N  11,572 N          19,103 N
+    0.16    0.1   11,147 N  12,076 N          17,625 N
+    0.16    0.16   9,105 N   9,864 N          17,625 N
+
+  Each bolt's greatest share of any load, with the load factor
+    Bolt   Tension  Shear
+    Left   2,160 N  240 N
+    Right  2,160 N  120 N
+
+  Loads that press on a heel, with the load factor
+    Load      Lever     Push
+    Weight  10.0 mm  4,320 N
+    Knock    4.0 mm  3,600 N
+
+  Assumptions
+    Load factor 1.2, yield use 0.9, load introduction 0.5, settling 14.5 µm
+    (estimated), seal 0 N, 1 slip face with friction 0.2. Loads act one at a
+    time.
+
+Overloaded: withheld
+--------------------
+  No clamping force is safe, because the least that the joint needs is more than
+  the most that it can take. No wrench can mend that: the joint or its loads
+  have to change.
+
+  Safe clamping force for each bolt
+    At least 30,734 N, or the joint slips at bolt Left under "L0" at 60 °C.
+    At most 17,625 N at a thread friction of 0.16, or a bolt is overstretched
+    while it's being tightened.
+
+  Each bolt's greatest share of any load, with the load factor
+    Bolt   Tension    Shear
+    Left       0 N  5,400 N
+    Right      0 N  5,400 N
+
+  Assumptions
+    Load factor 1.2, yield use 0.9, load introduction 0.5, settling 14.5 µm
+    (estimated), seal 0 N, 1 slip face with friction 0.2.
