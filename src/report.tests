@@ -1,7 +1,7 @@
 // These tests read the printed report as a writer would, and judge it by the model.
 import ./input
 import ./joint { Load }
-import ./model { Push, Rig, Sketch }
+import ./model { Charted, Push, Rig, Sketch }
 import ./samples { bracket, central, plate }
 
 // Returns the complaint if the file is refused.
@@ -78,7 +78,11 @@ fn check_choice(report: Str, rig: Rig) {
   if house is some(setting) and rig.margin(setting) > rounding { expect chosen == setting }
   title = "J: {chosen} {symbol}{if house == chosen { " (house torque)" } else { "" }}"
   expect report.contains("\n{title}\n{"-".repeat(title.char_count())}\n")
-  expect report.count("house") == if house == chosen { 1 } else { 0 }
+  expect report.count("house") == if rig.sketch.house is none { 0 } else { 1 }
+  if rig.sketch.house is some(charted) and house != chosen {
+    check_unused(after(report, "\n{title}\n").lines()[1], rig, charted, chosen)
+  }
+
   expect report.contains("from {chosen} {symbol} ±")
 
   first = if lowest < chosen { "tighten to {lowest} {symbol}: " } else { "" }
@@ -88,6 +92,20 @@ fn check_choice(report: Str, rig: Rig) {
 
   if house != chosen { check_nearest_middle(rig, chosen) }
   check_forces(report, rig, chosen)
+}
+
+const unused = "  The house torque isn't used: "
+
+// The reason has to be true of the chart's own figure. Within rounding of a limit, the model can't
+// tell whether that passes, but it still knows which limit it is.
+fn check_unused(line: Str, rig: Rig, house: Charted, chosen: F64) {
+  torque = house.value * house.unit.newton_mm / rig.sketch.tool.unit.newton_mm
+  if line == "{unused}it passes, but W has no such setting." {
+    expect rig.margin(torque) > -model_error and rig.sketch.house_setting() is none
+  } else {
+    expect line == "{unused}it's too {if torque < chosen { "low" } else { "high" }} for this joint."
+    expect rig.margin(torque) <= rounding
+  }
 }
 
 fn check_nearest_middle(rig: Rig, chosen: F64) {
@@ -344,12 +362,17 @@ fn beside_the_torque(report: Str, symbol: Str) -> (List<F64>, Text, Text) {
   )
 }
 
-test "a house torque changes only the torque, and nothing if it isn't taken" (seed: u32) {
+test "a house torque changes only the torque, or adds only the reason why it isn't used" (
+  seed: u32,
+) {
   sketch = model.sketch_with_house_torque(seed)
   (with_house, without) = (report_for(sketch), report_for(Sketch { ..sketch, house: none }))
   if with_house.contains("(house torque)") {
     symbol = sketch.tool.unit.symbol
     expect beside_the_torque(with_house, symbol) == beside_the_torque(without, symbol)
+  } else if with_house.contains("Round ") {
+    expect with_house.cut_text(unused) is (before, some(rest))
+      and before + after(rest, "\n\n") == without
   } else {
     expect with_house == without
   }
@@ -357,23 +380,25 @@ test "a house torque changes only the torque, and nothing if it isn't taken" (se
 
 test "the model's house torques are taken, converted, unsafe and missing from the wrench" {
   set_time_limit(120s)
-  var taken = List<(model.Measure, model.Measure)>(), unsafe = 0, missing = 0
+  var taken = List<(model.Measure, model.Measure)>(), reasons = ""
   for seed in 0..300 {
     sketch = model.sketch_with_house_torque(seed)
     if not check_against_model(sketch) { continue }
 
     if report_for(sketch).contains("(house torque)") {
       taken.push_unique((sketch.house?.unit else panic("it has one"), sketch.tool.unit))
-    } else if sketch.house_setting() is none {
-      missing += 1
     } else {
-      unsafe += 1
+      kind = if sketch.house_setting() is none { "missing" } else { "setting" }
+      reasons += "{kind}: {after(report_for(sketch), unused).lines()[0]}\n"
     }
   }
 
   for unit in model.Measure.all { expect taken.has((unit, unit)) }
   expect taken.has((:lbf_ft, :lbf_in)) and taken.has((:lbf_in, :lbf_ft))
-  expect unsafe > 0 and missing > 0
+  expect reasons.contains("missing: it passes")
+  for kind in ["missing", "setting"] {
+    expect reasons.contains("{kind}: it's too low") and reasons.contains("{kind}: it's too high")
+  }
 }
 
 test "a pull that crushes two layers however light the tightening names one of them" {
