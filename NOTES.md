@@ -1,11 +1,7 @@
 # Notes
 
 ## Open questions
-- **What should a joint get if its house torque doesn't pass, or isn't a setting of its wrench?**
-  The ticket says that joints take the house torque, but there that would break rule 1 or 2, and
-  withholding the entry would break rule 3. So the joint gets the entry that it would have with no
-  house torque. The only sign is that its heading has no "(house torque)". Should the report say why,
-  or choose the passing setting that's nearest the chart's?
+None.
 
 ## Rules that must always hold
 1. Every torque that's printed is a setting that the joint's wrench has.
@@ -25,6 +21,7 @@
 12. A heading says "house torque" only if its torque is the one that I gave that joint's fastener.
 13. A house torque changes nothing for a joint that uses another fastener.
 14. No printed torque runs a shank into a tapped layer.
+15. An entry that gives a torque other than its house torque truly says why.
 
 ## Other rules
 - A joint takes its fastener's `house_torque` whenever that's exactly a setting of its wrench, and

@@ -100,9 +100,18 @@ figure would have been chosen anyway. The settings that pass, the safe forces, t
 heels don't change.
 
 **A joint only takes a house torque that's exactly a setting of its wrench, and that passes.**
-Otherwise it gets the entry that it would have had without one, with no mark and no warning, so look
-for the mark. The figure is never rounded. 13.5 lbf·ft suits a wrench that has 162 lbf·in, and is
-printed as that, but no figure in N·m suits a wrench in pounds, or the other way round.
+The figure is never rounded. 13.5 lbf·ft suits a wrench that has 162 lbf·in, and is printed as that,
+but no figure in N·m suits a wrench in pounds, or the other way round.
+
+Otherwise the joint gets the torque and the exit code that it would have had without one, and one of
+these goes under its heading:
+
+    The house torque isn't used: it's too low for this joint.
+    The house torque isn't used: it's too high for this joint.
+    The house torque isn't used: it passes, but TW-50 has no such setting.
+
+The figure is judged as if the joint's wrench could be set to it, whatever its unit, and isn't
+printed. A withheld entry says nothing of it.
 
 ## The face
 

@@ -1,5 +1,6 @@
 // Makes a joint's entry for the manual: its torque and tightening rounds, or why it has none.
 import ./crosswise
+import ./house { HouseTorque }
 import ./joint { Coefficient, Demand, Joint, UnresistedLoad }
 import ./limits { Limit }
 import ./window { Choice, Extreme, Force, Gain }
@@ -21,7 +22,10 @@ pub type Conflict =
   | too_scattered  // friction and the wrench spread the force wider than its safe range
   | no_setting     // some torques pass, but the wrench has none of them
 
-pub type Verdict = given(Choice, rounds: List<Round>) | withheld(Conflict)
+// Why a joint is given a torque other than its house torque.
+pub type Unused = too_low | too_high | not_a_setting
+
+pub type Verdict = given(Choice, rounds: List<Round>, unused: Unused?) | withheld(Conflict)
 
 pub type Entry = analysed(Analysis, Verdict) | unresisted(UnresistedLoad)
 
@@ -85,6 +89,23 @@ spec fn Analysis.is_printable(self, wrench: Wrench, torque: Int) -> Bool {
   wrench.has(torque) and @passes(wrench, torque)
 }
 
+spec fn Analysis.is_true_of(self, wrench: Wrench, house: HouseTorque, reason: Unused) -> Bool {
+  is_low = any corner in @corners {
+    window.clamps_too_little(wrench, house, corner.gain, @least.newtons())
+  }
+
+  is_high = any corner in @corners {
+    window.clamps_too_much(wrench, house, corner.gain, corner.most.newtons())
+  }
+
+  is_setting = any torque: Int { wrench.has(torque) and house.is_exactly(torque, wrench.unit) }
+  match reason {
+    :too_low => is_low
+    :too_high => is_high
+    :not_a_setting => not is_low and not is_high and not is_setting
+  }
+}
+
 spec fn Analysis.is_safe(self, force: F64) -> Bool {
   force > 0.0 and force >= @least.force and every corner in @corners { force <= corner.most.force }
 }
@@ -127,6 +148,29 @@ fn rounds(joint: Joint, choice: Choice) -> List<Round> {
   rounds
 }
 
+fn why_unused(joint: Joint, extremes: [Extreme], choice: Choice) -> Unused? {
+  // A house torque that's neither too low nor too high would pass as a setting.
+  claim if result is some(:not_a_setting) {
+    every torque: Int {
+      if joint.is_house_torque(torque) { window.passes(joint.wrench, extremes, torque) }
+    }
+  }
+
+  house = try joint.stack.bolt.house_torque
+  if joint.house_torque() == choice.chosen { return none }
+  if extremes.any(extreme => extreme.needs_more_than(joint.wrench, house)) { return :too_low }
+  if extremes.any(extreme => extreme.needs_less_than(joint.wrench, house)) { return :too_high }
+  if joint.house_torque() is some(exact) {
+    prove every extreme in extremes {
+      window.clamps_between(joint.wrench, exact, extreme.gain, extreme.least, extreme.most)
+    } by {
+      window.judged_alike(joint.wrench, house, exact, extreme)
+    }
+  }
+
+  :not_a_setting
+}
+
 fn decide(joint: Joint, analysis: Analysis) -> Verdict {
   if not analysis.has_safe_force() { return :withheld(:no_safe_force) }
 
@@ -136,7 +180,7 @@ fn decide(joint: Joint, analysis: Analysis) -> Verdict {
   }
 
   if window.choose(joint.wrench, extremes, joint.house_torque()) is some(choice) {
-    return :given(choice, rounds(joint, choice))
+    return :given(choice, rounds(joint, choice), why_unused(joint, extremes, choice))
   }
 
   passing = window.of(joint.wrench, extremes)
@@ -162,7 +206,7 @@ pub fn of(joint: Joint) -> Entry {
   }
 
   // Every torque in an entry is a setting of the joint's wrench, and passes at every extreme.
-  claim if result is :analysed(analysis, :given(choice, rounds)) {
+  claim if result is :analysed(analysis, :given(choice, rounds, _)) {
     (every torque in [choice.lowest, choice.chosen, choice.highest] {
       analysis.is_printable(joint.wrench, torque)
     })
@@ -177,7 +221,7 @@ pub fn of(joint: Joint) -> Entry {
   claim if result is :analysed(analysis, verdict) {
     every torque: Int {
       if analysis.is_printable(joint.wrench, torque) {
-        verdict is :given(choice, _) and choice.lowest <= torque <= choice.highest
+        verdict is :given(choice, _, _) and choice.lowest <= torque <= choice.highest
       }
     }
   }
@@ -186,13 +230,22 @@ pub fn of(joint: Joint) -> Entry {
   claim if result is :analysed(analysis, verdict) {
     every torque: Int {
       if joint.is_house_torque(torque) and analysis.is_printable(joint.wrench, torque) {
-        verdict is :given(choice, _) and choice.chosen == torque
+        verdict is :given(choice, _, _) and choice.chosen == torque
       }
     }
   }
 
+  // An entry that gives a torque other than its house torque truly says why, and no other says so.
+  claim if result is :analysed(analysis, :given(choice, _, unused)) {
+    if joint.stack.bolt.house_torque is some(house) and not joint.is_house_torque(choice.chosen) {
+      unused is some(reason) and analysis.is_true_of(joint.wrench, house, reason)
+    } else {
+      unused is none
+    }
+  }
+
   // The bolts are tightened to the chosen torque, and no round takes them past it.
-  claim if result is :analysed(_, :given(choice, rounds)) {
+  claim if result is :analysed(_, :given(choice, rounds, _)) {
     (any round in rounds { round.step == :tighten(choice.chosen) }) and every round in rounds {
       if round.step is :tighten(torque) | :check(torque) { torque <= choice.chosen }
     }
@@ -210,7 +263,7 @@ pub fn of(joint: Joint) -> Entry {
   }
 
   // Each round has every bolt exactly once, and the last leaves them at the chosen torque.
-  claim if result is :analysed(_, :given(choice, rounds)) {
+  claim if result is :analysed(_, :given(choice, rounds, _)) {
     rounds.last()?.step == :check(choice.chosen) and every round in rounds {
       round.bolts.size == joint.bolts.size
         and every bolt in 0..joint.bolts.size { round.bolts.count_of(bolt) == 1 }

@@ -14,13 +14,16 @@ fn verdict_of(joint: Joint) -> Verdict {
 // settling 3.2 kN more, which takes 25.6 N·m, or 26.7 with 4% under.
 test "a plate in shear gets the torque that's worked out by hand" {
   bolts: List<Size> = [0, 2, 3, 1]
-  expect verdict_of(plate(central(6000.0, 0.0)))
-    == :given(Choice { lowest: 27_000, chosen: 37_000, highest: 46_000 }, [
+  expect verdict_of(plate(central(6000.0, 0.0))) == :given(
+    Choice { lowest: 27_000, chosen: 37_000, highest: 46_000 },
+    [
       Round { step: :snug, bolts },
       Round { step: :tighten(27_000), bolts },
       Round { step: :tighten(37_000), bolts },
       Round { step: :check(37_000), bolts },
-    ])
+    ],
+    none,
+  )
 }
 
 // The window counts on the true figure being from `gain` up to `gain + 1`.
@@ -35,14 +38,15 @@ test "a gain is rounded down" {
 test "a wrench in pounds gets the same range in its own unit" {
   var joint = plate(central(6000.0, 0.0))
   joint.wrench.unit = :lbf_ft
-  expect verdict_of(joint) is :given(Choice { lowest: 20_000, chosen: 27_000, highest: 34_000 }, _)
+  expect verdict_of(joint)
+    is :given(Choice { lowest: 20_000, chosen: 27_000, highest: 34_000 }, _, _)
 }
 
 test "a wrench with one passing setting has one tightening round" {
   var joint = plate(central(6000.0, 0.0))
   joint.wrench.presets = [20, 30, 50]
   joint.wrench.scale = none
-  expect verdict_of(joint) is :given(_, rounds)
+  expect verdict_of(joint) is :given(_, rounds, _)
     and rounds.map(round => round.step) == [:snug, :tighten(30_000), :check(30_000)]
 }
 
@@ -68,12 +72,12 @@ test "a row that rounding has made crooked needs the same torque as a straight o
     Bolt { name: "B", x_mm: 45.0, y_mm: 0.0 },
     Bolt { name: "C", x_mm: 90.0, y_mm: 0.0 },
   ]
-  expect verdict_of(joint) is :given(Choice { lowest: 34_000, .. }, _)
+  expect verdict_of(joint) is :given(Choice { lowest: 34_000, .. }, _, _)
 
   joint.bolts[1] = Bolt { name: "B", x_mm: 43.0, y_mm: 13.2 }
   joint.bolts[2] = Bolt { name: "C", x_mm: 86.1, y_mm: 26.3 }
   joint.loads[0].at_mm = [76.5, 23.4, 0.0]
-  expect verdict_of(joint) is :given(Choice { lowest: 34_000, .. }, _)
+  expect verdict_of(joint) is :given(Choice { lowest: 34_000, .. }, _, _)
 }
 
 // The plates are 30 mm thick, and the nut has to travel 0.05 mm to clamp them hard enough.

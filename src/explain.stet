@@ -1,6 +1,7 @@
-// Says in words what sets a joint's limits, and why an entry is withheld. These sentences name no
-// torque, so that a number that doesn't pass can never be copied into a manual.
-import ./entry { Analysis, Conflict, Corner }
+// Says in words what sets a joint's limits, and why an entry is withheld or its house torque
+// unused. These sentences name no torque, so that a number that doesn't pass can never be copied
+// into a manual.
+import ./entry { Analysis, Conflict, Corner, Unused }
 import ./joint { Joint, UnresistedLoad }
 import ./limits { Case, Failure }
 import ./window { Extreme }
@@ -125,6 +126,16 @@ pub fn conflict(joint: Joint, analysis: Analysis, kind: Conflict) -> Text {
     :too_scattered => too_scattered(joint.wrench, analysis.extremes())
     :no_setting => no_setting(joint.wrench, analysis.extremes())
   }
+}
+
+pub fn unused_house_torque(wrench: Wrench, reason: Unused) -> Text {
+  ending: Text = match reason {
+    :too_low => "it's too low for this joint"
+    :too_high => "it's too high for this joint"
+    :not_a_setting => "it passes, but {wrench.name} has no such setting"
+  }
+
+  "The house torque isn't used: {ending}."
 }
 
 pub fn unresisted(load: UnresistedLoad) -> Text {

@@ -11,7 +11,7 @@ fn limits_of(joint: Joint) -> List<Text> {
 fn conflict_of(joint: Joint) -> Text {
   match entry.of(joint) {
     :analysed(analysis, :withheld(kind)) => conflict(joint, analysis, kind)
-    :analysed(_, :given(_, _)) => "given"
+    :analysed(_, :given(_, _, _)) => "given"
     :unresisted(load) => unresisted(load)
   }
 }

@@ -8,11 +8,22 @@ pub HouseTorque is Json
 
 // A unit's exact size, in 10⁻¹⁶ N·m. A pound of force is 4.4482216152605 N, a foot is 0.3048 m and
 // an inch is 0.0254 m.
-spec fn exact_size(unit: Unit) -> Int {
+pub spec fn exact_size(unit: Unit) -> Int {
   match unit {
     :nm => 10_000_000_000_000_000
     :lbf_ft => 44_482_216_152_605 * 3048 / 10
     :lbf_in => 44_482_216_152_605 * 254 / 10
+  }
+}
+
+// Returns a unit's size in 10⁻¹⁶ N·m, in which every unit is a whole number.
+pub fn fine_size(unit: Unit) -> i128 {
+  claim result == exact_size(unit)
+
+  match unit {
+    :nm => 10_000_000_000_000_000
+    :lbf_ft => 13_558_179_483_314_004
+    :lbf_in => 1_129_848_290_276_167
   }
 }
 

@@ -363,7 +363,7 @@ test "a first row stands for something colder only if it's at 25 °C or below" (
         message: "it gets as cold as {lowest} °C, but the properties of \"{name}\" start at {first_c} °C",
       }
     } else {
-      expect entry.of(file.joint(cover)) is :analysed(_, :given(_, _))
+      expect entry.of(file.joint(cover)) is :analysed(_, :given(_, _, _))
     }
   }
 }

@@ -267,19 +267,24 @@ test "a house torque is marked even if it would have been chosen anyway" with sc
 
 // The wrench has whole newton metres from 5 to 50, and 12 to 20 pass. 13.276 lbf·ft and
 // 159.313 lbf·in are as near to 18 N·m as a file can write.
-test "a house torque that's unsafe, or not on the wrench, leaves the entry alone" with scenarios {
-  (value, unit) = each(
-    ("11", "nm"),
-    ("21", "nm"),
-    ("17.5", "nm"),
-    ("16.001", "nm"),
-    ("16", "lbf_ft"),
-    ("18", "lbf_in"),
-    ("13.276", "lbf_ft"),
-    ("159.313", "lbf_in"),
+test "a house torque that's unsafe, or not on the wrench, only adds its reason" with scenarios {
+  (low, high) = ("it's too low for this joint", "it's too high for this joint")
+  missing = "it passes, but TW-50 has no such setting"
+  (value, unit, reason) = each(
+    ("11", "nm", low),
+    ("21", "nm", high),
+    ("17.5", "nm", missing),
+    ("16.001", "nm", missing),
+    ("16", "lbf_ft", high),
+    ("18", "lbf_in", low),
+    ("13.276", "lbf_ft", missing),
+    ("159.313", "lbf_in", missing),
+    ("0.001", "lbf_in", low),
+    ("1000000", "lbf_ft", high),
   )
 
-  expect_report(shelf_with(value, unit), shelf_bracket_report)
+  note = "-\n  The house torque isn't used: {reason}.\n\n"
+  expect_report(shelf_with(value, unit), shelf_bracket_report.replace("-\n", note))
 }
 
 const house_unused: Str = embed "../test/cases/house_unused.json"
@@ -301,11 +306,14 @@ test "a house torque is judged in any unit, but not in a withheld entry" with sc
   })
 }
 
+// The gearbox cover has the withheld hinge's fastener, and 50 lbf·in is 5.65 N·m.
 test "a house torque doesn't give a withheld entry a torque" with scenarios {
+  order = "  Tightening order, with TW-25\n"
+  note = "  The house torque isn't used: it passes, but TW-25 has no such setting.\n\n"
   house_torque = `"head_mm": 8.9, "house_torque": {"value": 50, "unit": "lbf_in"}`
   with_tool(() => {
     run = run_command("", input: example.replace(`"head_mm": 8.9`, house_torque))
-    expect run.exit_code == 1 and run.stdout == printed
+    expect run.exit_code == 1 and run.stdout == printed.replace(order, note + order)
   })
 }
 

@@ -1,6 +1,6 @@
 // Lays out the torque table, and a section for each joint.
 import unicode
-import ./entry { Analysis, Entry, Round }
+import ./entry { Analysis, Entry, Round, Unused }
 import ./explain { newtons }
 import ./joint { Joint }
 import ./window { Choice }
@@ -48,7 +48,7 @@ fn paragraph(text: Str, margin: Str = "    ") -> Text {
 const punctuation = ascii_set(".,")
 
 fn Item.choice(self) -> Choice? {
-  if @entry is :analysed(_, :given(choice, _)) { choice } else { none }
+  if @entry is :analysed(_, :given(choice, _, _)) { choice } else { none }
 }
 
 fn torque_table(items: [Item]) -> Text {
@@ -169,14 +169,21 @@ fn final_torque(joint: Joint, choice: Choice) -> Text {
   joint.wrench.show(choice.chosen) + mark
 }
 
+fn house_note(joint: Joint, unused: Unused?) -> Text {
+  reason = unused else return ""
+  paragraph(explain.unused_house_torque(joint.wrench, reason), "  ") + "\n"
+}
+
 fn section(item: Item) -> Text {
   joint = item.joint
   match item.entry {
     :unresisted(load) => heading(joint, "withheld") + paragraph(explain.unresisted(load), "  ")
     :analysed(analysis, verdict) => {
       var parts: List<Text> = match verdict {
-        :given(choice, rounds) => [
-          heading(joint, final_torque(joint, choice)) + tightening_order(joint, rounds),
+        :given(choice, rounds, unused) => [
+          heading(joint, final_torque(joint, choice))
+            + house_note(joint, unused)
+            + tightening_order(joint, rounds),
           force_limits(joint, analysis),
           forces_given(joint, analysis, choice.chosen),
         ]

@@ -1,5 +1,6 @@
 // Decides which of a wrench's settings pass. The arithmetic here is exact, so that rounding can't
 // let a setting through.
+import ./house { HouseTorque, exact_size, fine_size }
 import ./wrench { Torque, Wrench }
 
 // A clamping force, in newtons for one bolt.
@@ -62,6 +63,42 @@ pub fn Extreme.highest_torque(self, wrench: Wrench) -> Torque {
   }
 
   Int(i128(@most) * newton / i128(@strong_gain(wrench)))
+}
+
+// These are the two halves of `clamps_between`, for a wrench that could be set to a torque in any
+// unit. Both sides are multiplied by the size of the wrench's unit, so that nothing is rounded.
+pub spec fn clamps_too_little(wrench: Wrench, house: HouseTorque, gain: Int, least: Int) -> Bool {
+  house.value.units * exact_size(house.unit) * (whole - wrench.scatter_percent.units) * gain
+    < least * newton * exact_size(wrench.unit)
+}
+
+pub spec fn clamps_too_much(wrench: Wrench, house: HouseTorque, gain: Int, most: Int) -> Bool {
+  house.value.units * exact_size(house.unit) * (whole + wrench.scatter_percent.units) * (gain + 1)
+    > most * newton * exact_size(wrench.unit)
+}
+
+// A house torque that can be written in the wrench's unit is judged just as a setting would be.
+pub proof fn judged_alike(wrench: Wrench, house: HouseTorque, torque: Int, extreme: Extreme) {
+  require house.is_exactly(torque, wrench.unit)
+  claim clamps_between(wrench, torque, extreme.gain, extreme.least, extreme.most)
+    == not (clamps_too_little(wrench, house, extreme.gain, extreme.least)
+      or clamps_too_much(wrench, house, extreme.gain, extreme.most))
+}
+
+// A window's ends are rounded to the wrench's unit, so they can't judge a torque that's in another.
+pub fn Extreme.needs_more_than(self, wrench: Wrench, house: HouseTorque) -> Bool {
+  claim result == clamps_too_little(wrench, house, @gain, @least)
+
+  fine_size(house.unit) * house.value.units * @weak_gain(wrench)
+    < fine_size(wrench.unit) * @least * newton
+}
+
+pub fn Extreme.needs_less_than(self, wrench: Wrench, house: HouseTorque) -> Bool {
+  claim result == clamps_too_much(wrench, house, @gain, @most)
+
+  // Multiplying by this gain could overflow.
+  fine_size(house.unit) * house.value.units
+    > fine_size(wrench.unit) * @most * newton / @strong_gain(wrench)
 }
 
 // Returns the least clamping force that a setting may give here, in newtons.

@@ -1,4 +1,4 @@
-import ./wrench { Mark, Percent, Scale }
+import ./wrench { Mark, Percent, Scale, Unit }
 
 fn with_presets(presets: List<Mark>, scatter_percent: Percent = 0) -> Wrench {
   Wrench { name: "W", unit: :nm, scatter_percent, presets }
@@ -51,4 +51,26 @@ test "a preferred torque counts for nothing if it doesn't pass, or the wrench la
   expect choose(with_presets([19.999, 20, 28, 33, 40, 40.001]), extremes, preferred)
     == Choice { lowest: 20_000, chosen: 28_000, highest: 40_000 }
   expect choose(with_presets([19.999, 40.001]), extremes, preferred) is none
+}
+
+// With 10% of scatter, 22.2222 to 36.3636 N·m pass. Both figures in pounds that pass are outside
+// the rounded window.
+test "a house torque is judged exactly, whatever its unit" {
+  (scatter, unit, too_low, lowest, highest, too_high): (Percent, Unit, Mark, Mark, Mark, Mark) =
+    each((0, :nm, 19.999, 20, 40, 40.001), (10, :lbf_in, 196.683, 196.684, 321.845, 321.846))
+
+  wrench = with_presets([1], scatter)
+  for value in [too_low, lowest, highest, too_high] {
+    house = HouseTorque { value, unit }
+    expect extremes.any(extreme => extreme.needs_more_than(wrench, house)) == (value == too_low)
+    expect extremes.any(extreme => extreme.needs_less_than(wrench, house)) == (value == too_high)
+  }
+}
+
+test "the largest house torque is judged at the largest gain and force" {
+  house = HouseTorque { value: 1_000_000, unit: :lbf_ft }
+  wrench = Wrench { ..with_presets([1], each(0, 50)), unit: :lbf_ft }
+  extreme = Extreme { gain: 1_000_000_000, least: 1_000_000_000_000, most: 1_000_000_000_000 }
+  expect extreme.needs_more_than(wrench, house) == (wrench.scatter_percent > 0)
+  expect extreme.needs_less_than(wrench, house)
 }
