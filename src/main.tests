@@ -375,3 +375,16 @@ const belt_and_pull_report: Str = embed "../test/cases/belt_and_pull.txt"
 test "a joint with two loads says that they act one at a time" with scenarios {
   expect_report(belt_and_pull, belt_and_pull_report)
 }
+
+const hub: Str = embed "../test/cases/hub.json"
+const hub_report: Str = embed "../test/cases/hub.txt"
+const flanges: Str = embed "../test/cases/flanges.json"
+const flanges_report: Str = embed "../test/cases/flanges.txt"
+
+test "five bolts in whole millimetres are tightened in a star" with scenarios {
+  expect_report(hub, hub_report)
+}
+
+test "flanges of 12 and 24 bolts are tightened in crosses" with scenarios {
+  expect_report(flanges, flanges_report)
+}
