@@ -1,4 +1,5 @@
 import math { tau }
+import random
 import ./pattern { Pattern }
 
 fn order_of(positions: [Point]) -> List<Size> { order(Pattern(positions).offsets) }
@@ -32,6 +33,85 @@ test "round a circle, each pair is opposite, and no bolt follows its neighbour" 
     expect 1 < apart < count - 1
     if count % 2 == 0 and step % 2 == 1 { expect apart == count / 2 }
   }
+}
+
+// A circle as a drawing might give it. `places` says where each bolt comes, going round.
+data Flange { positions: List<Point>, places: List<Int> }
+
+// Makes up a circle of any size, anywhere, with its bolts at least 3 mm apart. It may be in whole
+// millimetres, be listed in any order, and have a hole that's 5° out of place, even past others.
+fn flange(count: Int, seed: Int) -> Flange {
+  var rng = random.new(seed)
+  pitch = tau / F64(count)
+  radius = 1.5 * 1000.0.pow(rng.float().powi(2)) / (pitch / 2.0).sin()
+  (x, y, start) = (1000.0 * rng.float(), -1000.0 * rng.float(), tau * rng.float())
+  turn = if rng.chance(0.5) { pitch } else { -pitch }
+  var angles = List.filled_by(count, index => start + turn * F64(index))
+  moved = start + [-5.0, 0.0, 5.0][rng.below(3)].to_radians()
+  if angles[1..].all(angle => 2.0 * radius * ((angle - moved) / 2.0).sin().abs() >= 3.0) {
+    angles[0] = moved
+  }
+
+  if rng.chance(0.5) { rng.shuffle(edit angles) }
+  digits = if rng.chance(0.7) { 0 } else { 3 }
+  bearings = angles.map(angle => angle.floor_mod(tau))
+  Flange {
+    positions: angles.map(angle => Point {
+      x: (x + radius * angle.cos()).round_to(digits),
+      y: (y + radius * angle.sin()).round_to(digits),
+    }),
+    places: bearings.map(bearing => bearings.count(other => other < bearing)),
+  }
+}
+
+fn Flange.steps(self, from: Size, to: Size) -> Int {
+  (@places[to] - @places[from]).floor_mod(@places.size)
+}
+
+fn Flange.apart(self, first: Size, second: Size) -> Int {
+  min(@steps(first, second), @steps(second, first))
+}
+
+// Returns the bolt that the ticket's words choose to start a cross, after those that are `tight`.
+fn Flange.next_start(self, tight: [Size]) -> Size? {
+  last = tight.last() else return 0
+  loose = List.filled_by(@places.size, index => Size(index)).filter(bolt => not tight.has(bolt))
+  loose.min_by(bolt => {
+    behind = tight.map(other => @steps(other, bolt)).min() else panic("a bolt is tight")
+    ahead = tight.map(other => @steps(bolt, other)).min() else panic("a bolt is tight")
+    (-(behind + ahead), (behind - ahead).abs(), @apart(last, bolt) == 1, bolt)
+  })
+}
+
+fn Flange.check(self) {
+  count = @places.size
+  bolts = order_of(@positions)
+  for step in 1..count { expect @apart(bolts[step - 1], bolts[step]) > 1 }
+  if count == 5 { expect bolts[0] == 0 and bolts[1] < bolts[4] }
+  if count % 4 != 0 { return }
+
+  for done in 0..count by 4 {
+    [first, second, third, fourth] = bolts[done..done + 4] else panic("a cross has four")
+    expect @next_start(bolts[..done]) == first
+    expect @apart(first, second) == count / 2 and @apart(third, fourth) == count / 2
+    expect @apart(first, third) == count / 4 and third < fourth
+  }
+}
+
+type Few = Int where 5 <= it <= 16
+type Crosses = Int where 2 <= it <= 16
+
+test "no bolt follows its neighbour, however a circle is drawn" (count: Few, seed: u32) {
+  flange(count, seed).check()
+}
+
+test "a multiple of four goes in crosses, however it's drawn" (crosses: Crosses, seed: u32) {
+  flange(4 * crosses, seed).check()
+}
+
+test "every count of bolts up to 150 is tightened crosswise" {
+  count = each(5..=150)
+  for seed in 0..8 { flange(count, 8 * count + seed).check() }
 }
 
 test "a rectangle is tightened by its diagonals" { expect order_of(grid(2, 2)) == [0, 3, 1, 2] }
