@@ -1,7 +1,9 @@
 # Notes
 
 ## Open questions
-None.
+- **Should a circle of 6, 7, 9, 10 or a like count start each pair in a widest gap?** Only five and
+  the multiples of four have a set order. The others keep the order that manuals already give,
+  unless a bolt would follow its neighbour. So on a flange of 22, pairs may still work along one side.
 
 ## Rules that must always hold
 1. Every torque that's printed is a setting that the joint's wrench has.
@@ -49,8 +51,14 @@ None.
 - A material's properties are interpolated between rows. A material that no joint uses needn't
   cover any temperature.
 - Limits are rounded to whole newtons on the safe side.
-- The order starts with the bolts nearest the centre and works outward in opposite pairs. Every
-  round uses the same order.
+- Five or more bolts are an evenly spaced circle if they stray from one no further, as a root mean
+  square, than whole millimetres and one hole 5° round it could make them. That's 0.75 mm, plus the
+  hole's part. A bolt more or less, as at the centre, makes another layout.
+- A circle of five, or of a multiple of four, starts with the first bolt that's listed. Of the pair
+  at right angles in a cross, the one that's listed first comes first.
+- Any other circle has the order that other layouts have, unless a bolt would then follow its
+  neighbour. If so, it goes in opposite pairs, and each starts as a cross would. With an odd count,
+  the first bolt has no partner.
 - One mistake in the file refuses all of it, and no report is printed. Mistakes include an unknown
   field, a number outside its physical range, an empty list other than `presets`, a null anywhere,
   bolt heads that overlap, a comma in a bolt's name, and two names in a list that differ only in

@@ -70,6 +70,18 @@ Take care over these:
 - **A figure in the wrong unit is believed** if it's within its field's range, as a force in
   kilonewtons is.
 
+## The order
+
+Every round has the same order. It starts with the bolts nearest the centre, and works outward in
+opposite pairs.
+
+On an evenly spaced circle of five or more, no bolt follows its neighbour within a round. Its
+coordinates may be in whole millimetres, and one hole may be 5° out of place.
+- Five bolts get the star 1, 3, 5, 2, 4.
+- A multiple of four goes in crosses: an opposite pair, and then the pair at right angles to it. Each
+  later cross starts as near as it can to the middle of a widest gap. A tie goes to the first bolt
+  listed that isn't the last one's neighbour. Twelve get 1, 7, 4, 10, 2, 8, 5, 11, 3, 9, 6, 12.
+
 ## Tapped holes
 
 List a tapped part as a last layer half a bolt diameter thick. The last of two or more layers counts

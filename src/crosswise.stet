@@ -1,5 +1,6 @@
 // Puts a joint's bolts in an order that closes it evenly: from the middle outward, and back and
-// forth across the centre. Round a circle, that's the usual star.
+// forth across the centre. Round a circle, no bolt follows its neighbour.
+import ./circle
 import ./pattern { Point }
 
 // Bolts count as one ring if they're no more than this many times as far out as its innermost.
@@ -33,8 +34,8 @@ fn find_fresh(offsets: [Point], waiting: [Size], gaps: [F64], last: Point?) -> S
   waiting.find(chosen else panic("some bolt has the widest gap")) else panic("it was waiting")
 }
 
-// Takes the bolts' offsets from their centre, and returns their indexes in tightening order.
-pub fn order(offsets: [Point]) -> List<Size> {
+// Goes by distances, so it suits any layout.
+fn outward_in_pairs(offsets: [Point]) -> List<Size> {
   claim result.size == offsets.size
   claim every bolt in 0..offsets.size { result.count_of(bolt) == 1 }
 
@@ -59,4 +60,17 @@ pub fn order(offsets: [Point]) -> List<Size> {
   }
 
   bolts
+}
+
+// Takes the bolts' offsets from their centre, and returns their indexes in tightening order.
+pub fn order(offsets: [Point]) -> List<Size> {
+  claim result.size == offsets.size
+  claim every bolt in 0..offsets.size { result.count_of(bolt) == 1 }
+
+  round = circle.of(offsets) else return outward_in_pairs(offsets)
+  if offsets.size == 5 or offsets.size % 4 == 0 { return round.order() }
+
+  // Other counts have no set order, and manuals already give this one, so it stays if it's sound.
+  usual = outward_in_pairs(offsets)
+  if round.has_neighbours_in_turn(usual) { round.order() } else { usual }
 }

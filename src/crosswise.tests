@@ -5,7 +5,7 @@ import ./pattern { Pattern }
 fn order_of(positions: [Point]) -> List<Size> { order(Pattern(positions).offsets) }
 
 // Coordinates are rounded, as a drawing's are.
-fn circle(count: Int) -> List<Point> {
+fn ring(count: Int) -> List<Point> {
   List.filled_by(count, index => {
     angle = tau * F64(index) / F64(count)
     Point { x: (200.0 * angle.cos()).round_to(1), y: (200.0 * angle.sin()).round_to(1) }
@@ -21,13 +21,13 @@ fn grid(columns: Int, rows: Int) -> List<Point> {
 }
 
 test "a circle is tightened in a star" {
-  expect order_of(circle(5)) == [0, 2, 4, 1, 3]
-  expect order_of(circle(8)) == [0, 4, 2, 6, 1, 5, 3, 7]
+  expect order_of(ring(5)) == [0, 2, 4, 1, 3]
+  expect order_of(ring(8)) == [0, 4, 2, 6, 1, 5, 3, 7]
 }
 
 test "round a circle, each pair is opposite, and no bolt follows its neighbour" {
   count = each(5..41)
-  bolts = order_of(circle(count))
+  bolts = order_of(ring(count))
   for step in 1..count {
     apart = (bolts[step] - bolts[step - 1]).abs()
     expect 1 < apart < count - 1
@@ -112,6 +112,51 @@ test "a multiple of four goes in crosses, however it's drawn" (crosses: Crosses,
 test "every count of bolts up to 150 is tightened crosswise" {
   count = each(5..=150)
   for seed in 0..8 { flange(count, 8 * count + seed).check() }
+}
+
+// `order` seldom needs this for a count that isn't a multiple of four, so it's tried by itself.
+test "counting places keeps neighbours apart at every count, and goes in opposite pairs" {
+  count = each(5..=150)
+  for seed in 0..8 {
+    drawn = flange(count, seed)
+    bolts = (circle.of(Pattern(drawn.positions).offsets) else panic("it's a circle")).order()
+    for step in 1..count { expect drawn.apart(bolts[step - 1], bolts[step]) > 1 }
+    for pair in bolts[count % 2..].chunks(2) { expect drawn.apart(pair[0], pair[1]) == count / 2 }
+  }
+}
+
+test "a circle that has no set order keeps a sound one" {
+  expect order_of(ring(6)) == [0, 3, 1, 4, 2, 5]
+  expect order_of(ring(7)) == [0, 3, 5, 2, 6, 1, 4]
+  expect order_of(ring(10)) == [0, 5, 2, 7, 1, 6, 3, 8, 4, 9]
+}
+
+fn is_circle(positions: [Point]) -> Bool { circle.of(Pattern(positions).offsets) is not none }
+
+test "no row or grid is taken for a circle, and nor is its rim" {
+  (columns, rows, scale) = (each(1..8), each(1..8), each(0.125, 1.0))
+  bolts = grid(columns, rows)
+  corner = bolts[bolts.size - 1]
+  rim = bolts.filter(at => at.x == 0.0 or at.y == 0.0 or at.x == corner.x or at.y == corner.y)
+  for layout in [bolts, rim] {
+    expect not is_circle(layout.map(at => Point { x: scale * at.x, y: scale * at.y }))
+  }
+}
+
+test "an oval, an arc, two rings, or a circle with a bolt more or less isn't taken for one" {
+  count = each(6..41)
+  bolts = ring(count)
+  expect is_circle(bolts)
+  expect not is_circle(bolts.map(at => Point { x: at.x, y: 0.9 * at.y }))
+  expect not is_circle(ring(2 * count)[..count])
+  expect not is_circle(bolts + bolts.map(at => Point { x: 0.9 * at.x, y: 0.9 * at.y }))
+  expect not is_circle(bolts + [Point { x: 0.0, y: 0.0 }])
+  expect not is_circle(bolts[1..])
+}
+
+test "bolts that are on a circle in close pairs aren't evenly spaced" {
+  bolts = ring(40)
+  expect not is_circle([0, 4, 10, 14, 20, 24, 30, 34].map(index => bolts[index]))
 }
 
 test "a rectangle is tightened by its diagonals" { expect order_of(grid(2, 2)) == [0, 3, 1, 2] }

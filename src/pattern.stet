@@ -27,7 +27,8 @@ const drawing_tolerance = 0.01
 
 // Rounding to whole millimetres moves a bolt by up to 0.71 mm. Bolts that stray from a line by no
 // more than this, as a root mean square, may really be on it, so their offsets give no leverage.
-const least_leverage = 0.75
+// The same goes for bolts that stray from a circle.
+pub const rounding_error = 0.75
 
 fn Point.plus(self, other: Point) -> Point { Point { x: @x + other.x, y: @y + other.y } }
 pub fn Point.minus(self, other: Point) -> Point { Point { x: @x - other.x, y: @y - other.y } }
@@ -58,7 +59,7 @@ type Axis {
 
 fn Axis.new(direction: Point, offsets: [Point]) -> Axis {
   spread = offsets.sum(offset => offset.dot(direction).powi(2))
-  has_leverage = exceeds((spread / F64(offsets.size)).sqrt(), least_leverage)
+  has_leverage = exceeds((spread / F64(offsets.size)).sqrt(), rounding_error)
   Axis { direction, spread, has_leverage }
 }
 
