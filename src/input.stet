@@ -319,6 +319,12 @@ fn File.joint(self, input: JointInput) -> Joint {
       and every index, load in input.loads { load.is_read_as(result.loads[index]) }
   }
 
+  // No shank reaches a tapped layer before its bolt is tightened.
+  claim if succeeds and result.stack.is_tapped() {
+    above = result.stack.layers[..input.layers.size - 1].sum(layer => layer.thickness)
+    not exceeds(result.stack.bolt.shank_mm, above)
+  }
+
   // No two bolts bear on the same part of a layer.
   claim if succeeds { are_apart(input.bolts, result.stack.room) }
 

@@ -200,6 +200,16 @@ fn tightening_limit(joint: Joint, twist: F64) -> Limit {
 // The nut or the tapped thread travels as far as the bolt stretches and the layers squeeze. Once it
 // jams on the shank, more torque gives no more force.
 fn travel_limit(joint: Joint) -> Limit {
+  spec layers = joint.stack.layers
+  spec above = layers[..layers.size - 1].sum(layer => layer.thickness)
+  spec shank = joint.stack.bolt.shank_mm
+  spec give = joint.stack.springs(joint.temperatures.assembly).total()
+
+  // To within a nanometre, no force up to this one draws the shank into a tapped layer.
+  claim if joint.stack.is_tapped() and 1e-12 <= give <= 1e3 and 0.0 <= above <= 1e5 {
+    result.force == 0.0 or shank + result.force * give <= above + 1e-6
+  }
+
   free_thread = joint.stack.thread_depth() - joint.stack.bolt.shank_mm
   compliance = joint.stack.springs(joint.temperatures.assembly).total()
   failure: Failure = if joint.stack.is_tapped() {
