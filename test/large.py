@@ -32,6 +32,9 @@ manual = report_for([{**bracket, "name": name, "fastener": name} for name in cha
 assert re.findall(r"^M10 \d+: (.*)$", manual, re.M) == [
     f"{value} N·m (house torque)" if 23 <= value <= 40 else "32 N·m" for value in chart.values()
 ]
+assert re.findall(r"^  The house torque isn't used: it's too (\w+)", manual, re.M) == [
+    "low" if value < 23 else "high" for value in chart.values() if not 23 <= value <= 40
+]
 
 count = 3000
 angles = [math.tau * n / count for n in range(count)]
@@ -45,6 +48,11 @@ rounds = re.findall(r"^    Round .*\n((?:      .*\n)+)", flange, re.M)
 assert len(rounds) >= 3
 for listed in rounds:
     assert sorted(re.findall(r"B\d+", listed)) == sorted(bolt["name"] for bolt in bolts)
+
+order = [int(number) for number in re.findall(r"B(\d+)", rounds[0])]
+assert order[::4][:4] == [0, 375, 187, 562]
+for at in range(0, count, 4):
+    assert [bolt - order[at] for bolt in order[at : at + 4]] == [0, 1500, 750, 2250]
 
 # The row's face is a circle of 100 corners, and each load tips it by 1.2 * 3,000 N·m.
 row = [{"name": f"B{n}", "x_mm": 20 * (n - count // 2), "y_mm": 0} for n in range(count)]
