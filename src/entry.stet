@@ -89,20 +89,24 @@ spec fn Analysis.is_printable(self, wrench: Wrench, torque: Int) -> Bool {
   wrench.has(torque) and @passes(wrench, torque)
 }
 
-spec fn Analysis.is_true_of(self, wrench: Wrench, house: HouseTorque, reason: Unused) -> Bool {
-  is_low = any corner in @corners {
+spec fn Analysis.is_too_low(self, wrench: Wrench, house: HouseTorque) -> Bool {
+  any corner in @corners {
     window.clamps_too_little(wrench, house, corner.gain, @least.newtons())
   }
+}
 
-  is_high = any corner in @corners {
+spec fn Analysis.is_too_high(self, wrench: Wrench, house: HouseTorque) -> Bool {
+  any corner in @corners {
     window.clamps_too_much(wrench, house, corner.gain, corner.most.newtons())
   }
+}
 
-  is_setting = any torque: Int { wrench.has(torque) and house.is_exactly(torque, wrench.unit) }
+// The reason is right about whether the torque passes, and about which limit it's beyond.
+spec fn Analysis.agrees_with(self, reason: Unused, wrench: Wrench, house: HouseTorque) -> Bool {
   match reason {
-    :too_low => is_low
-    :too_high => is_high
-    :not_a_setting => not is_low and not is_high and not is_setting
+    :too_low => @is_too_low(wrench, house)
+    :too_high => @is_too_high(wrench, house)
+    :not_a_setting => not @is_too_low(wrench, house) and not @is_too_high(wrench, house)
   }
 }
 
@@ -148,16 +152,25 @@ fn rounds(joint: Joint, choice: Choice) -> List<Round> {
   rounds
 }
 
-fn why_unused(joint: Joint, extremes: [Extreme], choice: Choice) -> Unused? {
+fn why_unused(joint: Joint, analysis: Analysis, choice: Choice) -> Unused? {
+  claim if joint.stack.bolt.house_torque is some(house)
+      and not joint.is_house_torque(choice.chosen) {
+    result is some(reason) and analysis.agrees_with(reason, joint.wrench, house)
+  } else {
+    result is none
+  }
+
   // A house torque that's neither too low nor too high would pass as a setting.
   claim if result is some(:not_a_setting) {
     every torque: Int {
-      if joint.is_house_torque(torque) { window.passes(joint.wrench, extremes, torque) }
+      if joint.is_house_torque(torque) { analysis.passes(joint.wrench, torque) }
     }
   }
 
   house = try joint.stack.bolt.house_torque
   if joint.house_torque() == choice.chosen { return none }
+
+  extremes = analysis.extremes()
   if extremes.any(extreme => extreme.needs_more_than(joint.wrench, house)) { return :too_low }
   if extremes.any(extreme => extreme.needs_less_than(joint.wrench, house)) { return :too_high }
   if joint.house_torque() is some(exact) {
@@ -180,7 +193,7 @@ fn decide(joint: Joint, analysis: Analysis) -> Verdict {
   }
 
   if window.choose(joint.wrench, extremes, joint.house_torque()) is some(choice) {
-    return :given(choice, rounds(joint, choice), why_unused(joint, extremes, choice))
+    return :given(choice, rounds(joint, choice), why_unused(joint, analysis, choice))
   }
 
   passing = window.of(joint.wrench, extremes)
@@ -238,9 +251,16 @@ pub fn of(joint: Joint) -> Entry {
   // An entry that gives a torque other than its house torque truly says why, and no other says so.
   claim if result is :analysed(analysis, :given(choice, _, unused)) {
     if joint.stack.bolt.house_torque is some(house) and not joint.is_house_torque(choice.chosen) {
-      unused is some(reason) and analysis.is_true_of(joint.wrench, house, reason)
+      unused is some(reason) and analysis.agrees_with(reason, joint.wrench, house)
     } else {
       unused is none
+    }
+  }
+
+  // The wrench is only blamed if it has no setting that's the house torque.
+  claim if result is :analysed(_, :given(_, _, some(:not_a_setting))) {
+    every torque: Int {
+      if joint.is_house_torque(torque) { not joint.wrench.has(torque) }
     }
   }
 
