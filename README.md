@@ -189,6 +189,8 @@ for the joint is partly proved, and partly only tested.
   face, that can only be a single bolt that's said to spin.
 - Each round has every bolt exactly once, the last is at the chosen torque, and none goes past it.
 - The fastener's house torque is chosen whenever it's exactly a setting of the wrench, and passes.
+- An entry that gives any other torque has a reason, and it's true: the house torque misses the least
+  force, goes past the greatest, or passes and isn't a setting. No other entry has one.
 
 **Proved of the steps that lead to it:**
 - A joint keeps the bolts, hole, `outer_mm`, layers, loads, friction, temperatures and assumptions
@@ -198,13 +200,15 @@ for the joint is partly proved, and partly only tested.
 - The first row of the bolt's material, and of each layer's, is at 25 °C or below, or is no warmer
   than the joint's `assembly` and `min`.
 - A joint has a face just when the file gave one, and then every head fits on it.
+- Where the last layer counts as tapped, a shank that's longer than the other layers is refused.
+  Given the springs, no force up to the limit on travel draws it into that layer.
 - The ring that a layer bears on is no wider than `outer_mm`, no wider than any two bolts are apart,
   and no wider than twice any bolt's distance from the face's outline.
 - A load has a heel just when there's a face and the load tips a row or a single bolt.
 - The least force is the most that any bolt needs, under any load, at any temperature that's tried.
   That's enough to keep the seal and carry the shear, and a newton less isn't.
-- The greatest force is the lowest of the separate limits for tightening, for the nut's travel, and
-  for the bolt and each layer at each temperature that's tried.
+- The greatest force is the lowest of the separate limits for tightening, for the thread's travel,
+  and for the bolt and each layer at each temperature that's tried.
 - Given a strength, and the force that heat and a load add, the formulas for those limits take a
   layer or a bolt just to that strength. That they're given the right figures is only tested, and so
   is the formula for a bolt that cooling has slackened.
@@ -214,7 +218,8 @@ for the joint is partly proved, and partly only tested.
   fastener's, in whatever unit.
 
 The formulas for force are proved to within 0.01 N, or one part in a million for a bolt's strength.
-That's within wide ranges that src/limits.stet gives, such as forces of up to 10⁹ N.
+That's within wide ranges that src/limits.stet gives, such as forces of up to 10⁹ N. A shank's travel
+is proved to within a millionth of a millimetre.
 
 **Where the proofs stop.** They're about runs that finish, and don't rule out a crash. They take the
 mechanics as given, so a slip there could make every limit wrong, or withhold every entry, and leave
@@ -225,25 +230,28 @@ them true. These are only tested:
   pull and for heat.
 - The size of each bolt's share, that the shares balance the load, whether bolts are in a row, and
   which loads tip or spin a row or a single bolt.
-- The distances between bolts and to the face's outline, and so whether a head fits.
+- The distances between bolts and to the face's outline, and so whether a head fits or overlaps.
+- Which layers count as tapped.
 - A heel's direction, lever and push, that it lies inside the face and balances the load with the
   shares, and how much of it each bolt and layer is given.
 - That giving a face to a joint with no heel never makes another setting pass.
 - The springs, settling, thermal growth, the strength and twist of a bolt, what a layer's ring can
-  bear, how far the nut can travel, and the force that a unit of torque makes.
+  bear, how far a nut can travel, and the force that a unit of torque makes.
 - Which temperatures are tried, and that friction between its extremes passes too.
 - Reading the file, copying its materials' figures and its face's corners, and refusing its other
   mistakes, such as a dent.
-- All that's printed: that every joint in the file is there, that each figure, unit and mark is the
-  entry's, and that the table, the heading, the rounds and the clamping forces give the same torque.
+- All that's printed: that every joint in the file is there, that each figure, unit, mark and reason
+  is the entry's, and that the table, the heading, the rounds and the clamping forces give the same
+  torque.
 - That a house torque changes nothing else in the report.
-- The order being crosswise, and the exit code.
+- Which layouts are circles, the order being crosswise, and the exit code.
 
 The tests use textbook formulas, and a separate model that goes forward from a torque to its
 stresses. The model makes up joints with every unit, kind of wrench, kind of load, layout and
-assumption, with and without a face or a house torque. It judges the printed torques, headings,
-rounds, limits, failures, forces, shares, heels and kind of conflict. It follows the same method, so
-it can't show that the method suits a real joint.
+assumption, with and without a face, a tapped layer or a house torque. It judges the printed torques,
+headings, reasons, rounds, limits, failures, forces, shares, heels and kind of conflict. It follows
+the same method, so it can't show that the method suits a real joint. The order is tried on circles
+of every count from 5 to 150.
 
 **Checked as the program runs:** each number in the file is within its range, no material is asked
 about a temperature that its rows don't stand for, no limit is NaN, and no heel pulls.
