@@ -81,6 +81,9 @@ coordinates may be in whole millimetres, and one hole may be 5° out of place.
 - A multiple of four goes in crosses: an opposite pair, and then the pair at right angles to it. Each
   later cross starts as near as it can to the middle of a widest gap. A tie goes to the first bolt
   listed that isn't the last one's neighbour. Twelve get 1, 7, 4, 10, 2, 8, 5, 11, 3, 9, 6, 12.
+- Any other count, such as 6, 7, 9 or 10, has the order that other layouts have, unless a bolt would
+  then follow its neighbour. **On a large circle, such as one of 22, successive pairs may work along
+  one side.**
 
 ## Tapped holes
 
