@@ -96,6 +96,25 @@ test "heads that overlap by 0.001 mm are refused" with scenarios {
     == refused(`joint "Shelf bracket": the heads of bolts "Left" and "Right" overlap`)
 }
 
+test "of a long shank and overlapping heads, the shank is reported" with scenarios {
+  expect run(input: shelf_with(`"shank_mm": 17`).replace(`"x_mm": 60`, `"x_mm": 10`)) == refused(
+    `joint "Shelf bracket": the bolt's shank is longer than the layers, so it can't clamp them`
+  )
+}
+
+test "a space makes another name, but a second space or a capital doesn't" with scenarios {
+  shelf = case("shelf_bracket.json")
+  report = case("shelf_bracket.txt")
+    .replace("Left, Right", "A1, A 1")
+    .replace("bolt Left", "bolt A1")
+    .replace("Bolt   Tension", "Bolt  Tension")
+    .replace("Left   ", "A1    ")
+    .replace("Right  ", "A 1   ")
+  expect run(input: shelf.replace("Left", "A1").replace("Right", "A 1")) == printed(report)
+  expect run(input: shelf.replace("Left", "Top left").replace("Right", "top  left"))
+    == refused(`joint "Shelf bracket": more than one bolt is named "top  left"`)
+}
+
 // Limits and conflicts
 
 test "a lower yield_use lowers the most that a joint is allowed" with scenarios {
@@ -110,6 +129,14 @@ test "outer_mm doesn't let close bolts crush a soft layer" with scenarios {
 
 test "a joint with two loads says that they act one at a time" with scenarios {
   expect_case("belt_and_pull")
+}
+
+test "a nut's travel sets one limit, and heat with half of the twist sets another" with scenarios {
+  expect_case("shank_and_heat")
+}
+
+test "too much scatter and a missing setting are each explained" with scenarios {
+  expect_case("conflicts", withheld: "2 of 3 entries")
 }
 
 test "a withheld entry doesn't ask for a wrench that's better than ±0.5%" with scenarios {
@@ -254,6 +281,10 @@ test "a house torque in lbf·ft suits a wrench in lbf·in, and is printed in tha
   expect outcome == run(input: in_inches)
 }
 
+test "house torques convert between feet and inches, either way" with scenarios {
+  expect_case("house_converted")
+}
+
 // The wrench has whole newton metres from 5 to 50, and 12 to 20 pass. 13.276 lbf·ft and
 // 159.313 lbf·in are as near to 18 N·m as a file can write.
 test "a house torque that's unsafe, or not on the wrench, only adds its reason" with scenarios {
@@ -297,3 +328,7 @@ test "a house torque doesn't give a withheld entry a torque" with scenarios {
 test "five bolts in whole millimetres are tightened in a star" with scenarios { expect_case("hub") }
 
 test "flanges of 12 and 24 bolts are tightened in crosses" with scenarios { expect_case("flanges") }
+
+test "circles of 7, 11 and 22, and one with a centre bolt, have no set order" with scenarios {
+  expect_case("other_circles")
+}
