@@ -22,10 +22,10 @@ pub type Limit { pub readonly force: F64, pub readonly failure: Failure } where 
 
 pub spec fn Limit.newtons(self) -> Int { @force.to_int_clamped() }
 
-fn floor_of(force: F64, failure: Failure) -> Limit { Limit { force: force.ceil(), failure } }
+fn Limit.at_least(force: F64, failure: Failure) -> Limit { Limit { force: force.ceil(), failure } }
 
-// A ceiling of zero means that the joint fails however lightly it's tightened.
-fn ceiling_of(force: F64, failure: Failure) -> Limit {
+// A limit of zero means that the joint fails however lightly it's tightened.
+fn Limit.at_most(force: F64, failure: Failure) -> Limit {
   claim if 0.0 <= force <= 1e12 { force - 1.01 <= result.force <= force }
   claim if force < 0.0 { result.force == 0.0 }
 
@@ -120,11 +120,11 @@ fn State.needed(self, joint: Joint, demand: Demand) -> Limit {
   }
 
   seal = joint.assumptions.seal_n
-  grip = demand.shear / (joint.friction.faces.min * F64(joint.assumptions.slip_faces))
+  against_slip = demand.shear / (joint.friction.faces.min * F64(joint.assumptions.slip_faces))
   case = @case(demand)
-  floor_of(
-    @force_to_keep(max(grip, seal), demand.tension),
-    if grip > seal + negligible_force { :slips(case) } else { :opens(case) },
+  Limit.at_least(
+    @force_to_keep(max(against_slip, seal), demand.tension),
+    if against_slip > seal + negligible_force { :slips(case) } else { :opens(case) },
   )
 }
 
@@ -194,7 +194,7 @@ fn twist_of(joint: Joint, thread_friction: F64) -> F64 {
 fn tightening_limit(joint: Joint, twist: F64) -> Limit {
   strength = joint.stack.bolt_material.at(joint.temperatures.assembly).strength
   capacity = joint.assumptions.yield_use * strength * joint.stack.bolt.stress_area()
-  ceiling_of(yield_force(capacity, twist), :yields_on_tightening)
+  Limit.at_most(yield_force(capacity, twist), :yields_on_tightening)
 }
 
 // The nut or the tapped thread travels as far as the bolt stretches and the layers squeeze. Once it
@@ -218,13 +218,13 @@ fn travel_limit(joint: Joint) -> Limit {
     :runs_out_of_thread
   }
 
-  ceiling_of(free_thread / compliance, failure)
+  Limit.at_most(free_thread / compliance, failure)
 }
 
 fn State.stretch_limit(self, stack: Stack, pulled: Demand, twist: F64) -> Limit {
   capacity = stack.bolt_material.at(@celsius).strength * stack.bolt.stress_area()
   force = yield_force(capacity, twist_kept * twist, @kept, @added(pulled.tension))
-  ceiling_of(force, :yields_in_service(@case(pulled)))
+  Limit.at_most(force, :yields_in_service(@case(pulled)))
 }
 
 // Returns the force to tighten to, so that the bolt's force under a pull and `from_heel` add up to
@@ -240,7 +240,7 @@ fn State.force_to_reach(self, bearable: F64, pulled: Demand, from_heel: F64) -> 
 fn State.crush_limit(self, stack: Stack, demand: Demand, layer: Size) -> Limit {
   crushing = stack.layers[layer].material.at(@celsius).strength * stack.bearing_area(layer)
   from_heel = if stack.bears_heel(layer) { demand.heel_part } else { 0.0 }
-  ceiling_of(@force_to_reach(crushing, demand, from_heel), :crushes(layer, @case(demand)))
+  Limit.at_most(@force_to_reach(crushing, demand, from_heel), :crushes(layer, @case(demand)))
 }
 
 fn hardest_pull(demands: [Demand]) -> Demand {

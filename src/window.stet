@@ -176,7 +176,7 @@ pub fn choose(wrench: Wrench, extremes: [Extreme], preferred: Torque? = none) ->
 
 // A real joint's friction is somewhere between the extremes, and a real wrench's error is somewhere
 // within its scatter. The force that they give is at least the sticky extreme's least, and at most
-// the slippery one's most. That it's within its own friction's lower ceiling is only tested.
+// the slippery one's most. That it's within its own friction's greatest force is only tested.
 pub proof fn holds_between_extremes(
   wrench: Wrench,
   sticky: Extreme,
