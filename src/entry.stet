@@ -6,21 +6,20 @@ import ./limits { Limit }
 import ./window { Choice, Extreme, Force, Gain }
 import ./wrench { Torque, Wrench }
 
-// One extreme of friction. The thread's and the head's vary separately, so a joint has four.
-pub data Corner { thread: Coefficient, head: Coefficient, gain: Gain, most: Limit }
-
-pub data Analysis { demands: List<Demand>, least: Limit, corners: List<Corner> }
-  where corners.size == 4
+// Friction in the thread and under the head vary separately, so a joint has four extremes.
+pub data Analysis { demands: List<Demand>, least: Limit, extremes: List<Extreme> }
+  where extremes.size == 4
 
 pub type Step = snug | tighten(Torque) | check(Torque)
 
 // `bolts` are positions in the joint's list.
 pub data Round { step: Step, bolts: List<Size> }
 
+// `least` is the least safe force. Where no force is safe, it may be too large to be a Force.
 pub type Conflict =
-  | no_safe_force  // the least safe force is above the greatest
-  | too_scattered  // friction and the wrench spread the force wider than its safe range
-  | no_setting     // some torques pass, but the wrench has none of them
+  | no_safe_force                // the least safe force is above the greatest
+  | too_scattered(least: Force)  // friction and the wrench spread the force beyond its safe range
+  | no_setting(least: Force)     // some torques pass, but the wrench has none of them
 
 // Why a joint is given a torque other than its house torque.
 pub type Unused = too_low | too_high | not_a_setting
@@ -38,50 +37,50 @@ fn gain(joint: Joint, thread: Coefficient, head: Coefficient) -> Gain {
 }
 
 fn analyse(joint: Joint, take demands: List<Demand>) -> Analysis {
-  claim result.has_every_corner(joint) and result.belongs_to(joint)
+  claim result.has_every_extreme(joint) and result.belongs_to(joint)
   claim identical(result.demands, old demands)
 
   states = limits.states(joint)
-  var corners = List<Corner>()
+  var extremes = List<Extreme>()
   for thread in [joint.friction.thread.min, joint.friction.thread.max] {
     most = limits.most(joint, states, demands, thread)
     for head in [joint.friction.head.min, joint.friction.head.max] {
-      corners.push(Corner { thread, head, gain: gain(joint, thread, head), most })
+      extremes.push(Extreme { thread, head, gain: gain(joint, thread, head), most })
     }
   }
 
-  Analysis { least: limits.least(joint, states, demands), demands, corners }
+  Analysis { least: limits.least(joint, states, demands), demands, extremes }
 }
 
-spec fn Analysis.has_corner(self, thread: F64, head: F64) -> Bool {
-  any corner in @corners {
-    identical(corner.thread, thread) and identical(corner.head, head)
+spec fn Analysis.has_extreme(self, thread: F64, head: F64) -> Bool {
+  any extreme in @extremes {
+    identical(extreme.thread, thread) and identical(extreme.head, head)
   }
 }
 
-spec fn Analysis.has_every_corner(self, joint: Joint) -> Bool {
-  @has_corner(joint.friction.thread.min, joint.friction.head.min)
-    and @has_corner(joint.friction.thread.min, joint.friction.head.max)
-    and @has_corner(joint.friction.thread.max, joint.friction.head.min)
-    and @has_corner(joint.friction.thread.max, joint.friction.head.max)
+spec fn Analysis.has_every_extreme(self, joint: Joint) -> Bool {
+  @has_extreme(joint.friction.thread.min, joint.friction.head.min)
+    and @has_extreme(joint.friction.thread.min, joint.friction.head.max)
+    and @has_extreme(joint.friction.thread.max, joint.friction.head.min)
+    and @has_extreme(joint.friction.thread.max, joint.friction.head.max)
 }
 
-// The limits and gains are this joint's, and each corner has those of its own friction.
+// The limits and gains are this joint's, and each extreme has those of its own friction.
 spec fn Analysis.belongs_to(self, joint: Joint) -> Bool {
   states = limits.states(joint)
   @demands.size > 0
     and states.size > 0
     and identical(@least, limits.least(joint, states, @demands))
-    and every corner in @corners {
-      corner.gain == gain(joint, corner.thread, corner.head)
-        and identical(corner.most, limits.most(joint, states, @demands, corner.thread))
+    and every extreme in @extremes {
+      extreme.gain == gain(joint, extreme.thread, extreme.head)
+        and identical(extreme.most, limits.most(joint, states, @demands, extreme.thread))
     }
 }
 
-// These are stated from the corners themselves, so that they don't depend on the code below.
+// These are stated from the extremes themselves, so that they don't depend on the code below.
 spec fn Analysis.passes(self, wrench: Wrench, torque: Int) -> Bool {
-  every corner in @corners {
-    window.clamps_between(wrench, torque, corner.gain, @least.newtons(), corner.most.newtons())
+  every extreme in @extremes {
+    window.clamps_between(wrench, torque, extreme.gain, @least.newtons(), extreme.most.newtons())
   }
 }
 
@@ -90,14 +89,14 @@ spec fn Analysis.is_printable(self, wrench: Wrench, torque: Int) -> Bool {
 }
 
 spec fn Analysis.is_too_low(self, wrench: Wrench, house: HouseTorque) -> Bool {
-  any corner in @corners {
-    window.clamps_too_little(wrench, house, corner.gain, @least.newtons())
+  any extreme in @extremes {
+    window.clamps_too_little(wrench, house, extreme.gain, @least.newtons())
   }
 }
 
 spec fn Analysis.is_too_high(self, wrench: Wrench, house: HouseTorque) -> Bool {
-  any corner in @corners {
-    window.clamps_too_much(wrench, house, corner.gain, corner.most.newtons())
+  any extreme in @extremes {
+    window.clamps_too_much(wrench, house, extreme.gain, extreme.most.newtons())
   }
 }
 
@@ -111,35 +110,25 @@ spec fn Analysis.agrees_with(self, reason: Unused, wrench: Wrench, house: HouseT
 }
 
 spec fn Analysis.is_safe(self, force: F64) -> Bool {
-  force > 0.0 and force >= @least.force and every corner in @corners { force <= corner.most.force }
+  force > 0.0
+    and force >= @least.force
+    and every extreme in @extremes { force <= extreme.most.force }
 }
 
 pub fn Analysis.has_safe_force(self) -> Bool {
-  claim result == any corner in @corners { @is_safe(corner.most.force) }
+  claim result == any extreme in @extremes { @is_safe(extreme.most.force) }
 
-  @corners.all(corner => corner.most.force > 0.0 and @least.force <= corner.most.force)
+  @extremes.all(extreme => extreme.most.force > 0.0 and @least.force <= extreme.most.force)
 }
 
-fn whole_newtons(limit: Limit) -> Force {
-  claim result == limit.newtons()
+// Returns the least safe force, or none if no force is safe.
+fn Analysis.safe_least(self) -> Force? {
+  claim (result is not none) == @has_safe_force()
+  claim if result is some(least) { least == @least.newtons() }
 
-  limit.force.to_int(0, 1_000_000_000_000) else panic("a safe force is within a bolt's strength")
-}
-
-// Call this only if there's a safe force. Otherwise the least may be too large to count.
-pub fn Analysis.extremes(self) -> List<Extreme> {
-  claim result.size == @corners.size
-  claim every index, corner in @corners {
-    result[index].gain == corner.gain
-      and result[index].least == @least.newtons()
-      and result[index].most == corner.most.newtons()
-  }
-
-  @corners.map(corner => Extreme {
-    gain: corner.gain,
-    least: whole_newtons(@least),
-    most: whole_newtons(corner.most),
-  })
+  if not @has_safe_force() { return none }
+  @least.force.to_int(0, window.largest_force)
+    else panic("a safe force is within a bolt's strength")
 }
 
 // Even the first torque is one that passes, so a joint whose last rounds are skipped still holds.
@@ -152,7 +141,8 @@ fn rounds(joint: Joint, choice: Choice) -> List<Round> {
   rounds
 }
 
-fn why_unused(joint: Joint, analysis: Analysis, choice: Choice) -> Unused? {
+fn why_unused(joint: Joint, analysis: Analysis, least: Force, choice: Choice) -> Unused? {
+  proved require least == analysis.least.newtons()
   claim if joint.stack.bolt.house_torque is some(house)
       and not joint.is_house_torque(choice.chosen) {
     result is some(reason) and analysis.agrees_with(reason, joint.wrench, house)
@@ -170,14 +160,17 @@ fn why_unused(joint: Joint, analysis: Analysis, choice: Choice) -> Unused? {
   house = try joint.stack.bolt.house_torque
   if joint.house_torque() == choice.chosen { return none }
 
-  extremes = analysis.extremes()
-  if extremes.any(extreme => extreme.needs_more_than(joint.wrench, house)) { return :too_low }
+  extremes = analysis.extremes
+  if extremes.any(extreme => extreme.needs_more_than(joint.wrench, least, house)) {
+    return :too_low
+  }
+
   if extremes.any(extreme => extreme.needs_less_than(joint.wrench, house)) { return :too_high }
   if joint.house_torque() is some(exact) {
     prove every extreme in extremes {
-      window.clamps_between(joint.wrench, exact, extreme.gain, extreme.least, extreme.most)
+      window.clamps_between(joint.wrench, exact, extreme.gain, least, extreme.most.newtons())
     } by {
-      window.judged_alike(joint.wrench, house, exact, extreme)
+      window.judged_alike(joint.wrench, house, exact, least, extreme)
     }
   }
 
@@ -185,25 +178,24 @@ fn why_unused(joint: Joint, analysis: Analysis, choice: Choice) -> Unused? {
 }
 
 fn decide(joint: Joint, analysis: Analysis) -> Verdict {
-  if not analysis.has_safe_force() { return :withheld(:no_safe_force) }
-
-  extremes = analysis.extremes()
+  least = analysis.safe_least() else return :withheld(:no_safe_force)
+  extremes = analysis.extremes
   prove every torque: Int {
-    analysis.passes(joint.wrench, torque) == window.passes(joint.wrench, extremes, torque)
+    analysis.passes(joint.wrench, torque) == window.passes(joint.wrench, least, extremes, torque)
   }
 
-  if window.choose(joint.wrench, extremes, joint.house_torque()) is some(choice) {
-    return :given(choice, rounds(joint, choice), why_unused(joint, analysis, choice))
+  if window.choose(joint.wrench, least, extremes, joint.house_torque()) is some(choice) {
+    return :given(choice, rounds(joint, choice), why_unused(joint, analysis, least, choice))
   }
 
-  passing = window.of(joint.wrench, extremes)
+  passing = window.of(joint.wrench, least, extremes)
   prove if passing.low <= passing.high { analysis.passes(joint.wrench, passing.low) }
-  :withheld(if passing.low > passing.high { :too_scattered } else { :no_setting })
+  :withheld(if passing.low > passing.high { :too_scattered(least) } else { :no_setting(least) })
 }
 
 pub fn of(joint: Joint) -> Entry {
   // Both extremes of friction are tried, in the thread and under the head.
-  claim if result is :analysed(analysis, _) { analysis.has_every_corner(joint) }
+  claim if result is :analysed(analysis, _) { analysis.has_every_extreme(joint) }
 
   // The analysis is of this joint, under all of its loads.
   claim if result is :analysed(analysis, _) {
@@ -277,8 +269,8 @@ pub fn of(joint: Joint) -> Entry {
     has_torque = any torque: Int { analysis.passes(joint.wrench, torque) }
     match conflict {
       :no_safe_force => not has_force
-      :too_scattered => has_force and not has_torque
-      :no_setting => has_force and has_torque
+      :too_scattered(least) => has_force and not has_torque and least == analysis.least.newtons()
+      :no_setting(least) => has_force and has_torque and least == analysis.least.newtons()
     }
   }
 

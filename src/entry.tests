@@ -52,12 +52,12 @@ test "a wrench with one passing setting has one tightening round" {
 
 test "each kind of conflict withholds the entry" {
   expect verdict_of(plate(central(20_000.0, 0.0))) == :withheld(:no_safe_force)
-  expect verdict_of(plate(central(14_000.0, 0.0))) == :withheld(:too_scattered)
+  expect verdict_of(plate(central(14_000.0, 0.0))) == :withheld(:too_scattered(24_272))
 
   var joint = plate(central(6000.0, 0.0))
   joint.wrench.presets = [26, 47]
   joint.wrench.scale = none
-  expect verdict_of(joint) == :withheld(:no_setting)
+  expect verdict_of(joint) == :withheld(:no_setting(12_272))
 
   joint.bolts.truncate(1)
   joint.loads = [Load { name: "Spin", moment_nm: [0.0, 0.0, 5.0] }]

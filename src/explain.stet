@@ -1,10 +1,10 @@
 // Says in words what sets a joint's limits, and why an entry is withheld or its house torque
 // unused. These sentences name no torque, so that a number that doesn't pass can never be copied
 // into a manual.
-import ./entry { Analysis, Conflict, Corner, Unused }
+import ./entry { Analysis, Conflict, Unused }
 import ./joint { Joint, UnresistedLoad }
 import ./limits { Case, Failure }
-import ./window { Extreme }
+import ./window { Extreme, Force }
 import ./wrench { Percent, Wrench, least_scatter }
 
 pub fn newtons(force: F64) -> Text { "{force.to_fixed(0).with_commas()} N" }
@@ -35,22 +35,19 @@ fn failure_text(joint: Joint, failure: Failure) -> Text {
   }
 }
 
-// Returns the position of the corner that needs the most torque.
-fn find_weakest(wrench: Wrench, extremes: [Extreme]) -> Size {
-  extremes.find_max_by(extreme => extreme.lowest_torque(wrench)) else panic("there are four")
+// Returns the extreme that needs the most torque.
+fn weakest(wrench: Wrench, least: Force, extremes: [Extreme]) -> Extreme {
+  extremes.max_by(extreme => extreme.lowest_torque(wrench, least)) else panic("there are four")
 }
 
-// Returns the position of the corner that allows the least torque.
-fn find_strongest(wrench: Wrench, extremes: [Extreme]) -> Size {
-  extremes.find_min_by(extreme => extreme.highest_torque(wrench)) else panic("there are four")
+// Returns the extreme that allows the least torque.
+fn strongest(wrench: Wrench, extremes: [Extreme]) -> Extreme {
+  extremes.min_by(extreme => extreme.highest_torque(wrench)) else panic("there are four")
 }
 
-fn limiting_corner(joint: Joint, analysis: Analysis) -> Corner {
-  if analysis.has_safe_force() {
-    return analysis.corners[find_strongest(joint.wrench, analysis.extremes())]
-  }
-
-  analysis.corners.min_by(corner => corner.most.force) else panic("there are four")
+fn limiting_extreme(joint: Joint, analysis: Analysis) -> Extreme {
+  if analysis.has_safe_force() { return strongest(joint.wrench, analysis.extremes) }
+  analysis.extremes.min_by(extreme => extreme.most.force) else panic("there are four")
 }
 
 pub fn lower_limit(joint: Joint, analysis: Analysis) -> Text {
@@ -58,56 +55,58 @@ pub fn lower_limit(joint: Joint, analysis: Analysis) -> Text {
 }
 
 pub fn upper_limit(joint: Joint, analysis: Analysis) -> Text {
-  corner = limiting_corner(joint, analysis)
-  failure = failure_text(joint, corner.most.failure)
-  if corner.most.force == 0.0 { return "However light the tightening, {failure}." }
-  if analysis.corners.all(other => other.most.force == corner.most.force) {
-    return "At most {newtons(corner.most.force)}, or {failure}."
+  extreme = limiting_extreme(joint, analysis)
+  failure = failure_text(joint, extreme.most.failure)
+  if extreme.most.force == 0.0 { return "However light the tightening, {failure}." }
+
+  most = newtons(extreme.most.force)
+  if analysis.extremes.all(other => other.most.force == extreme.most.force) {
+    return "At most {most}, or {failure}."
   }
 
-  "At most {newtons(corner.most.force)} at a thread friction of {corner.thread}, or {failure}."
+  "At most {most} at a thread friction of {extreme.thread}, or {failure}."
 }
 
 // Returns the greatest scatter that would leave some torque passing, in tenths of a percent. It
 // looks no lower than a real wrench goes.
-fn tolerable_scatter(wrench: Wrench, extremes: [Extreme]) -> Int? {
+fn tolerable_scatter(wrench: Wrench, least: Force, extremes: [Extreme]) -> Int? {
   var better = copy wrench
   for tenths in reverse least_scatter.units / 10..=wrench.scatter_percent.units / 10 {
     better.scatter_percent = Percent.units(tenths * 10)
-    passing = window.of(better, extremes)
+    passing = window.of(better, least, extremes)
     if passing.low <= passing.high { return tenths }
   }
 
   none
 }
 
-fn too_scattered(wrench: Wrench, extremes: [Extreme]) -> Text {
-  weakest = extremes[find_weakest(wrench, extremes)]
-  strongest = extremes[find_strongest(wrench, extremes)]
-  overshoot = strongest.strongest_clamp(wrench, weakest.lowest_torque(wrench))
-  remedy = match tolerable_scatter(wrench, extremes) {
+fn too_scattered(wrench: Wrench, least: Force, extremes: [Extreme]) -> Text {
+  needed = weakest(wrench, least, extremes).lowest_torque(wrench, least)
+  limiting = strongest(wrench, extremes)
+  overshoot = limiting.strongest_clamp(wrench, needed)
+  remedy = match tolerable_scatter(wrench, least, extremes) {
     some(tenths) =>
       "A narrower range of friction could help, or a wrench good to ±{F64(tenths) / 10.0}%."
     none => "No wrench is exact enough for that. Narrow the range of friction, or change the joint."
   }
 
   "Friction and the wrench scatter the clamping force too widely. Tightening hard enough to be "
-    + "sure of {newtons(F64(weakest.least))} at the highest friction may give "
-    + "{newtons(overshoot)} where only {newtons(F64(strongest.most))} is safe. {remedy}"
+    + "sure of {newtons(F64(least))} at the highest friction may give "
+    + "{newtons(overshoot)} where only {newtons(limiting.most.force)} is safe. {remedy}"
 }
 
-fn no_setting(wrench: Wrench, extremes: [Extreme]) -> Text {
-  passing = window.of(wrench, extremes)
+fn no_setting(wrench: Wrench, least: Force, extremes: [Extreme]) -> Text {
+  passing = window.of(wrench, least, extremes)
   var text = "Some torques pass, but {wrench.name} has none of them."
   if wrench.at_or_below(passing.low) is some(setting) {
-    force = extremes[find_weakest(wrench, extremes)].weakest_clamp(wrench, setting)
+    force = weakest(wrench, least, extremes).weakest_clamp(wrench, setting)
     rise = (F64(passing.low) / F64(setting) - 1.0) * 100.0
     text += " Its nearest lower setting may give only {newtons(force)}, and would have to be "
       + "{percent_up(rise)} higher."
   }
 
   if wrench.at_or_above(passing.high) is some(setting) {
-    force = extremes[find_strongest(wrench, extremes)].strongest_clamp(wrench, setting)
+    force = strongest(wrench, extremes).strongest_clamp(wrench, setting)
     drop = (1.0 - F64(passing.high) / F64(setting)) * 100.0
     text += " Its nearest higher setting may give {newtons(force)}, and would have to be "
       + "{percent_up(drop)} lower."
@@ -123,8 +122,8 @@ pub fn conflict(joint: Joint, analysis: Analysis, kind: Conflict) -> Text {
     :no_safe_force =>
       "No clamping force is safe, because the least that the joint needs is more than the most "
         + "that it can take. No wrench can mend that: the joint or its loads have to change."
-    :too_scattered => too_scattered(joint.wrench, analysis.extremes())
-    :no_setting => no_setting(joint.wrench, analysis.extremes())
+    :too_scattered(least) => too_scattered(joint.wrench, least, analysis.extremes)
+    :no_setting(least) => no_setting(joint.wrench, least, analysis.extremes)
   }
 }
 

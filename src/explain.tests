@@ -85,7 +85,7 @@ fn is_too_scattered(joint: Joint, scatter: Str) -> Bool {
   wrench = json.decode<Wrench>(
     `{"name": "W", "unit": "nm", "presets": [1], "scatter_percent": ` + scatter + "}"
   )
-  entry.of(Joint { ..joint, wrench }) is :analysed(_, :withheld(:too_scattered))
+  entry.of(Joint { ..joint, wrench }) is :analysed(_, :withheld(:too_scattered(_)))
 }
 
 test "a better wrench is suggested just when one of ±0.5% would do, and it's no better than that" (

@@ -278,7 +278,7 @@ fn most_on_spacer(side: Int, spacing: Int, plate: Int, extra_fields: Str = "") -
     .replace(`"joints": [`, `"joints": [` + joint)
     .replace(`"materials": [`, `"materials": [` + spacer)
   :analysed(analysis, _) = entry.of(read(source)[0]) else panic("there's no load to resist")
-  analysis.corners[0].most.force
+  analysis.extremes[0].most.force
 }
 
 // A ring of 25 mm round a hole of 11 has 395.8 mm².

@@ -25,7 +25,7 @@ pub spec fn Limit.newtons(self) -> Int { @force.to_int_clamped() }
 fn Limit.at_least(force: F64, failure: Failure) -> Limit { Limit { force: force.ceil(), failure } }
 
 // A limit of zero means that the joint fails however lightly it's tightened.
-fn Limit.at_most(force: F64, failure: Failure) -> Limit {
+pub fn Limit.at_most(force: F64, failure: Failure) -> Limit {
   claim if 0.0 <= force <= 1e12 { force - 1.01 <= result.force <= force }
   claim if force < 0.0 { result.force == 0.0 }
 

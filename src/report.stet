@@ -99,14 +99,13 @@ fn force_limits(joint: Joint, analysis: Analysis) -> Text {
 fn forces_given(joint: Joint, analysis: Analysis, setting: Torque) -> Text {
   wrench = joint.wrench
   var rows: List<List<Text>> = [["Thread", "Head", "Least", "Most", "Most that's safe"]]
-  for index, extreme in analysis.extremes() {
-    corner = analysis.corners[index]
+  for extreme in analysis.extremes {
     rows.push([
-      "{corner.thread}",
-      "{corner.head}",
+      "{extreme.thread}",
+      "{extreme.head}",
       newtons(extreme.weakest_clamp(wrench, setting)),
       newtons(extreme.strongest_clamp(wrench, setting)),
-      newtons(corner.most.force),
+      newtons(extreme.most.force),
     ])
   }
 

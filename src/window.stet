@@ -1,17 +1,22 @@
 // Decides which of a wrench's settings pass. The arithmetic here is exact, so that rounding can't
 // let a setting through.
 import ./house { HouseTorque, exact_size, fine_size }
+import ./joint { Coefficient }
+import ./limits { Limit }
 import ./wrench { Torque, Wrench }
 
+pub const largest_force = 1_000_000_000_000
+
 // A clamping force, in newtons for one bolt.
-pub type Force = Int where 0 <= it <= 1_000_000_000_000
+pub type Force = Int where 0 <= it <= largest_force
 
 // The clamping force that one unit of torque makes, in millinewtons. It's rounded down, so the true
 // figure is below `gain + 1`.
 pub type Gain = Int where 10 <= it <= 1_000_000_000
 
-// What a joint does at one extreme of friction, and the least and most force that's safe there.
-pub data Extreme { gain: Gain, least: Force, most: Force }
+// What a joint does at one extreme of friction. The least safe force isn't here, since it's the
+// same at all of them.
+pub data Extreme { thread: Coefficient, head: Coefficient, gain: Gain, most: Limit }
 
 // The torques that pass. There are none if `low` is above `high`.
 pub data Window { low: Torque, high: Torque }
@@ -32,14 +37,20 @@ pub spec fn clamps_between(wrench: Wrench, torque: Int, gain: Int, least: Int, m
 }
 
 // A setting passes if it clamps safely at every extreme of friction.
-pub spec fn passes(wrench: Wrench, extremes: [Extreme], torque: Int) -> Bool {
+pub spec fn passes(wrench: Wrench, least: Int, extremes: [Extreme], torque: Int) -> Bool {
   every extreme in extremes {
-    clamps_between(wrench, torque, extreme.gain, extreme.least, extreme.most)
+    clamps_between(wrench, torque, extreme.gain, least, extreme.most.newtons())
   }
 }
 
-pub spec fn is_printable(wrench: Wrench, extremes: [Extreme], torque: Int) -> Bool {
-  wrench.has(torque) and passes(wrench, extremes, torque)
+pub spec fn is_printable(wrench: Wrench, least: Int, extremes: [Extreme], torque: Int) -> Bool {
+  wrench.has(torque) and passes(wrench, least, extremes, torque)
+}
+
+fn Extreme.most_newtons(self) -> Force {
+  claim result == @most.newtons()
+
+  @most.force.to_int(0, largest_force) else panic("a bolt's strength bounds it")
 }
 
 fn Extreme.weak_gain(self, wrench: Wrench) -> Int { (whole - wrench.scatter_percent.units) * @gain }
@@ -48,21 +59,21 @@ fn Extreme.strong_gain(self, wrench: Wrench) -> Int {
   (whole + wrench.scatter_percent.units) * (@gain + 1)
 }
 
-pub fn Extreme.lowest_torque(self, wrench: Wrench) -> Torque {
+pub fn Extreme.lowest_torque(self, wrench: Wrench, least: Force) -> Torque {
   claim every torque: Int {
-    (torque >= result) == (torque * @weak_gain(wrench) >= @least * newton)
+    (torque >= result) == (torque * @weak_gain(wrench) >= least * newton)
   }
 
   gain = i128(@weak_gain(wrench))
-  Int((i128(@least) * newton + gain - 1) / gain)
+  Int((i128(least) * newton + gain - 1) / gain)
 }
 
 pub fn Extreme.highest_torque(self, wrench: Wrench) -> Torque {
   claim every torque: Int {
-    (torque <= result) == (torque * @strong_gain(wrench) <= @most * newton)
+    (torque <= result) == (torque * @strong_gain(wrench) <= @most.newtons() * newton)
   }
 
-  Int(i128(@most) * newton / i128(@strong_gain(wrench)))
+  Int(i128(@most_newtons()) * newton / i128(@strong_gain(wrench)))
 }
 
 // These are the two halves of `clamps_between`, for a wrench that could be set to a torque in any
@@ -78,27 +89,33 @@ pub spec fn clamps_too_much(wrench: Wrench, house: HouseTorque, gain: Int, most:
 }
 
 // A house torque that can be written in the wrench's unit is judged just as a setting would be.
-pub proof fn judged_alike(wrench: Wrench, house: HouseTorque, torque: Int, extreme: Extreme) {
+pub proof fn judged_alike(
+  wrench: Wrench,
+  house: HouseTorque,
+  torque: Int,
+  least: Force,
+  extreme: Extreme,
+) {
   require house.is_exactly(torque, wrench.unit)
-  claim clamps_between(wrench, torque, extreme.gain, extreme.least, extreme.most)
-    == not (clamps_too_little(wrench, house, extreme.gain, extreme.least)
-      or clamps_too_much(wrench, house, extreme.gain, extreme.most))
+  claim clamps_between(wrench, torque, extreme.gain, least, extreme.most.newtons())
+    == not (clamps_too_little(wrench, house, extreme.gain, least)
+      or clamps_too_much(wrench, house, extreme.gain, extreme.most.newtons()))
 }
 
 // A window's ends are rounded to the wrench's unit, so they can't judge a torque that's in another.
-pub fn Extreme.needs_more_than(self, wrench: Wrench, house: HouseTorque) -> Bool {
-  claim result == clamps_too_little(wrench, house, @gain, @least)
+pub fn Extreme.needs_more_than(self, wrench: Wrench, least: Force, house: HouseTorque) -> Bool {
+  claim result == clamps_too_little(wrench, house, @gain, least)
 
   fine_size(house.unit) * house.value.units * @weak_gain(wrench)
-    < fine_size(wrench.unit) * @least * newton
+    < fine_size(wrench.unit) * least * newton
 }
 
 pub fn Extreme.needs_less_than(self, wrench: Wrench, house: HouseTorque) -> Bool {
-  claim result == clamps_too_much(wrench, house, @gain, @most)
+  claim result == clamps_too_much(wrench, house, @gain, @most.newtons())
 
   // Multiplying by this gain could overflow.
   fine_size(house.unit) * house.value.units
-    > fine_size(wrench.unit) * @most * newton / @strong_gain(wrench)
+    > fine_size(wrench.unit) * @most_newtons() * newton / @strong_gain(wrench)
 }
 
 // Returns the least clamping force that a setting may give here, in newtons.
@@ -111,13 +128,14 @@ pub fn Extreme.strongest_clamp(self, wrench: Wrench, setting: Torque) -> F64 {
   F64(setting) * F64(@strong_gain(wrench)) / F64(newton)
 }
 
-pub fn of(wrench: Wrench, extremes: [Extreme]) -> Window {
+pub fn of(wrench: Wrench, least: Force, extremes: [Extreme]) -> Window {
   require extremes.size > 0
   claim every torque: Int {
-    (result.low <= torque <= result.high) == passes(wrench, extremes, torque)
+    (result.low <= torque <= result.high) == passes(wrench, least, extremes, torque)
   }
 
-  low = extremes.map(extreme => extreme.lowest_torque(wrench)).max() else panic("it isn't empty")
+  low = extremes.map(extreme => extreme.lowest_torque(wrench, least)).max()
+    else panic("it isn't empty")
   high = extremes.map(extreme => extreme.highest_torque(wrench)).min() else panic("it isn't empty")
   Window { low, high }
 }
@@ -130,17 +148,22 @@ spec fn Window.prefers(self, first: Int, second: Int) -> Bool {
 
 // Chooses `preferred` if it's a setting that passes. Otherwise chooses the setting nearest the
 // middle of the window, which leaves a margin on both sides.
-pub fn choose(wrench: Wrench, extremes: [Extreme], preferred: Torque? = none) -> Choice? {
+pub fn choose(
+  wrench: Wrench,
+  least: Force,
+  extremes: [Extreme],
+  preferred: Torque? = none,
+) -> Choice? {
   require extremes.size > 0
   claim if result is some(choice) {
-    is_printable(wrench, extremes, choice.lowest)
-      and is_printable(wrench, extremes, choice.chosen)
-      and is_printable(wrench, extremes, choice.highest)
+    is_printable(wrench, least, extremes, choice.lowest)
+      and is_printable(wrench, least, extremes, choice.chosen)
+      and is_printable(wrench, least, extremes, choice.highest)
   }
 
   // No passing setting is overlooked.
   claim every torque: Int {
-    if is_printable(wrench, extremes, torque) {
+    if is_printable(wrench, least, extremes, torque) {
       result is some(choice) and choice.lowest <= torque <= choice.highest
     }
   }
@@ -148,18 +171,18 @@ pub fn choose(wrench: Wrench, extremes: [Extreme], preferred: Torque? = none) ->
   // The preferred torque is chosen if it can be printed. Otherwise no setting at all is nearer the
   // middle, and of two that are as near, the higher is chosen.
   claim if result is some(choice) {
-    if preferred is some(wanted) and is_printable(wrench, extremes, wanted) {
+    if preferred is some(wanted) and is_printable(wrench, least, extremes, wanted) {
       choice.chosen == wanted
     } else {
       every torque: Int {
         if wrench.has(torque) and torque != choice.chosen {
-          of(wrench, extremes).prefers(choice.chosen, torque)
+          of(wrench, least, extremes).prefers(choice.chosen, torque)
         }
       }
     }
   }
 
-  Window { low, high } = of(wrench, extremes)
+  Window { low, high } = of(wrench, least, extremes)
   lowest = try wrench.at_or_above(low)
   highest = try wrench.at_or_below(high)
   if lowest > highest { return none }
@@ -175,18 +198,19 @@ pub fn choose(wrench: Wrench, extremes: [Extreme], preferred: Torque? = none) ->
 }
 
 // A real joint's friction is somewhere between the extremes, and a real wrench's error is somewhere
-// within its scatter. The force that they give is at least the sticky extreme's least, and at most
-// the slippery one's most. That it's within its own friction's greatest force is only tested.
+// within its scatter. The force that they give is at least the least safe force, and at most the
+// slippery extreme's most. That it's within its own friction's greatest force is only tested.
 pub proof fn holds_between_extremes(
   wrench: Wrench,
+  least: Force,
   sticky: Extreme,
   slippery: Extreme,
   setting: Torque,
   gain: Gain,
   error: Int,
 ) {
-  require passes(wrench, [sticky, slippery], setting)
+  require passes(wrench, least, [sticky, slippery], setting)
   require sticky.gain <= gain <= slippery.gain + 1
   require -wrench.scatter_percent.units <= error <= wrench.scatter_percent.units
-  claim sticky.least * newton <= setting * (whole + error) * gain <= slippery.most * newton
+  claim least * newton <= setting * (whole + error) * gain <= slippery.most.newtons() * newton
 }
