@@ -24,7 +24,10 @@ pub type Conflict =
 // Why a joint is given a torque other than its house torque.
 pub type Unused = too_low | too_high | not_a_setting
 
-pub type Verdict = given(Choice, rounds: List<Round>, unused: Unused?) | withheld(Conflict)
+// What became of the fastener's house torque. It's `absent` if the fastener has none.
+pub type HouseOutcome = absent | taken | unused(Unused)
+
+pub type Verdict = given(Choice, rounds: List<Round>, HouseOutcome) | withheld(Conflict)
 
 pub type Entry = analysed(Analysis, Verdict) | unresisted(UnresistedLoad)
 
@@ -109,6 +112,16 @@ spec fn Analysis.agrees_with(self, reason: Unused, wrench: Wrench, house: HouseT
   }
 }
 
+spec fn Analysis.is_true_outcome(self, outcome: HouseOutcome, joint: Joint, chosen: Int) -> Bool {
+  match outcome {
+    :absent => joint.stack.bolt.house_torque is none
+    :taken => joint.is_house_torque(chosen)
+    :unused(reason) => joint.stack.bolt.house_torque is some(house)
+      and not joint.is_house_torque(chosen)
+      and @agrees_with(reason, joint.wrench, house)
+  }
+}
+
 spec fn Analysis.is_safe(self, force: F64) -> Bool {
   force > 0.0
     and force >= @least.force
@@ -141,31 +154,29 @@ fn rounds(joint: Joint, choice: Choice) -> List<Round> {
   rounds
 }
 
-fn why_unused(joint: Joint, analysis: Analysis, least: Force, choice: Choice) -> Unused? {
+fn house_outcome(joint: Joint, analysis: Analysis, least: Force, choice: Choice) -> HouseOutcome {
   proved require least == analysis.least.newtons()
-  claim if joint.stack.bolt.house_torque is some(house)
-      and not joint.is_house_torque(choice.chosen) {
-    result is some(reason) and analysis.agrees_with(reason, joint.wrench, house)
-  } else {
-    result is none
-  }
+  claim analysis.is_true_outcome(result, joint, choice.chosen)
 
   // A house torque that's neither too low nor too high would pass as a setting.
-  claim if result is some(:not_a_setting) {
+  claim if result is :unused(:not_a_setting) {
     every torque: Int {
       if joint.is_house_torque(torque) { analysis.passes(joint.wrench, torque) }
     }
   }
 
-  house = try joint.stack.bolt.house_torque
-  if joint.house_torque() == choice.chosen { return none }
+  house = joint.stack.bolt.house_torque else return :absent
+  if joint.house_torque() == choice.chosen { return :taken }
 
   extremes = analysis.extremes
   if extremes.any(extreme => extreme.needs_more_than(joint.wrench, least, house)) {
-    return :too_low
+    return :unused(:too_low)
   }
 
-  if extremes.any(extreme => extreme.needs_less_than(joint.wrench, house)) { return :too_high }
+  if extremes.any(extreme => extreme.needs_less_than(joint.wrench, house)) {
+    return :unused(:too_high)
+  }
+
   if joint.house_torque() is some(exact) {
     prove every extreme in extremes {
       window.clamps_between(joint.wrench, exact, extreme.gain, least, extreme.most.newtons())
@@ -174,7 +185,7 @@ fn why_unused(joint: Joint, analysis: Analysis, least: Force, choice: Choice) ->
     }
   }
 
-  :not_a_setting
+  :unused(:not_a_setting)
 }
 
 fn decide(joint: Joint, analysis: Analysis) -> Verdict {
@@ -185,7 +196,7 @@ fn decide(joint: Joint, analysis: Analysis) -> Verdict {
   }
 
   if window.choose(joint.wrench, least, extremes, joint.house_torque()) is some(choice) {
-    return :given(choice, rounds(joint, choice), why_unused(joint, analysis, least, choice))
+    return :given(choice, rounds(joint, choice), house_outcome(joint, analysis, least, choice))
   }
 
   passing = window.of(joint.wrench, least, extremes)
@@ -240,17 +251,14 @@ pub fn of(joint: Joint) -> Entry {
     }
   }
 
-  // An entry that gives a torque other than its house torque truly says why, and no other says so.
-  claim if result is :analysed(analysis, :given(choice, _, unused)) {
-    if joint.stack.bolt.house_torque is some(house) and not joint.is_house_torque(choice.chosen) {
-      unused is some(reason) and analysis.agrees_with(reason, joint.wrench, house)
-    } else {
-      unused is none
-    }
+  // An entry says that it takes its house torque just when it does. One that gives another torque
+  // truly says why, and no other has a reason.
+  claim if result is :analysed(analysis, :given(choice, _, outcome)) {
+    analysis.is_true_outcome(outcome, joint, choice.chosen)
   }
 
   // The wrench is only blamed if it has no setting that's the house torque.
-  claim if result is :analysed(_, :given(_, _, some(:not_a_setting))) {
+  claim if result is :analysed(_, :given(_, _, :unused(:not_a_setting))) {
     every torque: Int {
       if joint.is_house_torque(torque) { not joint.wrench.has(torque) }
     }

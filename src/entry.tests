@@ -22,7 +22,7 @@ test "a plate in shear gets the torque that's worked out by hand" {
       Round { step: :tighten(37_000), bolts },
       Round { step: :check(37_000), bolts },
     ],
-    none,
+    :absent,
   )
 }
 

@@ -4,7 +4,6 @@
 import cli
 import io
 import system
-import ./entry
 import ./input
 import ./report { Item }
 
@@ -29,7 +28,7 @@ fn main() -> u8 {
   options = cli.read<Options>("torque") catch e { return cli.report(e) }
   source = read_source(options.file) catch e { return stop(2, "{e}") }
   joints = input.read(source) catch e { return stop(2, e.message) }
-  items = joints.map(joint => Item { joint, entry: entry.of(joint) })
+  items = joints.map(joint => Item(joint))
   io.write_stdout(report.text(items)) catch e {
     return stop(3, "the output is incomplete: {e.text()}")
   }

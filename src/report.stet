@@ -1,12 +1,18 @@
 // Lays out the torque table, and a section for each joint.
 import unicode
-import ./entry { Analysis, Entry, Round, Unused }
+import ./entry { Analysis, Entry, HouseOutcome, Round }
 import ./explain { newtons }
 import ./joint { Joint }
 import ./window { Choice }
 import ./wrench { Torque }
 
-pub data Item { joint: Joint, entry: Entry }
+// A joint and its own entry.
+pub type Item { joint: Joint, entry: Entry }
+  claim if @entry is :analysed(_, :given(choice, _, house)) {
+    (house is :taken) == @joint.is_house_torque(choice.chosen)
+  }
+
+pub fn Item.new(joint: Joint) -> Item { Item { joint, entry: entry.of(joint) } }
 
 const page_width = 80
 
@@ -155,7 +161,9 @@ fn assumptions(joint: Joint) -> Text {
   )
 }
 
-fn final_torque(joint: Joint, choice: Choice) -> Text {
+fn final_torque(joint: Joint, choice: Choice, house: HouseOutcome) -> Text {
+  proved require (house is :taken) == joint.is_house_torque(choice.chosen)
+
   // The mark is there just when the torque is exactly the one that the fastener was given.
   claim result
     == if joint.is_house_torque(choice.chosen) {
@@ -164,12 +172,12 @@ fn final_torque(joint: Joint, choice: Choice) -> Text {
       joint.wrench.show(choice.chosen)
     }
 
-  mark = if joint.house_torque() == choice.chosen { " (house torque)" } else { "" }
+  mark = if house is :taken { " (house torque)" } else { "" }
   joint.wrench.show(choice.chosen) + mark
 }
 
-fn house_note(joint: Joint, unused: Unused?) -> Text {
-  reason = unused else return ""
+fn house_note(joint: Joint, house: HouseOutcome) -> Text {
+  :unused(reason) = house else return ""
   paragraph(explain.unused_house_torque(joint.wrench, reason), "  ") + "\n"
 }
 
@@ -179,9 +187,9 @@ fn section(item: Item) -> Text {
     :unresisted(load) => heading(joint, "withheld") + paragraph(explain.unresisted(load), "  ")
     :analysed(analysis, verdict) => {
       var parts: List<Text> = match verdict {
-        :given(choice, rounds, unused) => [
-          heading(joint, final_torque(joint, choice))
-            + house_note(joint, unused)
+        :given(choice, rounds, house) => [
+          heading(joint, final_torque(joint, choice, house))
+            + house_note(joint, house)
             + tightening_order(joint, rounds),
           force_limits(joint, analysis),
           forces_given(joint, analysis, choice.chosen),

@@ -7,7 +7,7 @@ import ./samples { bracket, central, plate }
 // Returns the complaint if the file is refused.
 fn report_for(sketch: Sketch) -> Text {
   joints = input.read(sketch.json()) catch e { return e.message }
-  text(joints.map(joint => Item { joint, entry: entry.of(joint) }))
+  text(joints.map(joint => Item(joint)))
 }
 
 fn after(report: Str, words: Str) -> Str {
@@ -297,7 +297,7 @@ test "giving a face to a joint that has no heel never makes another setting pass
 
   [with_face, without] = [sketch, Sketch { ..sketch, face: none }].map(either => {
     joint = input.read(either.json())[0]
-    Item { joint, entry: entry.of(joint) }.choice()
+    Item(joint).choice()
   }) else panic("there are two")
 
   if with_face is some(choice) {
@@ -448,13 +448,13 @@ test "the model's joints reach every kind of wrench and layout, every failure an
 test "a bolt's greatest tension and its greatest shear may come from different loads" {
   loads = [central(4000.0, 1000.0), central(1000.0, 8000.0), central(2000.0, 2000.0)]
   joint = Joint { ..plate(loads[0]), loads: loads[..] }
-  rows = rows_under(text([Item { joint, entry: entry.of(joint) }]), "Each bolt's greatest share")
+  rows = rows_under(text([Item(joint)]), "Each bolt's greatest share")
   expect rows.size == 4 and rows.all(row => numbers_in(row) == [2400.0, 1200.0])
 }
 
 test "an entry that's withheld still lists its heels" {
   joint = bracket(Load { name: "Tip", moment_nm: [1000.0, 0.0, 0.0] })
-  report = text([Item { joint, entry: entry.of(joint) }])
+  report = text([Item(joint)])
   expect report.contains("Plate: withheld")
   expect rows_under(report, "Loads that press on a heel") == ["    Tip   10.0 mm  120,000 N"]
 }
