@@ -34,7 +34,7 @@ pub type Entry = analysed(Analysis, Verdict) | unresisted(UnresistedLoad)
 fn gain(joint: Joint, thread: Coefficient, head: Coefficient) -> Gain {
   bolt = joint.stack.bolt
   lever = bolt.thread_lever(thread) + bolt.head_lever(head, joint.stack.hole)
-  millinewtons = (joint.wrench.unit.newton_mm / lever * 1000.0).floor().to_int()
+  millinewtons = (joint.wrench.unit.newton_mm() / lever * 1000.0).floor().to_int()
   Gain.of(millinewtons else panic("a lever isn't zero"))
     else panic("a bolt's size bounds its lever")
 }

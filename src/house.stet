@@ -1,31 +1,10 @@
 // The torque that a factory's chart gives a fastener.
 import json { Json }
-import ./wrench { Mark, Torque, Unit }
+import ./wrench { Mark, Torque, Unit, exact_size }
 
 pub data HouseTorque { value: Mark, unit: Unit }
 
 pub HouseTorque is Json
-
-// A unit's exact size, in 10⁻¹⁶ N·m. A pound of force is 4.4482216152605 N, a foot is 0.3048 m and
-// an inch is 0.0254 m.
-pub spec fn exact_size(unit: Unit) -> Int {
-  match unit {
-    :nm => 10_000_000_000_000_000
-    :lbf_ft => 44_482_216_152_605 * 3048 / 10
-    :lbf_in => 44_482_216_152_605 * 254 / 10
-  }
-}
-
-// Returns a unit's size in 10⁻¹⁶ N·m, in which every unit is a whole number.
-pub fn fine_size(unit: Unit) -> i128 {
-  claim result == exact_size(unit)
-
-  match unit {
-    :nm => 10_000_000_000_000_000
-    :lbf_ft => 13_558_179_483_314_004
-    :lbf_in => 1_129_848_290_276_167
-  }
-}
 
 // `torque`, in thousandths of `unit`, turns a bolt exactly as hard as this does.
 pub spec fn HouseTorque.is_exactly(self, torque: Int, unit: Unit) -> Bool {

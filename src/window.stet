@@ -1,9 +1,9 @@
 // Decides which of a wrench's settings pass. The arithmetic here is exact, so that rounding can't
 // let a setting through.
-import ./house { HouseTorque, exact_size, fine_size }
+import ./house { HouseTorque }
 import ./joint { Coefficient }
 import ./limits { Limit }
-import ./wrench { Torque, Wrench }
+import ./wrench { Torque, Wrench, exact_size }
 
 pub const largest_force = 1_000_000_000_000
 
@@ -106,16 +106,16 @@ pub proof fn judged_alike(
 pub fn Extreme.needs_more_than(self, wrench: Wrench, least: Force, house: HouseTorque) -> Bool {
   claim result == clamps_too_little(wrench, house, @gain, least)
 
-  fine_size(house.unit) * house.value.units * @weak_gain(wrench)
-    < fine_size(wrench.unit) * least * newton
+  house.unit.fine_size * house.value.units * @weak_gain(wrench)
+    < wrench.unit.fine_size * least * newton
 }
 
 pub fn Extreme.needs_less_than(self, wrench: Wrench, house: HouseTorque) -> Bool {
   claim result == clamps_too_much(wrench, house, @gain, @most.newtons())
 
   // Multiplying by this gain could overflow.
-  fine_size(house.unit) * house.value.units
-    > fine_size(wrench.unit) * @most_newtons() * newton / @strong_gain(wrench)
+  house.unit.fine_size * house.value.units
+    > wrench.unit.fine_size * @most_newtons() * newton / @strong_gain(wrench)
 }
 
 // Returns the least clamping force that a setting may give here, in newtons.

@@ -12,11 +12,26 @@ pub type Percent = Decimal(2) where 0 <= it <= 50, it == 0 or it >= 0.5
 
 pub const least_scatter: Percent = 0.5
 
-pub table Unit | symbol: Str | newton_mm: F64 {
-  nm           | "N·m"       | 1000.0
-  lbf_ft       | "lbf·ft"    | 1355.8179483314004
-  lbf_in       | "lbf·in"    | 112.9848290276167
+// A unit's fine size is in 10⁻¹⁶ N·m, in which every unit is a whole number.
+pub table Unit | symbol: Str | fine_size: i128 {
+  nm           | "N·m"       | 10_000_000_000_000_000
+  lbf_ft       | "lbf·ft"    | 13_558_179_483_314_004
+  lbf_in       | "lbf·in"    | 1_129_848_290_276_167
 }
+
+pub fn Unit.newton_mm(self) -> F64 { F64(@fine_size) / 1e13 }
+
+// A unit's exact size, in 10⁻¹⁶ N·m. A pound of force is 4.4482216152605 N, a foot is 0.3048 m and
+// an inch is 0.0254 m.
+pub spec fn exact_size(unit: Unit) -> Int {
+  match unit {
+    :nm => 10_000_000_000_000_000
+    :lbf_ft => 44_482_216_152_605 * 3048 / 10
+    :lbf_in => 44_482_216_152_605 * 254 / 10
+  }
+}
+
+claim every unit: Unit { unit.fine_size == exact_size(unit) }
 
 // The marks `from`, `from + step` and so on, as far as `to`.
 pub data Scale { from: Mark, to: Mark, step: Mark } where from <= to, "starts above where it ends"

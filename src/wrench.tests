@@ -22,6 +22,10 @@ test "a setting is shown exactly, in the wrench's unit" {
   expect Wrench { ..sample(), unit: :lbf_in }.show(1) == "0.001 lbf·in"
 }
 
+test "a unit's size in N·mm is the nearest that a float can hold" {
+  expect Unit.all.map(unit => unit.newton_mm()) == [1000.0, 1355.8179483314004, 112.9848290276167]
+}
+
 test "a wrench's settings have to make sense" {
   start = `{"name": "W", "unit": "nm", "scatter_percent": 4`
   expect json.decode<Wrench>(start + `, "presets": [1.5]}`).presets.size == 1
