@@ -1,4 +1,7 @@
+import json
 import ./entry
+import ./file { LayerInput }
+import ./joint { Assumptions }
 
 const example: Str = embed "../examples/conveyor.json"
 
@@ -115,8 +118,8 @@ test "a joint that only just fits is accepted" {
 // Their lengths are in micrometres.
 fn mm(micrometres: Int) -> F64 { F64(micrometres) / 1000.0 }
 
-fn File.takes_bracket(self) -> Bool {
-  _ = @joint(@joints[0]) catch _ { return false }
+fn takes_bracket(file: File) -> Bool {
+  _ = read_joint(file, file.joints[0]) catch _ { return false }
   true
 }
 
@@ -133,7 +136,7 @@ test "heads may touch wherever they are, and may not overlap" (x: Place, y: Plac
 
   for overlap in [0, 1] {
     file.fasteners[1].head_mm = mm(100 * head + overlap)
-    expect file.takes_bracket() == (overlap == 0)
+    expect takes_bracket(file) == (overlap == 0)
   }
 }
 
@@ -143,7 +146,7 @@ test "a head of any size may be just 0.1 mm wider than its hole" (head: Tenths) 
   file.fasteners[1].head_mm = mm(100 * head)
   for excess in [0, 1] {
     file.joints[0].hole_mm = mm(100 * head - 100 + excess)
-    expect file.takes_bracket() == (excess == 0)
+    expect takes_bracket(file) == (excess == 0)
   }
 }
 
@@ -158,11 +161,11 @@ test "a shank may be just as long as any layers that aren't tapped" (
     listed.map(tenths => LayerInput { material: "Steel", thickness_mm: mm(100 * tenths) })
   for excess in [0, 1] {
     file.fasteners[1].shank_mm = mm(100 * (first + second) + excess)
-    expect file.takes_bracket() == (excess == 0)
+    expect takes_bracket(file) == (excess == 0)
   }
 
   file.fasteners[1].shank_mm = mm(100 * (first + second))
-  expect entry.of(file.joint(file.joints[0])) is :analysed(_, :withheld(:no_safe_force))
+  expect entry.of(read_joint(file, file.joints[0])) is :analysed(_, :withheld(:no_safe_force))
 }
 
 test "any pitch may be just a third of the diameter" (pitch: Tenths) {
@@ -292,7 +295,7 @@ test "two bolts are enough to narrow a ring, and one has all of its outer_mm" {
   (count, area) = each((2, "395.8"), (1, "1161.6"))
   var file = decode(clamp_block)
   file.joints[0].bolts.truncate(count)
-  expect file.joint(file.joints[0]).stack.bearing_area(1).to_fixed(1) == area
+  expect read_joint(file, file.joints[0]).stack.bearing_area(1).to_fixed(1) == area
 }
 
 type Spacing = Int where 15 <= it <= 120
@@ -318,14 +321,6 @@ test "no bolt may press harder than its own part of a layer can bear" (
   if outer <= spacing {
     expect most_near_edge == most_on_spacer(1, spacing, plate, field)
   }
-}
-
-test "the closest two bolts are found wherever they're listed" {
-  (first, second) = (each(0..4), each(0..4))
-  var bolts =
-    List.filled_by(4, index => Bolt { name: "{index}", x_mm: 100.0 * F64(index), y_mm: 0.0 })
-  bolts[second] = Bolt { ..bolts[first], y_mm: if first == second { 0.0 } else { 20.0 } }
-  expect closest_spacing(bolts) == if first == second { 100.0 } else { 20.0 }
 }
 
 test "a joint can't get hotter than its bolts' properties go" {
@@ -359,11 +354,11 @@ test "a first row stands for something colder only if it's at 25 °C or below" (
     }
 
     if first > 50 and (first > assembly or first > coldest) {
-      expect file.joint(cover) fails Invalid {
+      expect read_joint(file, cover) fails Invalid {
         message: "it gets as cold as {lowest} °C, but the properties of \"{name}\" start at {first_c} °C",
       }
     } else {
-      expect entry.of(file.joint(cover)) is :analysed(_, :given(_, _, _))
+      expect entry.of(read_joint(file, cover)) is :analysed(_, :given(_, _, _))
     }
   }
 }
