@@ -1,17 +1,15 @@
 // Reads the engineer's file, and refuses one that doesn't describe real joints.
+import ./check
 import ./face { Face }
-import ./fastener { Diameter, Fastener }
+import ./fastener { Fastener }
 import ./file { File, Invalid, JointInput, LoadInput, decode }
-import ./joint { Bolt, Component, Joint, Load, SlipFaces, Temperatures }
+import ./joint { Component, Joint, Load, Temperatures }
 import ./length { exceeds }
 import ./material { Material }
 import ./names
 import ./pattern { Point }
 import ./spacing { are_apart, are_on_face }
 import ./stack { Layer, Stack }
-
-// The narrowest ring that a head can be said to bear on, as a difference of diameters.
-const least_overlap = 0.1
 
 // No row that's above 25 °C would have to stand for anything colder.
 spec fn has_cold_data(material: Material, temperatures: Temperatures) -> Bool {
@@ -23,20 +21,7 @@ fn read_material(file: File, name: Str, temperatures: Temperatures) -> Material 
   claim if succeeds { result.name == name and has_cold_data(result, temperatures) }
 
   material = file.material(name)
-  if material.hottest() < temperatures.hottest() {
-    fail Invalid {
-      message: "it reaches {temperatures.hottest()} °C, but the properties of \"{name}\" stop at "
-        + "{material.hottest()} °C",
-    }
-  }
-
-  if not material.is_known_down_to(temperatures.coldest()) {
-    fail Invalid {
-      message: "it gets as cold as {temperatures.coldest()} °C, but the properties of \"{name}\" "
-        + "start at {material.first_row_c()} °C",
-    }
-  }
-
+  check.temperatures(material, temperatures)
   material
 }
 
@@ -61,91 +46,6 @@ spec fn is_stacked_as(input: JointInput, stack: Stack) -> Bool {
 
 spec fn is_listed(file: File, fastener: Fastener) -> Bool {
   any listed in file.fasteners { identical(listed, fastener) }
-}
-
-fn read_stack(file: File, input: JointInput, face: Face?) -> Stack {
-  claim if succeeds {
-    is_stacked_as(input, result)
-      and are_apart(input.bolts, result.room)
-      and are_on_face(input.bolts, result.room, face)
-      and is_listed(file, result.bolt)
-  }
-
-  bolt = file.fastener(input.fastener)
-  hole = input.hole_mm
-  outer = input.outer_mm else F64.infinity()
-  if hole < bolt.diameter_mm {
-    fail Invalid { message: "the hole is narrower than the bolt" }
-  }
-
-  if exceeds(hole + least_overlap, bolt.head_mm) {
-    fail Invalid { message: "the hole leaves the bolt's head nothing to bear on" }
-  }
-
-  if outer < bolt.head_mm {
-    fail Invalid { message: "outer_mm is narrower than the bolt's head" }
-  }
-
-  if input.layers.is_empty() { fail Invalid { message: "needs at least one layer" } }
-
-  layers = input.layers.map(layer => Layer {
-    material: read_material(file, layer.material, input.temperature_c),
-    thickness: layer.thickness_mm,
-  })
-
-  bolt_material = read_material(file, bolt.material, input.temperature_c)
-  room = spacing.widest_ring(input.bolts, face)
-  stack = Stack { bolt, bolt_material, layers, hole, outer, room }
-  check_shank(stack)
-  stack
-}
-
-fn check_shank(stack: Stack) {
-  if not exceeds(stack.bolt.shank_mm, stack.thread_depth()) { return }
-
-  if stack.is_tapped() {
-    fail Invalid {
-      message: "the bolt's shank is longer than the layers above the tapped one, so it can't clamp "
-        + "them (a last layer half a diameter thick counts as tapped)",
-    }
-  }
-
-  fail Invalid { message: "the bolt's shank is longer than the layers, so it can't clamp them" }
-}
-
-// Each face that isn't there would be credited with friction, and the torque would be too low.
-fn check_slip_faces(slip_faces: SlipFaces, stack: Stack) {
-  if slip_faces > stack.most_slip_faces() {
-    fail Invalid {
-      message: "slip_faces is {slip_faces}, but with {stack.layers.size.with_noun("layer", "layers")} "
-        + "it can be at most {stack.most_slip_faces()}",
-    }
-  }
-}
-
-// Overlapping heads catch a repeated position, and coordinates in metres or inches.
-fn check_bolts(bolts: [Bolt], head: Diameter) {
-  names.check("bolt", bolts.map(bolt => bolt.name[..]))
-  for index, bolt in bolts {
-    if bolt.name.has(',') {
-      fail Invalid { message: "the bolt name \"{bolt.name}\" has a comma, and would read as two" }
-    }
-
-    for other in bolts[..index] {
-      if exceeds(head, other.position().distance(bolt.position())) {
-        fail Invalid { message: "the heads of bolts \"{other.name}\" and \"{bolt.name}\" overlap" }
-      }
-    }
-  }
-}
-
-fn check_heads(face: Face, bolts: [Bolt], head: Diameter) {
-  outside = bolts.filter(bolt => not face.has_circle(bolt.position(), head))
-  if outside.is_empty() { return }
-
-  whose = if outside.size == 1 { "head of bolt" } else { "heads of bolts" }
-  listed = outside.map(bolt => "\"{bolt.name}\"").join(", ")
-  fail Invalid { message: "face_mm doesn't take in the whole {whose} {listed}" }
 }
 
 spec fn is_kept(given: [Component; 3]?, kept: [Component; 3]) -> Bool {
@@ -186,15 +86,14 @@ fn read_load(input: LoadInput) -> Load {
   }
 }
 
+// A joint's first mistake is the one that's reported, so a user sees the order of these steps.
 fn read_joint(file: File, input: JointInput) -> Joint {
   claim if succeeds {
     result.wrench.name == input.wrench and file.wrenches.has(result.wrench)
   }
 
-  // A joint has its own fastener's figures, so no other's house torque can reach it.
-  claim if succeeds {
-    result.stack.bolt.name == input.fastener and is_listed(file, result.stack.bolt)
-  }
+  // A joint's fastener is one of the file's, whole, so no other's house torque can reach it.
+  claim if succeeds { is_listed(file, result.stack.bolt) }
 
   // Nothing that the engineer wrote is dropped or replaced by a default.
   claim if succeeds {
@@ -241,11 +140,29 @@ fn read_joint(file: File, input: JointInput) -> Joint {
 
   wrench = file.wrench(input.wrench)
   face = read_face(input)
-  stack = read_stack(file, input, face)
-  check_slip_faces(input.assumptions.slip_faces, stack)
-  check_bolts(input.bolts, stack.bolt.head_mm)
-  if face is some(outline) { check_heads(outline, input.bolts, stack.bolt.head_mm) }
+  bolt = file.fastener(input.fastener)
+  outer = input.outer_mm else F64.infinity()
+  check.diameters(bolt, input.hole_mm, outer)
+
+  if input.layers.is_empty() { fail Invalid { message: "needs at least one layer" } }
+  layers = input.layers.map(layer => Layer {
+    material: read_material(file, layer.material, input.temperature_c),
+    thickness: layer.thickness_mm,
+  })
+
+  bolt_material = read_material(file, bolt.material, input.temperature_c)
+  room = spacing.widest_ring(input.bolts, face)
+  stack = Stack { bolt, bolt_material, layers, hole: input.hole_mm, outer, room }
+  check.shank(stack)
+  check.slip_faces(input.assumptions.slip_faces, stack)
+
+  names.check("bolt", input.bolts.map(each => each.name[..]))
+  check.bolts(input.bolts, bolt.head_mm)
+  if face is some(outline) { check.heads_on_face(outline, input.bolts, bolt.head_mm) }
+
   names.check("load", input.loads.map(load => load.name[..]))
+  loads = input.loads.map(load => read_load(load))
+
   Joint {
     name: input.name,
     wrench,
@@ -253,7 +170,7 @@ fn read_joint(file: File, input: JointInput) -> Joint {
     bolts: input.bolts,
     face,
     friction: input.friction,
-    loads: input.loads.map(load => read_load(load)),
+    loads,
     temperatures: input.temperature_c,
     assumptions: input.assumptions,
   }

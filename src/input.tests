@@ -1,7 +1,7 @@
 import json
 import ./entry
 import ./file { LayerInput }
-import ./joint { Assumptions }
+import ./joint { Assumptions, Bolt }
 
 const example: Str = embed "../examples/conveyor.json"
 
@@ -99,6 +99,48 @@ test "a joint that couldn't be built is refused" {
   )
 
   expect complaint(piece, replacement) == `joint "Motor bracket": ` + reason
+}
+
+// Each row makes one mistake in the motor bracket, and they're in the order that they're reported.
+const mistakes: List<(Str, Str, Str)> = [
+  (`"wrench": "TW-100"`, `"wrench": "TW-99"`, "no wrench"),
+  (`"hole_mm"`, `"face_mm": [[0, 0], [9, 0], [5, 0]], "hole_mm"`, "has no area"),
+  (`"fastener": "M10 8.8"`, `"fastener": "M10"`, "no fastener"),
+  (`"hole_mm": 11`, `"hole_mm": 9.9`, "the hole is narrower"),
+  (`"hole_mm"`, `"outer_mm": 14, "hole_mm"`, "outer_mm is narrower"),
+  (
+    `20, "modulus_gpa": 205, "strength_mpa": 760`,
+    `30, "modulus_gpa": 205, "strength_mpa": 760`,
+    `"Steel" start at`,
+  ),
+  (`"Steel", "thickness_mm": 16`, `"Tin", "thickness_mm": 16`, "no material"),
+  (
+    `20, "modulus_gpa": 205, "strength_mpa": 640`,
+    `30, "modulus_gpa": 205, "strength_mpa": 640`,
+    `"Class 8.8" start at`,
+  ),
+  (`"shank_mm": 14`, `"shank_mm": 29`, "shank is longer"),
+  (`"hole_mm"`, `"assumptions": {"slip_faces": 2}, "hole_mm"`, "slip_faces is 2"),
+  (`"name": "D"`, `"name": "c"`, "more than one bolt"),
+  (`"name": "B"`, `"name": "B, E"`, "has a comma"),
+  (`"x_mm": 120, "y_mm": 0`, `"x_mm": 14, "y_mm": 0`, "overlap"),
+  (`"hole_mm"`, `"face_mm": [[500, 500], [600, 500], [500, 600]], "hole_mm"`, "the whole heads"),
+  (`"loads": [`, `"loads": [{"name": " ", "force_n": [0, 0, 0]},`, "is blank"),
+  (`"loads": [`, `"loads": [{"name": "Empty"},`, "needs force_n"),
+]
+
+test "of two mistakes in a joint, the one that's checked first is reported" {
+  at = each(1..mistakes.size)
+  (first, second) = (mistakes[at - 1], mistakes[at])
+  source = replace_first(replace_first(example, second.0, second.1), first.0, first.1)
+  expect read(source) fails Invalid { message } and message.contains(first.2)
+  expect read(replace_first(example, second.0, second.1)) fails Invalid { message }
+    and message.contains(second.2)
+}
+
+fn replace_first(text: Str, piece: Str, replacement: Str) -> Text {
+  (before, some(after)) = text.cut_text(piece) else panic("the text doesn't have {piece}")
+  before + replacement + after
 }
 
 test "a joint that only just fits is accepted" {
