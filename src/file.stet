@@ -4,7 +4,7 @@ import ./fastener { Diameter, Fastener, Length }
 import ./joint { Assumptions, Bolt, Component, Coordinate, Friction, Temperatures }
 import ./material { Material }
 import ./stack { Thickness }
-import ./wrench { Wrench }
+import ./wrench { Wrench, least_scatter }
 
 // Why a file is refused.
 pub data Invalid { message: Text }
@@ -68,21 +68,27 @@ pub fn File.fastener(self, name: Str) -> read Fastener {
 
 const number_chars = ascii_set("\"0123456789.eE+-")
 
-// Percent refuses every such fraction, but can't word them all: it would only say of 0.025 that it
-// has too many places.
+// Returns the number that an error is about, as it was written. The error doesn't keep it.
+fn rejected_number(error: json.Error, source: [u8]) -> F64? {
+  at = try error.offset
+  source[at..source.skip(at, number_chars)].trim_chars("\"").to_float()
+}
+
+// Percent refuses every such fraction, but can't word them all. It says of both 0.025 and 0.501
+// that they have too many places, so only the number itself tells them apart.
 fn is_about_fraction(error: json.Error, source: [u8]) -> Bool {
   error.path.ends_with(".scatter_percent")
-    and error.offset is some(at)
-    and source[at..source.skip(at, number_chars)].trim_chars("\"").to_float() is some(scatter)
-    and 0.0 < scatter < 0.5
+    and rejected_number(error, source) is some(scatter)
+    and 0.0 < scatter < F64(least_scatter.units) / 100.0
 }
 
 // It's strict because a misspelled field would otherwise drop a load without a word.
 pub fn decode(source: [u8]) -> File {
   json.decode_strict<File>(source, accepts_non_finite: false) catch e {
     if is_about_fraction(e, source) {
+      least = least_scatter.text().without_trailing_zeros()
       fail Invalid {
-        message: "\"{e.path}\": is in percent, so 4% is 4, and must be 0 or at least 0.5",
+        message: "\"{e.path}\": is in percent, so 4% is 4, and must be 0 or at least {least}",
       }
     }
 
