@@ -1,7 +1,8 @@
 // Recognises bolts that are evenly spaced round a circle, and orders them by counting places round
 // it. Rounded coordinates can't upset a count, as they do a comparison of distances.
 import math { tau }
-import ./pattern { Point, rounding_error }
+import ./pattern { rounding_error }
+import ./point { Point }
 
 // With fewer bolts than this, some bolt has to follow its neighbour.
 const fewest_bolts = 5

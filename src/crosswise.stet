@@ -1,7 +1,7 @@
 // Puts a joint's bolts in an order that closes it evenly: from the middle outward, and back and
 // forth across the centre. Round a circle, no bolt follows its neighbour.
 import ./circle
-import ./pattern { Point }
+import ./point { Point }
 
 // Bolts count as one ring if they're no more than this many times as far out as its innermost.
 const ring_width = 1.1
@@ -12,7 +12,7 @@ const equal_gaps = 0.95
 // Returns the position in `waiting` of the bolt that's most nearly opposite `last`, if any is on
 // the other side of the centre.
 fn find_opposite(offsets: [Point], waiting: [Size], last: Point) -> Size? {
-  mirrored = Point { x: -last.x, y: -last.y }
+  mirrored = last.times(-1.0)
   found = try waiting.find_min_by(bolt => offsets[bolt].distance(mirrored))
   if offsets[waiting[found]].dot(last) < -1e-6 { found } else { none }
 }

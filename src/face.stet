@@ -1,6 +1,6 @@
 // The outline of the face where a joint's parts touch. Lengths are in millimetres.
 import ./length { float_error }
-import ./pattern { Point }
+import ./point { Point }
 
 pub table Flaw    | words: Str {
   repeated_corner | "repeats a corner"
@@ -13,7 +13,7 @@ data Side { start: Point, end: Point, outward: Point }
 
 fn Side.new(start: Point, end: Point) -> Side {
   along = end.minus(start)
-  Side { start, end, outward: Point { x: along.y / along.length(), y: -along.x / along.length() } }
+  Side { start, end, outward: Point { x: along.y, y: -along.x }.divided_by(along.length()) }
 }
 
 // Returns how far inside this side's line a point is, which is negative if it's outside.

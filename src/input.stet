@@ -7,7 +7,7 @@ import ./joint { Component, Joint, Load, Temperatures }
 import ./length { exceeds }
 import ./material { Material }
 import ./names
-import ./pattern { Point }
+import ./point { Point }
 import ./spacing { are_apart, are_on_face }
 import ./stack { Layer, Stack }
 

@@ -2,7 +2,8 @@
 import json { Json }
 import ./face { Face }
 import ./material { Celsius }
-import ./pattern { Heel, Pattern, Point, Resultant, Unresisted, Vector }
+import ./pattern { Heel, Pattern, Resultant, Unresisted, Vector }
+import ./point { Point }
 import ./stack { Stack }
 import ./wrench { Torque, Wrench }
 

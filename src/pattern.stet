@@ -4,8 +4,8 @@
 // millimetres and forces in newtons.
 import ./face { Face }
 import ./length { exceeds }
+import ./point { Point, origin }
 
-pub data Point { x: F64, y: F64 }
 pub data Vector { x: F64 = 0.0, y: F64 = 0.0, z: F64 = 0.0 }
 
 // A force through the pattern's centre, and a moment about that centre in N·mm.
@@ -30,12 +30,7 @@ const drawing_tolerance = 0.01
 // The same goes for bolts that stray from a circle.
 pub const rounding_error = 0.75
 
-fn Point.plus(self, other: Point) -> Point { Point { x: @x + other.x, y: @y + other.y } }
-pub fn Point.minus(self, other: Point) -> Point { Point { x: @x - other.x, y: @y - other.y } }
-pub fn Point.dot(self, other: Point) -> F64 { @x * other.x + @y * other.y }
-pub fn Point.length(self) -> F64 { @dot(self).sqrt() }
-pub fn Point.distance(self, other: Point) -> F64 { @minus(other).length() }
-
+fn Vector.in_plane(self) -> Point { Point { x: @x, y: @y } }
 fn Vector.length(self) -> F64 { (@x * @x + @y * @y + @z * @z).sqrt() }
 
 // Moves a force that acts at the end of `arm` to the centre, where `arm` starts.
@@ -64,7 +59,7 @@ fn Axis.new(direction: Point, offsets: [Point]) -> Axis {
 }
 
 // Returns the part of a moment that raises the tension along this axis.
-fn Axis.tipping(self, moment: Vector) -> F64 { Point { x: -moment.y, y: moment.x }.dot(@direction) }
+fn Axis.tipping(self, moment: Vector) -> F64 { moment.in_plane().turned_left().dot(@direction) }
 
 pub type Pattern {
   pub readonly centre: Point,
@@ -84,7 +79,7 @@ pub fn Pattern.new(positions: [Point], face: Face? = none) -> Pattern {
   skew = offsets.sum(at => 2.0 * at.x * at.y)
   angle = skew.atan2(offsets.sum(at => at.x * at.x - at.y * at.y)) / 2.0
   major = Axis(Point { x: angle.cos(), y: angle.sin() }, offsets)
-  minor = Axis(Point { x: -angle.sin(), y: angle.cos() }, offsets)
+  minor = Axis(major.direction.turned_left(), offsets)
   Pattern { centre, offsets, axes: [major, minor], face }
 }
 
@@ -116,16 +111,15 @@ pub fn Pattern.heel(self, load: Resultant) -> Heel? {
   if not @is_tipped_by(load) { return none }
 
   // This is the moment that the bolts can't resist, pointing to the side that it presses down.
-  var down = Point { x: 0.0, y: 0.0 }
+  var down = origin
   for axis in @axes {
     if not axis.has_leverage {
-      down.x -= axis.direction.x * axis.tipping(load.moment)
-      down.y -= axis.direction.y * axis.tipping(load.moment)
+      down = down.minus(axis.direction.times(axis.tipping(load.moment)))
     }
   }
 
   moment = down.x.hypot(down.y)
-  direction = Point { x: down.x / moment, y: down.y / moment }
+  direction = down.divided_by(moment)
   shortest = @offsets.map(at => face.reach(@centre.plus(at), direction)).min()
     else panic("a pattern has a bolt")
 
@@ -152,21 +146,21 @@ pub fn Pattern.share(self, load: Resultant) -> List<Share> {
   }
 
   // Tension rises by `slope` for each millimetre across the face.
-  var slope = Point { x: 0.0, y: 0.0 }
+  var slope = origin
   for axis in @axes {
     if axis.has_leverage {
-      slope.x += axis.direction.x * axis.tipping(moment) / axis.spread
-      slope.y += axis.direction.y * axis.tipping(moment) / axis.spread
+      slope = slope.plus(axis.direction.times(axis.tipping(moment)).divided_by(axis.spread))
     }
   }
 
   if is_single and moment.z.abs() > @negligible(load) { fail Unresisted.spins_about_bolt }
   twist = if is_single { 0.0 } else { moment.z / @polar_spread() }
   heel_part = if @heel(load) is some(heel) { heel.push / count } else { 0.0 }
+  direct_shear = force.in_plane().divided_by(count)
 
   @offsets.map(at => Share {
     tension: force.z / count + slope.dot(at) + heel_part,
-    shear: Point { x: force.x / count - twist * at.y, y: force.y / count + twist * at.x },
+    shear: direct_shear.plus(at.turned_left().times(twist)),
     heel_part,
   })
 }

@@ -3,7 +3,7 @@ import ./face { Face }
 import ./fastener { Fastener }
 import ./joint { Assumptions, Bolt, Friction, Joint, Load, Range, Temperatures }
 import ./material { Material, Row }
-import ./pattern { Point }
+import ./point { Point }
 import ./stack { Layer, Stack, Thickness }
 import ./wrench { Scale, Wrench }
 
