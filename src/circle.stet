@@ -1,7 +1,7 @@
 // Recognises bolts that are evenly spaced round a circle, and orders them by counting places round
 // it. Rounded coordinates can't upset a count, as they do a comparison of distances.
 import math { tau }
-import ./pattern { rounding_error }
+import ./length { allowed_bolt_stray }
 import ./point { Point }
 
 // With fewer bolts than this, some bolt has to follow its neighbour.
@@ -36,14 +36,14 @@ pub fn of(offsets: [Point]) -> Circle? {
   misplaced = hole_error * mean(radii)
 
   // A misplaced hole stays on the circle, but it drags the bolts' centre after it.
-  if deviation(radii) > rounding_error + misplaced / count { return none }
+  if deviation(radii) > allowed_bolt_stray + misplaced / count { return none }
 
   bearings = offsets.map(at => at.y.atan2(at.x))
   angles = bearings.map(bearing => (bearing - bearings[0]).floor_mod(tau))
   indexes = List.filled_by(offsets.size, index => Size(index))
   bolts = indexes.sorted_by(bolt => angles[bolt])
   leads = indexes.map(place => angles[bolts[place]] - tau * F64(place) / count)
-  if deviation(leads) * mean(radii) > rounding_error + misplaced / count.sqrt() { return none }
+  if deviation(leads) * mean(radii) > allowed_bolt_stray + misplaced / count.sqrt() { return none }
 
   Circle { bolts, places: indexes.sorted_by(place => bolts[place]) }
 }

@@ -1,5 +1,5 @@
 // The outline of the face where a joint's parts touch. Lengths are in millimetres.
-import ./length { float_error }
+import ./length { float_noise }
 import ./point { Point }
 
 pub table Flaw    | words: Str {
@@ -35,14 +35,14 @@ pub type Face { sides: List<Side> }
 fn hand(start: Point, end: Point, at: Point) -> Int {
   (along, across) = (end.minus(start), at.minus(start))
   area = along.x * across.y - along.y * across.x
-  if area.abs() <= float_error * (along.length() + across.length()) { return 0 }
+  if area.abs() <= float_noise * (along.length() + across.length()) { return 0 }
   if area > 0.0 { 1 } else { -1 }
 }
 
 // The corners may go either way round.
 pub fn Face.new(corners: [Point]) -> Face {
   for index, corner in corners {
-    if corners[..index].any(other => other.distance(corner) <= float_error) {
+    if corners[..index].any(other => other.distance(corner) <= float_noise) {
       fail Flaw.repeated_corner
     }
   }
@@ -68,7 +68,7 @@ pub fn Face.room(self, at: Point) -> F64 {
 
 // The circle may touch the outline.
 pub fn Face.has_circle(self, centre: Point, diameter: F64) -> Bool {
-  @sides.all(side => side.depth(centre) > 0.0) and @room(centre) >= diameter - float_error
+  @sides.all(side => side.depth(centre) > 0.0) and @room(centre) >= diameter - float_noise
 }
 
 // Returns how far it is from a point on the face to the outline. `direction` has a length of 1.

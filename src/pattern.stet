@@ -3,7 +3,7 @@
 // The joint's face is the plane z = 0, and a force along +z pulls the joint apart. Lengths are in
 // millimetres and forces in newtons.
 import ./face { Face }
-import ./length { exceeds }
+import ./length { allowed_bolt_stray, allowed_load_offset, exceeds }
 import ./point { Point, origin }
 
 pub data Vector { x: F64 = 0.0, y: F64 = 0.0, z: F64 = 0.0 }
@@ -21,14 +21,6 @@ pub data Heel { direction: Point, lever: F64, push: F64 } where lever > 0.0 and 
 
 // The ways that a load can turn a joint without any bolt resisting it.
 pub type Unresisted = tips_about_row | tips_about_bolt | spins_about_bolt
-
-// Drawings round their coordinates, so a load that's this near a line is taken to be on it.
-const drawing_tolerance = 0.01
-
-// Rounding to whole millimetres moves a bolt by up to 0.71 mm. Bolts that stray from a line by no
-// more than this, as a root mean square, may really be on it, so their offsets give no leverage.
-// The same goes for bolts that stray from a circle.
-pub const rounding_error = 0.75
 
 fn Vector.in_plane(self) -> Point { Point { x: @x, y: @y } }
 fn Vector.length(self) -> F64 { (@x * @x + @y * @y + @z * @z).sqrt() }
@@ -52,9 +44,10 @@ type Axis {
   has_leverage: Bool,
 }
 
+// Bolts that may really be on a line have no leverage across it.
 fn Axis.new(direction: Point, offsets: [Point]) -> Axis {
   spread = offsets.sum(offset => offset.dot(direction).powi(2))
-  has_leverage = exceeds((spread / F64(offsets.size)).sqrt(), rounding_error)
+  has_leverage = exceeds((spread / F64(offsets.size)).sqrt(), allowed_bolt_stray)
   Axis { direction, spread, has_leverage }
 }
 
@@ -91,10 +84,10 @@ pub spec fn Pattern.is_row(self) -> Bool {
 fn Pattern.polar_spread(self) -> F64 { @axes.sum(axis => axis.spread) }
 
 // Returns the moment that rounded coordinates could account for: they move the force's line by up
-// to the tolerance, and turn a row of bolts by up to the tolerance over its length.
+// to the allowed offset, and turn a row of bolts by up to as much over its length.
 fn Pattern.negligible(self, load: Resultant) -> F64 {
-  slant = if @offsets.size == 1 { 0.0 } else { drawing_tolerance / @polar_spread().sqrt() }
-  load.force.length() * drawing_tolerance + load.moment.x.hypot(load.moment.y) * slant
+  slant = if @offsets.size == 1 { 0.0 } else { allowed_load_offset / @polar_spread().sqrt() }
+  load.force.length() * allowed_load_offset + load.moment.x.hypot(load.moment.y) * slant
 }
 
 // The load tips the joint in a direction that its bolts have no leverage in.

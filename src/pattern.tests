@@ -138,7 +138,7 @@ test "the shares balance the load, and only a row or a single bolt can fail to" 
     left.z -= at.x * shear.y - at.y * shear.x
   }
 
-  // A row may leave what the drawing's tolerance accounts for. Other patterns leave nothing.
+  // A row may leave what a load's allowed offset accounts for. Other patterns leave nothing.
   is_row = pattern.axes.any(axis => not axis.has_leverage)
   expect left.length()
     <= if is_row { 0.01 * force.length() + 0.001 * moment.length() } else { 1e-5 }
