@@ -50,6 +50,12 @@ pub fn of(offsets: [Point]) -> Circle? {
 
 pub fn Circle.count(self) -> Size { @bolts.size }
 
+fn Circle.is_star(self) -> Bool { @count() == 5 }
+fn Circle.goes_in_crosses(self) -> Bool { @count() % 4 == 0 }
+
+// A circle with a set order is always tightened by `order`, however it's drawn.
+pub fn Circle.has_set_order(self) -> Bool { @is_star() or @goes_in_crosses() }
+
 fn Circle.are_neighbours(self, first: Size, second: Size) -> Bool {
   apart = (@places[first] - @places[second]).abs()
   apart == 1 or apart == @count() - 1
@@ -93,7 +99,7 @@ fn Circle.choices(self, is_tight: [Bool], done: Size, last: Size) -> List<Size> 
     return [@bolts[if place > count / 2 { place - count / 2 } else { place + count / 2 }]]
   }
 
-  if count % 4 == 0 and done % 4 == 2 {
+  if @goes_in_crosses() and done % 4 == 2 {
     return [1, 3].map(quarters => @bolts[(place + quarters * count / 4) % count])
   }
 

@@ -67,10 +67,10 @@ pub fn order(offsets: [Point]) -> List<Size> {
   claim result.size == offsets.size
   claim every bolt in 0..offsets.size { result.count_of(bolt) == 1 }
 
-  round = circle.of(offsets) else return outward_in_pairs(offsets)
-  if offsets.size == 5 or offsets.size % 4 == 0 { return round.order() }
+  bolt_circle = circle.of(offsets) else return outward_in_pairs(offsets)
+  if bolt_circle.has_set_order() { return bolt_circle.order() }
 
-  // Other counts have no set order, and manuals already give this one, so it stays if it's sound.
+  // Manuals already give this order for the other counts, so it stays if it's sound.
   usual = outward_in_pairs(offsets)
-  if round.has_neighbours_in_turn(usual) { round.order() } else { usual }
+  if bolt_circle.has_neighbours_in_turn(usual) { bolt_circle.order() } else { usual }
 }

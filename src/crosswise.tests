@@ -72,7 +72,8 @@ fn Flange.apart(self, first: Size, second: Size) -> Int {
   min(@steps(first, second), @steps(second, first))
 }
 
-// Returns the bolt that the ticket's words choose to start a cross, after those that are `tight`.
+// Returns the bolt that should start a cross, after those that are `tight`. It's nearest the middle
+// of a widest gap, and a tie goes to the first one listed that isn't the last one's neighbour.
 fn Flange.next_start(self, tight: [Size]) -> Size? {
   last = tight.last() else return 0
   loose = List.filled_by(@places.size, index => Size(index)).filter(bolt => not tight.has(bolt))
