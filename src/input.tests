@@ -2,15 +2,54 @@ import json
 import ./entry
 import ./file { LayerInput }
 import ./joint { Assumptions, Bolt }
+import ./material { Row }
 
 const example: Str = embed "../examples/conveyor.json"
+const clamp_block: Str = embed "../test/cases/clamp_block.json"
+
+fn complaint_about(source: Str) -> Text {
+  _ = read(source) catch e { return e.message }
+  "accepted"
+}
 
 // Returns the complaint about the example with one piece of it changed.
 fn complaint(piece: Str, replacement: Str) -> Text {
   expect example.contains(piece)
-  _ = read(example.replace(piece, replacement)) catch e { return e.message }
-  "accepted"
+  complaint_about(example.replace(piece, replacement))
 }
+
+fn replace_first(text: Str, piece: Str, replacement: Str) -> Text {
+  (before, some(after)) = text.cut_text(piece) else panic("the text doesn't have {piece}")
+  before + replacement + after
+}
+
+// Adds an item at the start of one of the file's lists.
+fn with_item(source: Str, list: Str, item: Str) -> Text {
+  start = "\"{list}\": ["
+  replace_first(source, start, "{start}{item},")
+}
+
+// No joint of the example uses the parts that the next three functions add.
+fn with_wrench(source: Str, scatter_percent: Str) -> Text {
+  fields = `"name": "Spare", "unit": "nm", "presets": [1], "scatter_percent": ` + scatter_percent
+  with_item(source, "wrenches", "\{{fields}}")
+}
+
+fn with_material(source: Str, row: Row, expansion_ppm_per_c: F64) -> Text {
+  material = """
+    \{"name": "Spare", "expansion_ppm_per_c": {expansion_ppm_per_c}, "properties": [
+      \{"at_c": {row.at_c}, "modulus_gpa": {row.modulus_gpa}, "strength_mpa": {row.strength_mpa}}]}
+    """
+  with_item(source, "materials", material)
+}
+
+const m4 = `"diameter_mm": 4, "pitch_mm": 0.7, "head_mm": 6`
+
+fn with_fastener(source: Str, material: Str = "Steel", fields: Str = m4) -> Text {
+  with_item(source, "fasteners", "\{\"name\": \"M4\", \"material\": \"{material}\", {fields}}")
+}
+
+// Fields
 
 test "names are resolved, and assumptions have defaults" {
   [bracket, cover, hinge] = read(example) else panic("the example has three joints")
@@ -41,6 +80,57 @@ test "a misspelled, missing or out-of-range field is refused with its place" {
     == `"wrenches[0].scale.step": must be 0.001 to 1000000`
 }
 
+test "a joint needs bolts, layers and loads" {
+  (list, kind) = each(
+    (`[{"name": "Top", "x_mm": 0, "y_mm": 50}, {"name": "Bottom", "x_mm": 0, "y_mm": 0}]`, "bolt"),
+    (
+      `[{"material": "Steel", "thickness_mm": 8}, {"material": "Steel", "thickness_mm": 8}]`,
+      "layer",
+    ),
+    (`[{"name": "Open guard", "force_n": [0, -300, 0], "at_mm": [0, 25, 200]}]`, "load"),
+  )
+
+  expect complaint(list, "[]") == `joint "Guard hinge": needs at least one ` + kind
+}
+
+test "a null doesn't stand for a part of a load that's left out" {
+  expect complaint("[0, 25, 200]", "null") == `"joints[2].loads[0].at_mm": is null`
+  expect complaint("[0, 0, 4000]", "null") == `"joints[1].loads[0].force_n": is null`
+  expect complaint("[20, 0, 0]", "null") == `"joints[1].loads[0].moment_nm": is null`
+}
+
+test "a null doesn't stand for the settling or the outer diameter" {
+  expect complaint(`"settling_um": 10`, `"settling_um": null`)
+    == `"joints[1].assumptions.settling_um": is null`
+  expect complaint(`"outer_mm": 18`, `"outer_mm": null`) == `"joints[1].outer_mm": is null`
+}
+
+// Returns what follows the JSON value that `text` starts with. Its strings have no punctuation.
+fn after_value(text: Str) -> Str {
+  var depth = 0
+  for at, byte in text.bytes {
+    if depth == 0 and byte is ',' | '}' { return text[at..] }
+    if byte is '[' | '{' { depth += 1 }
+    if byte is ']' | '}' { depth -= 1 }
+  }
+
+  panic("a field is inside an object")
+}
+
+test "no field of the file can be null" {
+  assumed = `"load_factor": 1, "yield_use": 1, "load_introduction": 1, "slip_faces": 1, "seal_n"`
+  full = example.replace(`"seal_n"`, assumed).replace(`"scale"`, `"presets": [3], "scale"`)
+  expect read(full) succeeds
+  for at, byte in full.bytes {
+    if byte == ':' {
+      nulled = full[..at] + ": null" + after_value(full[at..])
+      expect read(nulled) fails Invalid { message } and message.ends_with(": is null")
+    }
+  }
+}
+
+// Names
+
 test "names have to be listed, distinct and printable" {
   expect complaint(`"wrench": "TW-25"`, `"wrench": "TW-26"`)
     == `joint "Gearbox cover": no wrench is named "TW-26"`
@@ -63,8 +153,7 @@ test "names have to be listed, distinct and printable" {
 }
 
 test "a fastener's material has to be listed, even if no joint uses the fastener" {
-  spare = `{"name": "M4", "material": "Tin", "diameter_mm": 4, "pitch_mm": 0.7, "head_mm": 6},`
-  expect complaint(`"fasteners": [`, `"fasteners": [` + spare)
+  expect complaint_about(with_fastener(example, material: "Tin"))
     == `fastener "M4": no material is named "Tin"`
 }
 
@@ -78,6 +167,152 @@ test "names that would look the same in a round are refused" {
   expect complaint("Bottom", "\u{200b}").ends_with("is blank or can't be printed")
   expect complaint("Bottom", "T op") == "accepted"
 }
+
+// Wrenches and house torques
+
+// In hundredths of a percent. 50% is left out, since its fraction, 0.5, is a true scatter too.
+type TrueScatter = Int where 50 <= it < 5000
+
+test "any scatter is accepted in percent, and refused as a fraction" (hundredths: TrueScatter) {
+  (percent, fraction) = (F64(hundredths) / 100.0, F64(hundredths) / 10_000.0)
+  expect complaint_about(with_wrench(example, "{percent}")) == "accepted"
+  for written in ["{fraction}", "\"{fraction}\""] {
+    expect complaint_about(with_wrench(example, written))
+      .starts_with(`"wrenches[0].scatter_percent": is in percent`)
+  }
+}
+
+test "a scatter is 0 or at least 0.5, and its other mistakes keep their own words" {
+  (scatter, words) = each(
+    ("0", "accepted"),
+    ("0.5", "accepted"),
+    ("50", "accepted"),
+    ("0.01", "is in percent"),
+    ("0.49", "is in percent"),
+    ("0.4999", "is in percent"),
+    ("2.5E-2", "is in percent"),
+    ("1e-30", "is in percent"),
+    ("0.501", "at most 2 digits"),
+    ("-0.25", "must be 0 to 50"),
+  )
+
+  expect complaint(`"scatter_percent": 4`, `"scatter_percent": ` + scatter).contains(words)
+}
+
+fn house_complaint(house_torque: Str) -> Text {
+  complaint_about(with_fastener(example, fields: "{m4},\"house_torque\": {house_torque}"))
+}
+
+test "a house torque needs a value and a unit, and is refused by its name" {
+  (house_torque, words) = each(
+    ("null", `": is null`),
+    ("18", `": must be an object`),
+    (`[18, "nm"]`, `": must be an object`),
+    (`{"unit": "nm"}`, `.value": is needed`),
+    (`{"value": 18}`, `.unit": is needed`),
+    (`{"value": null, "unit": "nm"}`, `.value": is null`),
+    (`{"value": 18, "unit": null}`, `.unit": is null`),
+    (`{"value": 18, "unit": "kgf_m"}`, `.unit": must be nm, lbf_ft or lbf_in`),
+    (
+      `{"value": 18, "unit": "nm", "x": 1}`,
+      `": line 22: the name at column 145 isn't allowed here`,
+    ),
+  )
+
+  expect house_complaint(house_torque) == `"fasteners[0].house_torque` + words
+}
+
+test "a house torque's value is written as a preset is" {
+  (value, words) = each(
+    ("0.001", "accepted"),
+    ("1000000", "accepted"),
+    ("1.8e1", "accepted"),
+    (`"18"`, "accepted"),
+    ("0", "must be 0.001 to 1000000"),
+    ("-18", "must be 0.001 to 1000000"),
+    ("1000000.001", "must be 0.001 to 1000000"),
+    ("18.0001", "must have at most 3 digits after the point"),
+    ("true", "must be a number"),
+  )
+
+  unit = each("nm", "lbf_ft", "lbf_in")
+  expect house_complaint("\{\"value\": {value}, \"unit\": \"{unit}\"}").ends_with(words)
+  expect complaint("[25, 50, 100]", "[{value}]").ends_with(words)
+}
+
+// Materials
+
+// In hundredths of a ppm.
+type TrueExpansion = Int where -10_000 <= it <= 100_000
+
+test "any expansion is accepted in ppm, and refused as a fraction" (hundredths: TrueExpansion) {
+  ppm = F64(hundredths) / 100.0
+  row = Row { at_c: 20.0, modulus_gpa: 1.0, strength_mpa: 1.0 }
+  expect complaint_about(with_material(example, row, ppm)) == "accepted"
+  if hundredths != 0 {
+    expect complaint_about(with_material(example, row, ppm / 1e6))
+      .starts_with(`"materials[0].expansion_ppm_per_c": is in ppm`)
+  }
+}
+
+test "an expansion is 0 or at least 0.01 from it, with either sign" {
+  field = `"expansion_ppm_per_c": `
+  signed = field + each("", "-")
+  for size in ["0", "0.01"] { expect complaint(field + "23", signed + size) == "accepted" }
+  for size in ["0.009999", "1e-300"] {
+    expect complaint(field + "23", signed + size).contains("is in ppm")
+  }
+
+  expect complaint(field + "23", signed + "1001").ends_with("must be from -100 to 1000")
+}
+
+test "a joint can't get hotter than its bolts' properties go" {
+  last_row = `{"at_c": 200, "modulus_gpa": 191, "strength_mpa": 540}`
+  source =
+    example.replace(last_row, last_row.replace("200", "120")).replace(`"max": 60`, `"max": 121`)
+  expect read(source) fails Invalid {
+    message: `joint "Motor bracket": it reaches 121 °C, but the properties of "Class 8.8" stop at 120 °C`,
+  }
+}
+
+// Half degrees from 23 to 28 °C, so that ties are common, and so are both sides of 25.
+type HalfDegrees = Int where 46 <= it <= 56
+
+test "a first row stands for something colder only if it's at 25 °C or below" (
+  first: HalfDegrees,
+  assembly: HalfDegrees,
+  coldest: HalfDegrees,
+) {
+  [first_c, assembly_c, min_c] =
+    [first, assembly, coldest].map(halves => F64(halves) / 2.0) else panic("there are three")
+  lowest = min(assembly_c, min_c)
+
+  // These are the cover's bolt, its outer layers and its inner one.
+  for index, name in ["Class 8.8", "Steel", "Aluminium"] {
+    var file = decode(example)
+    file.materials[index].properties[0].at_c = first_c
+    cover = JointInput {
+      ..file.joints[1],
+      temperature_c: Temperatures { assembly: assembly_c, min: min_c, max: 90.0 },
+    }
+
+    if first > 50 and (first > assembly or first > coldest) {
+      expect read_joint(file, cover) fails Invalid {
+        message: "it gets as cold as {lowest} °C, but the properties of \"{name}\" start at {first_c} °C",
+      }
+    } else {
+      expect entry.of(read_joint(file, cover)) is :analysed(_, :given(_, _, _))
+    }
+  }
+}
+
+test "a material that no joint uses may have only hot data, even if a fastener is made of it" {
+  hot = Row { at_c: 600.0, modulus_gpa: 160.0, strength_mpa: 800.0 }
+  source = with_fastener(with_material(example, hot, expansion_ppm_per_c: 13.0), material: "Spare")
+  expect read(source).size == 3
+}
+
+// Whether a joint can be built
 
 test "a joint that couldn't be built is refused" {
   (piece, replacement, reason) = each(
@@ -99,6 +334,38 @@ test "a joint that couldn't be built is refused" {
   )
 
   expect complaint(piece, replacement) == `joint "Motor bracket": ` + reason
+}
+
+test "a joint that only just fits is accepted" {
+  (piece, replacement) = each(
+    (`"hole_mm": 11`, `"hole_mm": 10`),
+    (`"hole_mm": 11`, `"hole_mm": 14.49`),
+    (`"hole_mm": 11`, `"hole_mm": 11, "outer_mm": 14.6`),
+    (`"x_mm": 120, "y_mm": 0`, `"x_mm": 14.6, "y_mm": 0`),
+    (`"max": 60`, `"max": 200`),
+    (`"shank_mm": 14`, `"shank_mm": 28`),
+  )
+
+  expect complaint(piece, replacement) == "accepted"
+}
+
+test "a joint can't slip at more faces than its layers have" {
+  bracket = `"hole_mm": 11,`
+  expect complaint(bracket, bracket + `"assumptions": {"slip_faces": 1},`) == "accepted"
+  expect complaint(bracket, bracket + `"assumptions": {"slip_faces": 2},`)
+    == `joint "Motor bracket": slip_faces is 2, but with 2 layers it can be at most 1`
+  expect complaint(bracket, bracket + `"assumptions": {"slip_faces": 5},`)
+    == `joint "Motor bracket": slip_faces is 5, but with 2 layers it can be at most 1`
+  expect complaint(`"seal_n": 500`, `"slip_faces": 2`) == "accepted"
+  expect complaint(`"seal_n": 500`, `"slip_faces": 3`)
+    == `joint "Gearbox cover": slip_faces is 3, but with 3 layers it can be at most 2`
+}
+
+test "a lone layer has one face to slip at" {
+  layer = `{"material": "Steel", "thickness_mm": 8}`
+  expect complaint("[{layer}, {layer}]", "[{layer}]") == "accepted"
+  expect complaint("[{layer}, {layer}]", "[{layer}]" + `, "assumptions": {"slip_faces": 2}`)
+    == `joint "Guard hinge": slip_faces is 2, but with 1 layer it can be at most 1`
 }
 
 // Each row makes one mistake in the motor bracket, and they're in the order that they're reported.
@@ -138,26 +405,10 @@ test "of two mistakes in a joint, the one that's checked first is reported" {
     and message.contains(second.2)
 }
 
-fn replace_first(text: Str, piece: Str, replacement: Str) -> Text {
-  (before, some(after)) = text.cut_text(piece) else panic("the text doesn't have {piece}")
-  before + replacement + after
-}
+// Lengths that are just at a limit
 
-test "a joint that only just fits is accepted" {
-  (piece, replacement) = each(
-    (`"hole_mm": 11`, `"hole_mm": 10`),
-    (`"hole_mm": 11`, `"hole_mm": 14.49`),
-    (`"hole_mm": 11`, `"hole_mm": 11, "outer_mm": 14.6`),
-    (`"x_mm": 120, "y_mm": 0`, `"x_mm": 14.6, "y_mm": 0`),
-    (`"max": 60`, `"max": 200`),
-    (`"shank_mm": 14`, `"shank_mm": 28`),
-  )
-
-  expect complaint(piece, replacement) == "accepted"
-}
-
-// Floats hold few decimals exactly, so the next tests try many figures that are just at a limit.
-// Their lengths are in micrometres.
+// Floats hold few decimals exactly, so these tests try many figures that are just at a limit. Their
+// lengths are in micrometres.
 fn mm(micrometres: Int) -> F64 { F64(micrometres) / 1000.0 }
 
 fn takes_bracket(file: File) -> Bool {
@@ -213,42 +464,12 @@ test "a shank may be just as long as any layers that aren't tapped" (
 test "any pitch may be just a third of the diameter" (pitch: Tenths) {
   for excess in [0, 1] {
     sizes = "\"diameter_mm\": {mm(30 * pitch)}, \"pitch_mm\": {mm(10 * pitch + excess)}"
-    spare = `{"name": "Spare", "material": "Steel", "head_mm": 50, ` + sizes + "},"
-    expect (complaint(`"fasteners": [`, `"fasteners": [` + spare) == "accepted") == (excess == 0)
+    source = with_fastener(example, fields: "{sizes}, \"head_mm\": 50")
+    expect (complaint_about(source) == "accepted") == (excess == 0)
   }
 }
 
-test "a joint needs bolts, layers and loads" {
-  (list, kind) = each(
-    (`[{"name": "Top", "x_mm": 0, "y_mm": 50}, {"name": "Bottom", "x_mm": 0, "y_mm": 0}]`, "bolt"),
-    (
-      `[{"material": "Steel", "thickness_mm": 8}, {"material": "Steel", "thickness_mm": 8}]`,
-      "layer",
-    ),
-    (`[{"name": "Open guard", "force_n": [0, -300, 0], "at_mm": [0, 25, 200]}]`, "load"),
-  )
-
-  expect complaint(list, "[]") == `joint "Guard hinge": needs at least one ` + kind
-}
-
-test "a joint can't slip at more faces than its layers have" {
-  bracket = `"hole_mm": 11,`
-  expect complaint(bracket, bracket + `"assumptions": {"slip_faces": 1},`) == "accepted"
-  expect complaint(bracket, bracket + `"assumptions": {"slip_faces": 2},`)
-    == `joint "Motor bracket": slip_faces is 2, but with 2 layers it can be at most 1`
-  expect complaint(bracket, bracket + `"assumptions": {"slip_faces": 5},`)
-    == `joint "Motor bracket": slip_faces is 5, but with 2 layers it can be at most 1`
-  expect complaint(`"seal_n": 500`, `"slip_faces": 2`) == "accepted"
-  expect complaint(`"seal_n": 500`, `"slip_faces": 3`)
-    == `joint "Gearbox cover": slip_faces is 3, but with 3 layers it can be at most 2`
-}
-
-test "a lone layer has one face to slip at" {
-  layer = `{"material": "Steel", "thickness_mm": 8}`
-  expect complaint("[{layer}, {layer}]", "[{layer}]") == "accepted"
-  expect complaint("[{layer}, {layer}]", "[{layer}]" + `, "assumptions": {"slip_faces": 2}`)
-    == `joint "Guard hinge": slip_faces is 2, but with 1 layer it can be at most 1`
-}
+// Loads
 
 const guard_load = `, "force_n": [0, -300, 0], "at_mm": [0, 25, 200]`
 
@@ -264,211 +485,7 @@ test "a moment alone is a load, and so is a force that's said to be zero" {
     == "accepted"
 }
 
-test "a null doesn't stand for a part of a load that's left out" {
-  expect complaint("[0, 25, 200]", "null") == `"joints[2].loads[0].at_mm": is null`
-  expect complaint("[0, 0, 4000]", "null") == `"joints[1].loads[0].force_n": is null`
-  expect complaint("[20, 0, 0]", "null") == `"joints[1].loads[0].moment_nm": is null`
-}
-
-test "a null doesn't stand for the settling or the outer diameter" {
-  expect complaint(`"settling_um": 10`, `"settling_um": null`)
-    == `"joints[1].assumptions.settling_um": is null`
-  expect complaint(`"outer_mm": 18`, `"outer_mm": null`) == `"joints[1].outer_mm": is null`
-}
-
-// Returns what follows the JSON value that `text` starts with. Its strings have no punctuation.
-fn after_value(text: Str) -> Str {
-  var depth = 0
-  for at, byte in text.bytes {
-    if depth == 0 and byte is ',' | '}' { return text[at..] }
-    if byte is '[' | '{' { depth += 1 }
-    if byte is ']' | '}' { depth -= 1 }
-  }
-
-  panic("a field is inside an object")
-}
-
-test "no field of the file can be null" {
-  assumed = `"load_factor": 1, "yield_use": 1, "load_introduction": 1, "slip_faces": 1, "seal_n"`
-  full = example.replace(`"seal_n"`, assumed).replace(`"scale"`, `"presets": [3], "scale"`)
-  expect read(full) succeeds
-  for at, byte in full.bytes {
-    if byte == ':' {
-      nulled = full[..at] + ": null" + after_value(full[at..])
-      expect read(nulled) fails Invalid { message } and message.ends_with(": is null")
-    }
-  }
-}
-
-// Returns the most that's safe for a square of M10 bolts through two plates and a 40 MPa spacer.
-fn most_on_spacer(side: Int, spacing: Int, plate: Int, extra_fields: Str = "") -> F64 {
-  bolts = List.filled_by(side * side, index => Bolt {
-    name: "{index}",
-    x_mm: F64(index % side * spacing),
-    y_mm: F64(index / side * spacing),
-  })
-
-  joint = """
-    \{"name": "Grid", "wrench": "TW-100", "fastener": "M10 8.8", "hole_mm": 11, {extra_fields}
-    "bolts": {json.encode(bolts)}, "loads": [\{"name": "None", "force_n": [0, 0, 0]}],
-    "layers": [\{"material": "Steel", "thickness_mm": {plate}},
-      \{"material": "Spacer", "thickness_mm": 2}, \{"material": "Steel", "thickness_mm": {plate}}],
-    "friction": \{"thread": \{"min": 0.1, "max": 0.1}, "head": \{"min": 0.1, "max": 0.1},
-      "faces": \{"min": 0.2, "max": 0.2}},
-    "temperature_c": \{"assembly": 20, "min": 20, "max": 20}},
-    """
-  spacer = `{"name": "Spacer", "expansion_ppm_per_c": 20,`
-    + `"properties": [{"at_c": 20, "modulus_gpa": 3, "strength_mpa": 40}]},`
-  source = example
-    .replace(`"joints": [`, `"joints": [` + joint)
-    .replace(`"materials": [`, `"materials": [` + spacer)
-  :analysed(analysis, _) = entry.of(read(source)[0]) else panic("there's no load to resist")
-  analysis.extremes[0].most.force
-}
-
-// A ring of 25 mm round a hole of 11 has 395.8 mm².
-test "bolts 25 mm apart don't each get a whole cone of a soft layer" {
-  expect most_on_spacer(3, 25, 30) == 15_833.0
-}
-
-const clamp_block: Str = embed "../test/cases/clamp_block.json"
-
-test "two bolts are enough to narrow a ring, and one has all of its outer_mm" {
-  (count, area) = each((2, "395.8"), (1, "1161.6"))
-  var file = decode(clamp_block)
-  file.joints[0].bolts.truncate(count)
-  expect read_joint(file, file.joints[0]).stack.bearing_area(1).to_fixed(1) == area
-}
-
-type Spacing = Int where 15 <= it <= 120
-type PlateThickness = Int where 7 <= it <= 60
-
-// The middle bolt of nine has a square of the spacer to itself, less its hole.
-test "no bolt may press harder than its own part of a layer can bear" (
-  spacing: Spacing,
-  plate: PlateThickness,
-  outer: Spacing,
-) {
-  field = "\"outer_mm\": {outer},"
-  most = most_on_spacer(3, spacing, plate)
-  most_near_edge = most_on_spacer(3, spacing, plate, field)
-  expect most <= 40.0 * (F64(spacing * spacing) - 95.0)
-
-  // Saying that an edge is near never earns a bolt more, and it has nothing beyond that edge.
-  expect most_near_edge <= most
-  expect most_near_edge <= 40.0 * (0.7854 * F64(outer * outer) - 95.0)
-
-  // Neighbours don't matter if their cones don't meet, or if the material ends before they do.
-  if F64(spacing) > 14.6 + 1.155 * F64(plate) { expect most == most_on_spacer(1, spacing, plate) }
-  if outer <= spacing {
-    expect most_near_edge == most_on_spacer(1, spacing, plate, field)
-  }
-}
-
-test "a joint can't get hotter than its bolts' properties go" {
-  last_row = `{"at_c": 200, "modulus_gpa": 191, "strength_mpa": 540}`
-  source =
-    example.replace(last_row, last_row.replace("200", "120")).replace(`"max": 60`, `"max": 121`)
-  expect read(source) fails Invalid {
-    message: `joint "Motor bracket": it reaches 121 °C, but the properties of "Class 8.8" stop at 120 °C`,
-  }
-}
-
-// Half degrees from 23 to 28 °C, so that ties are common, and so are both sides of 25.
-type HalfDegrees = Int where 46 <= it <= 56
-
-test "a first row stands for something colder only if it's at 25 °C or below" (
-  first: HalfDegrees,
-  assembly: HalfDegrees,
-  coldest: HalfDegrees,
-) {
-  [first_c, assembly_c, min_c] =
-    [first, assembly, coldest].map(halves => F64(halves) / 2.0) else panic("there are three")
-  lowest = min(assembly_c, min_c)
-
-  // These are the cover's bolt, its outer layers and its inner one.
-  for index, name in ["Class 8.8", "Steel", "Aluminium"] {
-    var file = decode(example)
-    file.materials[index].properties[0].at_c = first_c
-    cover = JointInput {
-      ..file.joints[1],
-      temperature_c: Temperatures { assembly: assembly_c, min: min_c, max: 90.0 },
-    }
-
-    if first > 50 and (first > assembly or first > coldest) {
-      expect read_joint(file, cover) fails Invalid {
-        message: "it gets as cold as {lowest} °C, but the properties of \"{name}\" start at {first_c} °C",
-      }
-    } else {
-      expect entry.of(read_joint(file, cover)) is :analysed(_, :given(_, _, _))
-    }
-  }
-}
-
-test "a material that no joint uses may have only hot data, even if a fastener is made of it" {
-  material = `{"name": "Hot", "expansion_ppm_per_c": 13,`
-    + `"properties": [{"at_c": 600, "modulus_gpa": 160, "strength_mpa": 800}]},`
-  fastener = `{"name": "M4", "material": "Hot", "diameter_mm": 4, "pitch_mm": 0.7, "head_mm": 6},`
-  source = example
-    .replace(`"materials": [`, `"materials": [` + material)
-    .replace(`"fasteners": [`, `"fasteners": [` + fastener)
-  expect read(source).size == 3
-}
-
-// In hundredths of a percent. 50% is left out, since its fraction, 0.5, is a true scatter too.
-type TrueScatter = Int where 50 <= it < 5000
-
-test "any scatter is accepted in percent, and refused as a fraction" (hundredths: TrueScatter) {
-  (percent, fraction) = (F64(hundredths) / 100.0, F64(hundredths) / 10_000.0)
-  spare = `"wrenches": [{"name": "Spare", "unit": "nm", "presets": [1], "scatter_percent": `
-  expect complaint(`"wrenches": [`, spare + "{percent}},") == "accepted"
-  for written in ["{fraction}", "\"{fraction}\""] {
-    expect complaint(`"wrenches": [`, spare + "{written}},")
-      .starts_with(`"wrenches[0].scatter_percent": is in percent`)
-  }
-}
-
-// In hundredths of a ppm.
-type TrueExpansion = Int where -10_000 <= it <= 100_000
-
-test "any expansion is accepted in ppm, and refused as a fraction" (hundredths: TrueExpansion) {
-  ppm = F64(hundredths) / 100.0
-  spare = `"materials": [{"name": "Spare",`
-    + `"properties": [{"at_c": 20, "modulus_gpa": 1, "strength_mpa": 1}], "expansion_ppm_per_c": `
-  expect complaint(`"materials": [`, spare + "{ppm}},") == "accepted"
-  if hundredths != 0 {
-    expect complaint(`"materials": [`, spare + "{ppm / 1e6}},")
-      .starts_with(`"materials[0].expansion_ppm_per_c": is in ppm`)
-  }
-}
-
-test "a scatter is 0 or at least 0.5, and its other mistakes keep their own words" {
-  (scatter, words) = each(
-    ("0", "accepted"),
-    ("0.5", "accepted"),
-    ("50", "accepted"),
-    ("0.01", "is in percent"),
-    ("0.49", "is in percent"),
-    ("0.4999", "is in percent"),
-    ("2.5E-2", "is in percent"),
-    ("1e-30", "is in percent"),
-    ("0.501", "at most 2 digits"),
-    ("-0.25", "must be 0 to 50"),
-  )
-
-  expect complaint(`"scatter_percent": 4`, `"scatter_percent": ` + scatter).contains(words)
-}
-
-test "an expansion is 0 or at least 0.01 from it, with either sign" {
-  field = `"expansion_ppm_per_c": `
-  signed = field + each("", "-")
-  for size in ["0", "0.01"] { expect complaint(field + "23", signed + size) == "accepted" }
-  for size in ["0.009999", "1e-300"] {
-    expect complaint(field + "23", signed + size).contains("is in ppm")
-  }
-
-  expect complaint(field + "23", signed + "1001").ends_with("must be from -100 to 1000")
-}
+// Faces
 
 // The motor bracket's heads are 14.6 mm across, on a rectangle from (0, 0) to (120, 80).
 fn face_complaint(corners: Str) -> Text {
@@ -504,6 +521,68 @@ test "a face has from 3 to 100 corners" {
   expect (face_complaint(json.encode(corners)) == "accepted") == (count <= 100)
 }
 
+// The ring that a layer bears on
+
+// Returns the most that's safe for a square of M10 bolts through two plates and a 40 MPa spacer.
+fn most_on_spacer(side: Int, spacing: Int, plate: Int, extra_fields: Str = "") -> F64 {
+  bolts = List.filled_by(side * side, index => Bolt {
+    name: "{index}",
+    x_mm: F64(index % side * spacing),
+    y_mm: F64(index / side * spacing),
+  })
+
+  joint = """
+    \{"name": "Grid", "wrench": "TW-100", "fastener": "M10 8.8", "hole_mm": 11, {extra_fields}
+    "bolts": {json.encode(bolts)}, "loads": [\{"name": "None", "force_n": [0, 0, 0]}],
+    "layers": [\{"material": "Steel", "thickness_mm": {plate}},
+      \{"material": "Spare", "thickness_mm": 2}, \{"material": "Steel", "thickness_mm": {plate}}],
+    "friction": \{"thread": \{"min": 0.1, "max": 0.1}, "head": \{"min": 0.1, "max": 0.1},
+      "faces": \{"min": 0.2, "max": 0.2}},
+    "temperature_c": \{"assembly": 20, "min": 20, "max": 20}}
+    """
+  spacer = Row { at_c: 20.0, modulus_gpa: 3.0, strength_mpa: 40.0 }
+  source = with_material(with_item(example, "joints", joint), spacer, expansion_ppm_per_c: 20.0)
+  :analysed(analysis, _) = entry.of(read(source)[0]) else panic("there's no load to resist")
+  analysis.extremes[0].most.force
+}
+
+// A ring of 25 mm round a hole of 11 has 395.8 mm².
+test "bolts 25 mm apart don't each get a whole cone of a soft layer" {
+  expect most_on_spacer(3, 25, 30) == 15_833.0
+}
+
+test "two bolts are enough to narrow a ring, and one has all of its outer_mm" {
+  (count, area) = each((2, "395.8"), (1, "1161.6"))
+  var file = decode(clamp_block)
+  file.joints[0].bolts.truncate(count)
+  expect read_joint(file, file.joints[0]).stack.bearing_area(1).to_fixed(1) == area
+}
+
+type Spacing = Int where 15 <= it <= 120
+type PlateThickness = Int where 7 <= it <= 60
+
+// The middle bolt of nine has a square of the spacer to itself, less its hole.
+test "no bolt may press harder than its own part of a layer can bear" (
+  spacing: Spacing,
+  plate: PlateThickness,
+  outer: Spacing,
+) {
+  field = "\"outer_mm\": {outer},"
+  most = most_on_spacer(3, spacing, plate)
+  most_near_edge = most_on_spacer(3, spacing, plate, field)
+  expect most <= 40.0 * (F64(spacing * spacing) - 95.0)
+
+  // Saying that an edge is near never earns a bolt more, and it has nothing beyond that edge.
+  expect most_near_edge <= most
+  expect most_near_edge <= 40.0 * (0.7854 * F64(outer * outer) - 95.0)
+
+  // Neighbours don't matter if their cones don't meet, or if the material ends before they do.
+  if F64(spacing) > 14.6 + 1.155 * F64(plate) { expect most == most_on_spacer(1, spacing, plate) }
+  if outer <= spacing {
+    expect most_near_edge == most_on_spacer(1, spacing, plate, field)
+  }
+}
+
 type Margin = Int where 8 <= it <= 70
 
 // The nine bolts are on a square from (0, 0). One side of the face is `near`, and the rest are far.
@@ -519,47 +598,4 @@ test "a face never earns a bolt more, and it has nothing beyond the outline" (
   expect most_on_face <= most
   expect most_on_face <= 40.0 * (3.1416 * F64(near * near) - 95.0)
   if 2 * near >= spacing { expect most_on_face == most }
-}
-
-// No joint uses the fastener that this adds.
-fn house_complaint(house_torque: Str) -> Text {
-  spare = `{"name": "M4", "material": "Steel", "diameter_mm": 4, "pitch_mm": 0.7, "head_mm": 6,`
-  complaint(`"fasteners": [`, `"fasteners": [` + spare + "\"house_torque\": {house_torque}},")
-}
-
-test "a house torque needs a value and a unit, and is refused by its name" {
-  (house_torque, words) = each(
-    ("null", `": is null`),
-    ("18", `": must be an object`),
-    (`[18, "nm"]`, `": must be an object`),
-    (`{"unit": "nm"}`, `.value": is needed`),
-    (`{"value": 18}`, `.unit": is needed`),
-    (`{"value": null, "unit": "nm"}`, `.value": is null`),
-    (`{"value": 18, "unit": null}`, `.unit": is null`),
-    (`{"value": 18, "unit": "kgf_m"}`, `.unit": must be nm, lbf_ft or lbf_in`),
-    (
-      `{"value": 18, "unit": "nm", "x": 1}`,
-      `": line 22: the name at column 145 isn't allowed here`,
-    ),
-  )
-
-  expect house_complaint(house_torque) == `"fasteners[0].house_torque` + words
-}
-
-test "a house torque's value is written as a preset is" {
-  (value, words) = each(
-    ("0.001", "accepted"),
-    ("1000000", "accepted"),
-    ("1.8e1", "accepted"),
-    (`"18"`, "accepted"),
-    ("0", "must be 0.001 to 1000000"),
-    ("-18", "must be 0.001 to 1000000"),
-    ("1000000.001", "must be 0.001 to 1000000"),
-    ("18.0001", "must have at most 3 digits after the point"),
-    ("true", "must be a number"),
-  )
-
-  unit = each("nm", "lbf_ft", "lbf_in")
-  expect house_complaint("\{\"value\": {value}, \"unit\": \"{unit}\"}").ends_with(words)
-  expect complaint("[25, 50, 100]", "[{value}]").ends_with(words)
 }
