@@ -4,44 +4,44 @@ import json { Json }
 import math { pi }
 import random
 
-pub type Stuff = fe | al | soft
+pub type Material = fe | al | soft
 
-pub data Plate { stuff: Stuff, thickness: Int }
+pub data Layer { material: Material, thickness: Int }
 
 // A load, as the file has it.
-pub data Push { name: Text, force_n: [F64; 3]?, at_mm: [F64; 3]?, moment_nm: [F64; 3]? }
+pub data Load { name: Text, force_n: [F64; 3]?, at_mm: [F64; 3]?, moment_nm: [F64; 3]? }
 
-Push is Json
+Load is Json
 
 pub type Layout = spread | row | single
 
 // A pound of force is 4.4482216 N, and an inch is 25.4 mm.
-pub table Measure | symbol: Str | newton_mm: F64 {
-  nm              | "N·m"       | 1000.0
-  lbf_ft          | "lbf·ft"    | 4.4482216 * 25.4 * 12.0
-  lbf_in          | "lbf·in"    | 4.4482216 * 25.4
+pub table Unit | symbol: Str | newton_mm: F64 {
+  nm           | "N·m"       | 1000.0
+  lbf_ft       | "lbf·ft"    | 4.4482216 * 25.4 * 12.0
+  lbf_in       | "lbf·in"    | 4.4482216 * 25.4
 }
 
-pub data Dial { from: F64, to: F64, step: F64 }
+pub data Scale { from: F64, to: F64, step: F64 }
 
 // A wrench, as the file has it. Its settings are multiples of a quarter, which floats hold exactly.
-pub data Tool {
+pub data Wrench {
   name: Text = "W",
-  unit: Measure,
+  unit: Unit,
   scatter_percent: F64,
-  scale: Dial?,
+  scale: Scale?,
   presets: List<F64>?,
 }
 
-Tool is Json
+Wrench is Json
 
-pub fn Tool.settings(self) -> List<F64> {
+pub fn Wrench.settings(self) -> List<F64> {
   var settings: List<F64> = @presets else []
-  if @scale is some(dial) {
-    var mark = dial.from
-    while mark <= dial.to {
+  if @scale is some(scale) {
+    var mark = scale.from
+    while mark <= scale.to {
       settings.push(mark)
-      mark += dial.step
+      mark += scale.step
     }
   }
 
@@ -49,12 +49,12 @@ pub fn Tool.settings(self) -> List<F64> {
 }
 
 // A house torque, as the file has it.
-pub data Charted { value: F64, unit: Measure }
+pub data HouseTorque { value: F64, unit: Unit }
 
-Charted is Json
+HouseTorque is Json
 
 // Each is none if the file leaves it out.
-pub data Assumed {
+pub data Assumptions {
   load_factor: F64?,
   yield_use: F64?,
   load_introduction: F64?,
@@ -63,41 +63,45 @@ pub data Assumed {
   slip_faces: F64?,
 }
 
-Assumed is Json
+Assumptions is Json
 
 pub data Sketch {
   diameter: F64,
   pitch: F64,
   shank: F64,
-  house: Charted? = none,
+  house: HouseTorque? = none,
   outer: F64?,
-  tool: Tool,
+  wrench: Wrench,
   layout: Layout,
   bolts: List<(F64, F64)>,
   face: List<(F64, F64)>? = none,
-  plates: List<Plate>,
-  pushes: List<Push>,
+  layers: List<Layer>,
+  loads: List<Load>,
   thread: [F64; 2],
   head: [F64; 2],
   faces: F64,
   celsius: [Int; 3],  // at assembly, coldest and hottest
-  assumed: Assumed,
+  assumptions: Assumptions,
 }
 
 // The defaults are README.md's.
-pub fn Sketch.load_factor(self) -> F64 { @assumed.load_factor else 1.2 }
-pub fn Sketch.yield_use(self) -> F64 { @assumed.yield_use else 0.9 }
-pub fn Sketch.load_introduction(self) -> F64 { @assumed.load_introduction else 0.5 }
-pub fn Sketch.settling(self) -> F64 { @assumed.settling_um else (9.5 + 2.5 * F64(@plates.size)) }
-pub fn Sketch.seal(self) -> F64 { @assumed.seal_n else 0.0 }
-pub fn Sketch.slip_faces(self) -> F64 { @assumed.slip_faces else 1.0 }
+pub fn Sketch.load_factor(self) -> F64 { @assumptions.load_factor else 1.2 }
+pub fn Sketch.yield_use(self) -> F64 { @assumptions.yield_use else 0.9 }
+pub fn Sketch.load_introduction(self) -> F64 { @assumptions.load_introduction else 0.5 }
+
+pub fn Sketch.settling(self) -> F64 {
+  @assumptions.settling_um else (9.5 + 2.5 * F64(@layers.size))
+}
+
+pub fn Sketch.seal(self) -> F64 { @assumptions.seal_n else 0.0 }
+pub fn Sketch.slip_faces(self) -> F64 { @assumptions.slip_faces else 1.0 }
 
 // Returns the setting that turns a bolt just as hard as the house torque does, if there is one.
 pub fn Sketch.house_setting(self) -> F64? {
   house = try @house
   torque = house.value * house.unit.newton_mm
-  @tool.settings()
-    .first_where(each => (each * @tool.unit.newton_mm).is_near(torque, torque * 1e-12))
+  @wrench.settings()
+    .first_where(each => (each * @wrench.unit.newton_mm).is_near(torque, torque * 1e-12))
 }
 
 fn between(edit rng: random.Rng, low: Int, high: Int) -> F64 {
@@ -120,18 +124,18 @@ fn friction_range(edit rng: random.Rng) -> [F64; 2] {
 }
 
 // Makes up a wrench with a scale, presets or both. The scale's end needn't be one of its marks.
-fn tool(edit rng: random.Rng) -> Tool {
-  unit = Measure.all[rng.below(3)]
+fn wrench(edit rng: random.Rng) -> Wrench {
+  unit = Unit.all[rng.below(3)]
   size = if unit is :lbf_in { 9.0 } else { 1.0 }
   step = [1.0, 1.75, 2.5, 4.0, 25.0][rng.below(5)] * size
   from = between(edit rng, 1, 60) / 4.0 * size
-  dial = Dial { from, to: from + step * 39.0 + between(edit rng, 0, 3) / 4.0, step }
+  scale = Scale { from, to: from + step * 39.0 + between(edit rng, 0, 3) / 4.0, step }
   presets = List.filled_by(1 + rng.below(12), _ => between(edit rng, 20, 480) / 4.0 * size)
   kind = rng.below(3)
-  Tool {
+  Wrench {
     unit,
     scatter_percent: if rng.chance(0.025) { 0.0 } else { between(edit rng, 2, 44) / 4.0 },
-    scale: if kind == 0 { none } else { dial },
+    scale: if kind == 0 { none } else { scale },
     presets: if kind == 1 { none } else { presets },
   }
 }
@@ -139,19 +143,19 @@ fn tool(edit rng: random.Rng) -> Tool {
 fn signed(edit rng: random.Rng, limit: Int) -> F64 { between(edit rng, -limit, limit) }
 
 // The first three bolts are never in a row, so they can carry any load.
-fn spread_out(edit rng: random.Rng) -> (List<(F64, F64)>, List<Push>) {
+fn spread_out(edit rng: random.Rng) -> (List<(F64, F64)>, List<Load>) {
   bolts = List.filled_by(
     3 + rng.below(5),
     index => (F64(index) * 30.0, between(edit rng, 0, 40) + if index == 1 { 80.0 } else { 0.0 }),
   )
 
   shear = [0, 1500, 5000][rng.below(3)]
-  pushes = List.filled_by(1 + rng.below(3), index => {
+  loads = List.filled_by(1 + rng.below(3), index => {
     force = [signed(edit rng, shear), signed(edit rng, shear), between(edit rng, -20_000, 35_000)]
     at = [between(edit rng, 0, 120), between(edit rng, 0, 80), between(edit rng, 0, 100)]
     couple = [signed(edit rng, 400), signed(edit rng, 400), signed(edit rng, shear / 20)]
     kind = rng.below(5)
-    Push {
+    Load {
       name: "L{index}",
       force_n: if kind == 0 { none } else { force },
       at_mm: if kind <= 1 { none } else { at },
@@ -159,18 +163,18 @@ fn spread_out(edit rng: random.Rng) -> (List<(F64, F64)>, List<Push>) {
     }
   })
 
-  (bolts, pushes)
+  (bolts, loads)
 }
 
 // A row may slant, and is unevenly spaced. Most of its loads are in line, and the rest tip it.
-fn in_a_row(edit rng: random.Rng) -> (List<(F64, F64)>, List<Push>) {
+fn in_a_row(edit rng: random.Rng) -> (List<(F64, F64)>, List<Load>) {
   (dx, dy) = [(5.0, 0.0), (0.0, 5.0), (4.0, 3.0), (-3.0, 4.0)][rng.below(4)]
   bolts = List.filled_by(2 + rng.below(4), index => {
     steps = F64(index) * 12.0 + between(edit rng, 0, 6)
     (7.0 + steps * dx, -11.0 + steps * dy)
   })
 
-  pushes = List.filled_by(1 + rng.below(2), index => {
+  loads = List.filled_by(1 + rng.below(2), index => {
     height = if rng.chance(0.5) { between(edit rng, 1, 60) } else { 0.0 }
     along = signed(edit rng, 300)
     across = if height == 0.0 { signed(edit rng, 200) } else { 0.0 }
@@ -178,7 +182,7 @@ fn in_a_row(edit rng: random.Rng) -> (List<(F64, F64)>, List<Push>) {
     steps = between(edit rng, 0, 25)
     bend = signed(edit rng, 30)
     tip = if rng.chance(0.15) { between(edit rng, 5, 20) } else { 0.0 }
-    Push {
+    Load {
       name: "L{index}",
       force_n: [along * dx - across * dy, along * dy + across * dx, pull],
       at_mm: [7.0 + steps * dx, -11.0 + steps * dy, height],
@@ -186,32 +190,35 @@ fn in_a_row(edit rng: random.Rng) -> (List<(F64, F64)>, List<Push>) {
     }
   })
 
-  (bolts, pushes)
+  (bolts, loads)
 }
 
 // Half of a single bolt's loads go through it, and the rest tip or spin it.
-fn alone(edit rng: random.Rng) -> (List<(F64, F64)>, List<Push>) {
+fn alone(edit rng: random.Rng) -> (List<(F64, F64)>, List<Load>) {
   force = [signed(edit rng, 800), signed(edit rng, 800), between(edit rng, -2000, 8000)]
   var couple = [0.0, 0.0, 0.0]
   if rng.chance(0.5) { couple[rng.below(3)] = between(edit rng, 1, 20) }
   (
     [(7.0, -11.0)],
-    [Push { name: "L0", force_n: force, at_mm: [7.0, -11.0, 0.0], moment_nm: couple }],
+    [Load { name: "L0", force_n: force, at_mm: [7.0, -11.0, 0.0], moment_nm: couple }],
   )
 }
 
 // Some shanks leave the nut only just enough thread, or too little.
-fn shank(edit rng: random.Rng, plates: [Plate]) -> F64 {
+fn shank(edit rng: random.Rng, layers: [Layer]) -> F64 {
   if rng.chance(0.9) { return between(edit rng, 0, 5) }
-  F64(plates.sum(plate => plate.thickness)) - between(edit rng, 0, 16) / 64.0
+  F64(layers.sum(layer => layer.thickness)) - between(edit rng, 0, 16) / 64.0
 }
 
 // A soft layer is only ever between two others, since the head would sink into it.
-fn stacked(edit rng: random.Rng) -> List<Plate> {
+fn stacked(edit rng: random.Rng) -> List<Layer> {
   count = 1 + rng.below(4)
   List.filled_by(count, index => {
     kinds = if 0 < index < count - 1 { 4 } else { 3 }
-    Plate { stuff: [Stuff.al, :fe, :fe, :soft][rng.below(kinds)], thickness: 5 + rng.below(20) }
+    Layer {
+      material: [Material.al, :fe, :fe, :soft][rng.below(kinds)],
+      thickness: 5 + rng.below(20),
+    }
   })
 }
 
@@ -219,34 +226,34 @@ fn stacked(edit rng: random.Rng) -> List<Plate> {
 fn drawn(edit rng: random.Rng, layouts: [Layout]) -> Sketch {
   diameter = between(edit rng, 8, 14)
   layout = layouts[rng.below(layouts.size)]
-  (bolts, pushes) = match layout {
+  (bolts, loads) = match layout {
     :spread => spread_out(edit rng)
     :row => in_a_row(edit rng)
     :single => alone(edit rng)
   }
 
-  plates = stacked(edit rng)
+  layers = stacked(edit rng)
   Sketch {
     diameter,
     pitch: between(edit rng, 4, 7) / 4.0,
-    shank: shank(edit rng, plates),
+    shank: shank(edit rng, layers),
     outer: sometimes(edit rng, 2, 6).map(diameters => diameters * diameter),
-    tool: tool(edit rng),
+    wrench: wrench(edit rng),
     layout,
     bolts,
-    plates,
-    pushes,
+    layers,
+    loads,
     thread: friction_range(edit rng),
     head: friction_range(edit rng),
     faces: between(edit rng, 10, 40) / 100.0,
     celsius: temperatures(edit rng),
-    assumed: Assumed {
+    assumptions: Assumptions {
       load_factor: sometimes(edit rng, 10, 20, 10.0),
       yield_use: sometimes(edit rng, 60, 100, 100.0),
       load_introduction: sometimes(edit rng, 0, 10, 10.0),
       settling_um: sometimes(edit rng, 0, 15),
       seal_n: sometimes(edit rng, 0, 3000),
-      slip_faces: sometimes(edit rng, 1, max(plates.size - 1, 1)),
+      slip_faces: sometimes(edit rng, 1, max(layers.size - 1, 1)),
     },
   }
 }
@@ -295,7 +302,7 @@ pub fn sketch_with_face(seed: Int) -> Sketch {
   (x, y) = sketch.bolts[0]
   for index in 0..rng.below(3) {
     (fx, fy, fz) = (signed(edit rng, 2), signed(edit rng, 2), signed(edit rng, 30))
-    sketch.pushes.push(Push {
+    sketch.loads.push(Load {
       name: "T{index}",
       force_n: [fx * 100.0, fy * 100.0, fz * 100.0],
       at_mm: [x, y, between(edit rng, 0, 5) * 10.0],
@@ -312,7 +319,7 @@ pub fn sketch_with_tapped_layer(seed: Int) -> Sketch {
   var rng = random.new(seed)
   var sketch = drawn(edit rng, [:spread, :spread, :row, :single])
   above = sketch.grip()
-  sketch.plates.push(Plate { stuff: :fe, thickness: 4 + rng.below(4) })
+  sketch.layers.push(Layer { material: :fe, thickness: 4 + rng.below(4) })
   sketch.diameter = (20.0 * (sketch.grip() - above) + signed(edit rng, 2)) / 10.0
   sketch.outer = sketch.outer.map(outer => max(outer, 2.0 * sketch.diameter))
   sketch.shank = above + between(edit rng, -12, 4) / 64.0 + if rng.chance(0.1) { 3.0 } else { 0.0 }
@@ -321,7 +328,7 @@ pub fn sketch_with_tapped_layer(seed: Int) -> Sketch {
 
 // Returns the settings that pass or nearly do, or all of them if there are none.
 fn Sketch.likely_settings(self) -> List<F64> {
-  settings = @tool.settings()
+  settings = @wrench.settings()
   if @unbalanced() is not none { return settings }
 
   (low, high) = @rig().window()
@@ -336,9 +343,9 @@ pub fn sketch_with_house_torque(seed: Int) -> Sketch {
   var sketch = drawn(edit rng, [:spread, :spread, :row, :single])
   settings = sketch.likely_settings()
   setting = settings[rng.below(settings.size)] + if rng.chance(0.2) { 0.001 } else { 0.0 }
-  unit = Measure.all[rng.below(3)]
-  value = (setting * sketch.tool.unit.newton_mm / unit.newton_mm * 1000.0).round() / 1000.0
-  sketch.house = Charted { value, unit }
+  unit = Unit.all[rng.below(3)]
+  value = (setting * sketch.wrench.unit.newton_mm / unit.newton_mm * 1000.0).round() / 1000.0
+  sketch.house = HouseTorque { value, unit }
   sketch
 }
 
@@ -356,14 +363,14 @@ pub fn Sketch.json(self) -> Text {
     "\{\"name\": \"B{index}\", \"x_mm\": {x}, \"y_mm\": {y}}"
   })
 
-  layers = @plates.map(
-    plate => "\{\"material\": \"{plate.stuff.name}\", \"thickness_mm\": {plate.thickness}}"
+  layers = @layers.map(
+    layer => "\{\"material\": \"{layer.material.name}\", \"thickness_mm\": {layer.thickness}}"
   )
   outer = if @outer is some(diameter) { "\"outer_mm\": {diameter}," } else { "" }
   face = if @face is some(corners) { "\"face_mm\": {json.encode(corners)}," } else { "" }
   house = if @house is some(torque) { "\"house_torque\": {json.encode(torque)}," } else { "" }
   """
-    \{"wrenches": [{json.encode(@tool)}],
+    \{"wrenches": [{json.encode(@wrench)}],
     "materials": [{material_json("bolt", 11.0, (210, 660), (190, 540))},
       {material_json("fe", 12.0, (200, 900), (180, 800))},
       {material_json("al", 23.0, (70, 450), (60, 350))},
@@ -372,11 +379,11 @@ pub fn Sketch.json(self) -> Text {
       {house} "pitch_mm": {@pitch}, "head_mm": {@diameter * 1.5}, "shank_mm": {@shank}}],
     "joints": [\{"name": "J", "wrench": "W", "fastener": "F", "hole_mm": {@diameter + 1.0},
       {outer} {face} "bolts": [{bolts.join(", ")}], "layers": [{layers.join(", ")}],
-      "loads": {json.encode(@pushes)},
+      "loads": {json.encode(@loads)},
       "friction": \{"thread": \{"min": {@thread[0]}, "max": {@thread[1]}},
         "head": \{"min": {@head[0]}, "max": {@head[1]}}, "faces": \{"min": {@faces}, "max": 0.5}},
       "temperature_c": \{"assembly": {@celsius[0]}, "min": {@celsius[1]}, "max": {@celsius[2]}},
-      "assumptions": {json.encode(@assumed)}}]}
+      "assumptions": {json.encode(@assumptions)}}]}
     """
 }
 
@@ -386,18 +393,18 @@ fn at_heat(cold: F64, hot: F64, celsius: Int) -> F64 {
 
 fn disc(diameter: F64) -> F64 { pi * diameter * diameter / 4.0 }
 
-fn Sketch.grip(self) -> F64 { F64(@plates.sum(plate => plate.thickness)) }
+fn Sketch.grip(self) -> F64 { F64(@layers.sum(layer => layer.thickness)) }
 
 // The last of two or more layers is tapped if it's half a diameter thick, to within 50 µm.
 pub fn Sketch.is_tapped(self) -> Bool {
-  @plates is [_, .., last]
+  @layers is [_, .., last]
     and (1000.0 * F64(last.thickness) - 500.0 * @diameter).round().abs() <= 50.0
 }
 
 // Returns how far below the head the bolt meets a thread, in the nut or in a tapped layer.
 pub fn Sketch.thread_depth(self) -> F64 {
-  drilled = if @is_tapped() { @plates[..@plates.size - 1] } else { @plates[..] }
-  F64(drilled.sum(plate => plate.thickness))
+  drilled = if @is_tapped() { @layers[..@layers.size - 1] } else { @layers[..] }
+  F64(drilled.sum(layer => layer.thickness))
 }
 
 fn Sketch.area_at(self, depth: F64) -> F64 {
@@ -451,21 +458,21 @@ pub data Heated {
 }
 
 fn Sketch.heated(self, celsius: Int) -> Heated {
-  var layers = 0.0, growth = 0.0, crushing = List<F64>(), top = 0.0
-  for plate in @plates {
-    (modulus, strength, expansion) = match plate.stuff {
+  var give = 0.0, growth = 0.0, crushing = List<F64>(), top = 0.0
+  for layer in @layers {
+    (modulus, strength, expansion) = match layer.material {
       :fe => (at_heat(200e3, 180e3, celsius), at_heat(900.0, 800.0, celsius), 12e-6)
       :al => (at_heat(70e3, 60e3, celsius), at_heat(450.0, 350.0, celsius), 23e-6)
       :soft => (at_heat(20e3, 18e3, celsius), at_heat(25.0, 20.0, celsius), 15e-6)
     }
 
-    for slice in 0..plate.thickness * 20 {
-      layers += 0.05 / (modulus * @area_at(top + (F64(slice) + 0.5) * 0.05))
+    for slice in 0..layer.thickness * 20 {
+      give += 0.05 / (modulus * @area_at(top + (F64(slice) + 0.5) * 0.05))
     }
 
-    bottom = top + F64(plate.thickness)
+    bottom = top + F64(layer.thickness)
     crushing.push(strength * min(@bearing_at(top), @bearing_at(bottom)))
-    growth += (expansion - 11e-6) * F64(plate.thickness * (celsius - @celsius[0]))
+    growth += (expansion - 11e-6) * F64(layer.thickness * (celsius - @celsius[0]))
     top = bottom
   }
 
@@ -475,7 +482,7 @@ fn Sketch.heated(self, celsius: Int) -> Heated {
   Heated {
     celsius,
     bolt: lengths / at_heat(210e3, 190e3, celsius),
-    layers,
+    layers: give,
     growth,
     crushing,
     yielding: @yielding(celsius),
@@ -483,19 +490,19 @@ fn Sketch.heated(self, celsius: Int) -> Heated {
 }
 
 // What one load puts on one bolt. Its tension is negative where the faces are pressed together.
-pub data Portion { load: Text, bolt: Int, tension: F64, shear: F64, heel: Prop? }
+pub data Share { load: Text, bolt: Int, tension: F64, shear: F64, heel: Heel? }
 
 // A load's heel.
-pub data Prop { lever: F64, push: F64 }
+pub data Heel { lever: F64, push: F64 }
 
-// Props up a moment that lifts the side towards (x, y). It walks all of the bolts the other way, in
-// steps of 10 nm, until one leaves the face.
-fn Sketch.prop(self, x: F64, y: F64) -> Prop {
+// Returns the heel for a moment that lifts the side towards (x, y). It walks all of the bolts the
+// other way, in steps of 10 nm, until one leaves the face.
+fn Sketch.heel(self, x: F64, y: F64) -> Heel {
   moment = x.hypot(y)
   (dx, dy) = (-x / moment * 1e-5, -y / moment * 1e-5)
   steps = threshold(n => @bolts.any(b => not @is_on_face(b.0 + n * dx, b.1 + n * dy)))
   lever = steps * 1e-5 / 3.0
-  Prop { lever, push: moment / lever }
+  Heel { lever, push: moment / lever }
 }
 
 fn times(given: [F64; 3]?, factor: F64) -> (F64, F64, F64) {
@@ -504,14 +511,14 @@ fn times(given: [F64; 3]?, factor: F64) -> (F64, F64, F64) {
 }
 
 // Shares one load by Cramer's rule. Returns none if the shares and a heel can't balance it.
-pub fn Sketch.portions(self, push: Push) -> List<Portion>? {
+pub fn Sketch.shares(self, load: Load) -> List<Share>? {
   n = F64(@bolts.size)
   (cx, cy) = (@bolts.sum(b => b.0) / n, @bolts.sum(b => b.1) / n)
   bolts = @bolts.map(b => (b.0 - cx, b.1 - cy))
   (xx, yy, xy) = (bolts.sum(b => b.0 * b.0), bolts.sum(b => b.1 * b.1), bolts.sum(b => b.0 * b.1))
-  (fx, fy, fz) = times(push.force_n, @load_factor())
-  (mx, my, mz) = times(push.moment_nm, 1e3 * @load_factor())
-  at = push.at_mm else [cx, cy, 0.0]
+  (fx, fy, fz) = times(load.force_n, @load_factor())
+  (mx, my, mz) = times(load.moment_nm, 1e3 * @load_factor())
+  at = load.at_mm else [cx, cy, 0.0]
   (x, y, z) = (at[0] - cx, at[1] - cy, at[2])
   (along_x, along_y, turn) = (fz * x - fx * z - my, fz * y - fy * z + mx, x * fy - y * fx + mz)
   determinant = xx * yy - xy * xy
@@ -527,20 +534,20 @@ pub fn Sketch.portions(self, push: Push) -> List<Portion>? {
   is_tipped = left_x.abs() > 1.0 or left_y.abs() > 1.0
   if (turn - spin * (xx + yy)).abs() > 1.0 or (is_tipped and @face is none) { return none }
 
-  heel: Prop? = if is_tipped { @prop(left_x, left_y) } else { none }
+  heel: Heel? = if is_tipped { @heel(left_x, left_y) } else { none }
   pull = fz + (heel?.push else 0.0)
   List.filled_by(bolts.size, bolt => {
     (bx, by) = bolts[bolt]
     shear = (fx / n - spin * by).hypot(fy / n + spin * bx)
-    Portion { load: push.name, bolt, tension: pull / n + a * bx + b * by, shear, heel }
+    Share { load: load.name, bolt, tension: pull / n + a * bx + b * by, shear, heel }
   })
 }
 
 // Returns the first load that the bolts can't balance.
-pub fn Sketch.unbalanced(self) -> Push? { @pushes.first_where(push => @portions(push) is none) }
+pub fn Sketch.unbalanced(self) -> Load? { @loads.first_where(load => @shares(load) is none) }
 
 // A joint whose loads are balanced, ready to be tried at any clamping force.
-pub data Rig { sketch: Sketch, built: Heated, heats: List<Heated>, portions: List<Portion> }
+pub data Rig { sketch: Sketch, built: Heated, heats: List<Heated>, shares: List<Share> }
 
 pub fn Sketch.rig(self) -> Rig {
   var heats = List<Heated>()
@@ -548,8 +555,8 @@ pub fn Sketch.rig(self) -> Rig {
     heats.push(@heated(celsius))
   }
 
-  portions = @pushes.flat_map(push => @portions(push) else panic("the loads are balanced"))
-  Rig { sketch: self, built: @heated(@celsius[0]), heats, portions }
+  shares = @loads.flat_map(load => @shares(load) else panic("the loads are balanced"))
+  Rig { sketch: self, built: @heated(@celsius[0]), heats, shares }
 }
 
 fn Sketch.core(self) -> F64 { @diameter - 0.93819 * @pitch }
@@ -560,7 +567,7 @@ fn Sketch.thread_arm(self, friction: F64) -> F64 {
 
 // Returns the force that a setting gives. `error` runs from -1 to 1 across the wrench's scatter.
 pub fn Sketch.clamp(self, setting: F64, thread: F64, head: F64, error: F64) -> F64 {
-  torque = setting * (1.0 + error * @tool.scatter_percent / 100.0) * @tool.unit.newton_mm
+  torque = setting * (1.0 + error * @wrench.scatter_percent / 100.0) * @wrench.unit.newton_mm
   torque / (@thread_arm(thread) + head * (@diameter * 2.5 + 1.0) / 4.0)
 }
 
@@ -585,18 +592,18 @@ fn Rig.thread_margin(self, force: F64) -> F64 {
 // How far one bolt is from each failure in service, in newtons.
 data Margins { slip: F64, opening: F64, stretch: F64, crushing: List<F64> }
 
-fn Rig.in_service(self, force: F64, twist: F64, heat: Heated, portion: Portion) -> Margins {
+fn Rig.in_service(self, force: F64, twist: F64, heat: Heated, share: Share) -> Margins {
   give = heat.bolt + heat.layers
   fresh = (force * (@built.bolt + @built.layers) + heat.growth) / give
   bolt_part = @sketch.load_introduction() * heat.layers / give
-  pull = max(portion.tension, 0.0)  // A push may be taken away at any time.
+  pull = max(share.tension, 0.0)  // A load that presses may be taken away at any time.
   in_bolt = max(fresh + bolt_part * pull, 0.0)
   on_faces = fresh - @sketch.settling() / 1e3 / give - (1.0 - bolt_part) * pull
-  from_heel = (portion.heel?.push else 0.0) / F64(@sketch.bolts.size)
+  from_heel = (share.heel?.push else 0.0) / F64(@sketch.bolts.size)
   var crushing = heat.crushing.map(bearable => bearable - in_bolt)
   for index in 1..crushing.size - 1 { crushing[index] -= from_heel }
   Margins {
-    slip: on_faces - portion.shear / @sketch.faces / @sketch.slip_faces(),
+    slip: on_faces - share.shear / @sketch.faces / @sketch.slip_faces(),
     opening: on_faces - @sketch.seal(),
     stretch: heat.yielding - in_bolt.hypot(twist / 2.0),
     crushing,
@@ -608,8 +615,8 @@ fn Rig.margins_at(self, force: F64, thread: F64) -> (F64, F64) {
   twist = @sketch.twist(force, thread)
   var loose = F64.infinity(), tight = min(@tightening_margin(force, thread), @thread_margin(force))
   for heat in @heats {
-    for portion in @portions {
-      margins = @in_service(force, twist, heat, portion)
+    for share in @shares {
+      margins = @in_service(force, twist, heat, share)
       loose = min(loose, min(margins.slip, margins.opening))
       tight = min(tight, margins.stretch)
       for margin in margins.crushing { tight = min(tight, margin) }
@@ -678,18 +685,18 @@ pub fn Rig.failures(self, force: F64, thread: F64, celsius: Int) -> List<Text> {
 
   heat = @sketch.heated(celsius)
   seal = if @sketch.seal() > 0.0 { " its seal" } else { "" }
-  for portion in @portions {
-    margins = @in_service(force, @sketch.twist(force, thread), heat, portion)
-    bolt = "bolt B{portion.bolt}"
-    when = "under \"{portion.load}\" at {celsius} °C"
-    if margins.slip < 0.0 and portion.shear > 1e-6 {
+  for share in @shares {
+    margins = @in_service(force, @sketch.twist(force, thread), heat, share)
+    bolt = "bolt B{share.bolt}"
+    when = "under \"{share.load}\" at {celsius} °C"
+    if margins.slip < 0.0 and share.shear > 1e-6 {
       failures.push("the joint slips at {bolt} {when}")
     }
 
     if margins.opening < 0.0 { failures.push("the joint opens{seal} at {bolt} {when}") }
     if margins.stretch < 0.0 { failures.push("{bolt} is overstretched {when}") }
     for index, margin in margins.crushing {
-      layer = "layer {index + 1} ({@sketch.plates[index].stuff.name})"
+      layer = "layer {index + 1} ({@sketch.layers[index].material.name})"
       if margin < 0.0 { failures.push("{layer} is crushed at {bolt} {when}") }
     }
   }

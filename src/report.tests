@@ -1,7 +1,7 @@
 // These tests read the printed report as a writer would, and judge it by the model.
 import ./input
 import ./joint { Load }
-import ./model { Charted, Push, Rig, Sketch }
+import ./model { HouseTorque, Rig, Sketch }
 import ./samples { bracket, central, plate }
 
 // Returns the complaint if the file is refused.
@@ -50,8 +50,8 @@ const gain_error = 5e-5
 const torque_error = 1e-3
 
 fn check_torques(report: Str, rig: Rig) {
-  torques = torques_in(report, rig.sketch.tool.unit.symbol)
-  settings = rig.sketch.tool.settings()
+  torques = torques_in(report, rig.sketch.wrench.unit.symbol)
+  settings = rig.sketch.wrench.settings()
   for torque in torques {
     expect settings.has(torque) and rig.margin(torque) > -model_error
   }
@@ -66,7 +66,7 @@ fn check_torques(report: Str, rig: Rig) {
 // The table, the heading and the rounds have to agree. They give the house torque if it's a setting
 // that passes, and otherwise the setting that's nearest the middle.
 fn check_choice(report: Str, rig: Rig) {
-  symbol = rig.sketch.tool.unit.symbol
+  symbol = rig.sketch.wrench.unit.symbol
   in_table = torques_in(report.lines()[3], symbol)
   chosen = in_table[0]
   (lowest, highest) = if in_table is [_, low, high] { (low, high) } else { (chosen, chosen) }
@@ -79,8 +79,8 @@ fn check_choice(report: Str, rig: Rig) {
   title = "J: {chosen} {symbol}{if house == chosen { " (house torque)" } else { "" }}"
   expect report.contains("\n{title}\n{"-".repeat(title.char_count())}\n")
   expect report.count("house") == if rig.sketch.house is none { 0 } else { 1 }
-  if rig.sketch.house is some(charted) and house != chosen {
-    check_unused(after(report, "\n{title}\n").lines()[1], rig, charted, chosen)
+  if rig.sketch.house is some(house_torque) and house != chosen {
+    check_unused(after(report, "\n{title}\n").lines()[1], rig, house_torque, chosen)
   }
 
   expect report.contains("from {chosen} {symbol} ±")
@@ -98,8 +98,8 @@ const unused = "  The house torque isn't used: "
 
 // The reason has to be true of the chart's own figure. Within rounding of a limit, the model can't
 // tell whether that passes, but it still knows which limit it is.
-fn check_unused(line: Str, rig: Rig, house: Charted, chosen: F64) {
-  torque = house.value * house.unit.newton_mm / rig.sketch.tool.unit.newton_mm
+fn check_unused(line: Str, rig: Rig, house: HouseTorque, chosen: F64) {
+  torque = house.value * house.unit.newton_mm / rig.sketch.wrench.unit.newton_mm
   if line == "{unused}it passes, but W has no such setting." {
     expect rig.margin(torque) > -model_error and rig.sketch.house_setting() is none
   } else {
@@ -111,14 +111,14 @@ fn check_unused(line: Str, rig: Rig, house: Charted, chosen: F64) {
 fn check_nearest_middle(rig: Rig, chosen: F64) {
   (low, high) = rig.window()
   middle = (low + high) / 2.0
-  for setting in rig.sketch.tool.settings() {
+  for setting in rig.sketch.wrench.settings() {
     expect (chosen - middle).abs() <= (setting - middle).abs() + middle * torque_error
   }
 }
 
 fn check_forces(report: Str, rig: Rig, chosen: F64) {
   sketch = rig.sketch
-  expect report.contains("±{sketch.tool.scatter_percent}%")
+  expect report.contains("±{sketch.wrench.scatter_percent}%")
   rows = rows_under(report, "Clamping force from")
   expect rows.size == 4
   for index, row in rows {
@@ -200,9 +200,9 @@ fn check_shares(report: Str, rig: Rig) {
   rows = rows_under(report, "Each bolt's greatest share")
   expect rows.size == rig.sketch.bolts.size
   for bolt, row in rows {
-    portions = rig.portions.filter(portion => portion.bolt == bolt)
-    tension = portions.map(portion => max(portion.tension, 0.0)).max() else panic("there's a load")
-    shear = portions.map(portion => portion.shear).max() else panic("there's a load")
+    shares = rig.shares.filter(share => share.bolt == bolt)
+    tension = shares.map(share => max(share.tension, 0.0)).max() else panic("there's a load")
+    shear = shares.map(share => share.shear).max() else panic("there's a load")
     expect row.trim().starts_with("B{bolt} ")
     expect numbers_in(row) is [printed_tension, printed_shear]
       and printed_tension.is_near(tension, 0.501)
@@ -211,15 +211,15 @@ fn check_shares(report: Str, rig: Rig) {
 }
 
 fn check_heels(report: Str, rig: Rig) {
-  heeled = rig.portions.filter(portion => portion.bolt == 0 and portion.heel is not none)
+  heeled = rig.shares.filter(share => share.bolt == 0 and share.heel is not none)
   expect report.contains("heel") == not heeled.is_empty()
   if heeled.is_empty() { return }
 
   rows = rows_under(after(report, "Each bolt's greatest share"), "Loads that press on a heel")
   expect rows.size == heeled.size
-  for index, portion in heeled {
-    expect rows[index].trim().starts_with("{portion.load} ")
-    expect portion.heel is some(heel)
+  for index, share in heeled {
+    expect rows[index].trim().starts_with("{share.load} ")
+    expect share.heel is some(heel)
       and numbers_in(rows[index]) is [lever, push]
       and lever.is_near(heel.lever, 0.0501)
       and push.is_near(heel.push, 0.501)
@@ -236,21 +236,21 @@ fn check_assumptions(report: Str, sketch: Sketch) {
     sketch.slip_faces(),
     sketch.faces,
   ]
-  expect report.contains("(estimated)") == (sketch.assumed.settling_um is none)
+  expect report.contains("(estimated)") == (sketch.assumptions.settling_um is none)
 
-  caveat = if sketch.pushes.size >= 2 { " Loads act one at a time." } else { "" }
+  caveat = if sketch.loads.size >= 2 { " Loads act one at a time." } else { "" }
   expect unwrapped(report).ends_with("with friction {sketch.faces}.{caveat}")
 }
 
-fn check_unbalanced(report: Str, sketch: Sketch, push: Push) {
+fn check_unbalanced(report: Str, sketch: Sketch, load: model.Load) {
   how = match sketch.layout {
-    :single if push.moment_nm is some(couple) and couple[2] != 0.0 =>
+    :single if load.moment_nm is some(couple) and couple[2] != 0.0 =>
       "spins the joint about its only bolt"
     :single => "tips the joint about its only bolt"
     :row | :spread => "tips the joint about the line"
   }
 
-  expect report.contains("J: withheld\n") and report.contains("\"{push.name}\" {how}")
+  expect report.contains("J: withheld\n") and report.contains("\"{load.name}\" {how}")
   expect unwrapped(report).contains("Give the joint's face_mm") == how.starts_with("tips")
 }
 
@@ -264,11 +264,11 @@ fn check_against_model(sketch: Sketch) -> Bool {
     return false
   }
 
-  is_given = not torques_in(report, sketch.tool.unit.symbol).is_empty()
+  is_given = not torques_in(report, sketch.wrench.unit.symbol).is_empty()
   expect report.contains("withheld") == not is_given
   expect report.contains("Round ") == is_given
-  if sketch.unbalanced() is some(push) {
-    check_unbalanced(report, sketch, push)
+  if sketch.unbalanced() is some(load) {
+    check_unbalanced(report, sketch, load)
     return is_given
   }
 
@@ -368,7 +368,7 @@ test "a house torque changes only the torque, or adds only the reason why it isn
   sketch = model.sketch_with_house_torque(seed)
   (with_house, without) = (report_for(sketch), report_for(Sketch { ..sketch, house: none }))
   if with_house.contains("(house torque)") {
-    symbol = sketch.tool.unit.symbol
+    symbol = sketch.wrench.unit.symbol
     expect beside_the_torque(with_house, symbol) == beside_the_torque(without, symbol)
   } else if with_house.contains("Round ") {
     expect with_house.cut_text(unused) is (before, some(rest))
@@ -380,20 +380,20 @@ test "a house torque changes only the torque, or adds only the reason why it isn
 
 test "the model's house torques are taken, converted, unsafe and missing from the wrench" {
   set_time_limit(120s)
-  var taken = List<(model.Measure, model.Measure)>(), reasons = ""
+  var taken = List<(model.Unit, model.Unit)>(), reasons = ""
   for seed in 0..300 {
     sketch = model.sketch_with_house_torque(seed)
     if not check_against_model(sketch) { continue }
 
     if report_for(sketch).contains("(house torque)") {
-      taken.push_unique((sketch.house?.unit else panic("it has one"), sketch.tool.unit))
+      taken.push_unique((sketch.house?.unit else panic("it has one"), sketch.wrench.unit))
     } else {
       kind = if sketch.house_setting() is none { "missing" } else { "setting" }
       reasons += "{kind}: {after(report_for(sketch), unused).lines()[0]}\n"
     }
   }
 
-  for unit in model.Measure.all { expect taken.has((unit, unit)) }
+  for unit in model.Unit.all { expect taken.has((unit, unit)) }
   expect taken.has((:lbf_ft, :lbf_in)) and taken.has((:lbf_in, :lbf_ft))
   expect reasons.contains("missing: it passes")
   for kind in ["missing", "setting"] {
@@ -417,13 +417,13 @@ test "the model's joints reach every kind of wrench and layout, every failure an
   }
 
   expect 60 <= given.size <= 140
-  for unit in model.Measure.all {
-    expect given.any(sketch => sketch.tool.unit == unit and sketch.tool.scale is none)
-    expect given.any(sketch => sketch.tool.unit == unit and sketch.tool.presets is none)
+  for unit in model.Unit.all {
+    expect given.any(sketch => sketch.wrench.unit == unit and sketch.wrench.scale is none)
+    expect given.any(sketch => sketch.wrench.unit == unit and sketch.wrench.presets is none)
   }
 
   for layout in model.Layout.all { expect given.any(sketch => sketch.layout == layout) }
-  expect given.any(sketch => sketch.pushes.any(push => push.force_n is none))
+  expect given.any(sketch => sketch.loads.any(load => load.force_n is none))
   expect given.any(sketch => sketch.slip_faces() > 1.0)
   phrases = [
     "slips",
