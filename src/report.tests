@@ -3,10 +3,12 @@ import ./input
 import ./joint { Load }
 import ./model { HouseTorque, Rig, Sketch }
 import ./samples { bracket, central, plate }
+import ./sketch_file
+import ./sketches
 
 // Returns the complaint if the file is refused.
 fn report_for(sketch: Sketch) -> Text {
-  joints = input.read(sketch.json()) catch e { return e.message }
+  joints = input.read(sketch_file.text(sketch)) catch e { return e.message }
   text(joints.map(joint => Item(joint)))
 }
 
@@ -284,19 +286,19 @@ fn check_against_model(sketch: Sketch) -> Bool {
 }
 
 test "the report agrees with the model, and no passing setting is left out" (seed: u32) {
-  _ = check_against_model(model.sketch(seed))
+  _ = check_against_model(sketches.plain(seed))
 }
 
 test "the report agrees with the model of a joint that has a face" (seed: u32) {
-  _ = check_against_model(model.sketch_with_face(seed))
+  _ = check_against_model(sketches.with_face(seed))
 }
 
 test "giving a face to a joint that has no heel never makes another setting pass" (seed: u32) {
-  sketch = model.sketch_with_face(seed)
+  sketch = sketches.with_face(seed)
   if sketch.shank > sketch.thread_depth() or report_for(sketch).contains("heel") { return }
 
   [with_face, without] = [sketch, Sketch { ..sketch, face: none }].map(either => {
-    joint = input.read(either.json())[0]
+    joint = input.read(sketch_file.text(either))[0]
     Item(joint).choice()
   }) else panic("there are two")
 
@@ -311,7 +313,7 @@ test "the model's faces reach a heel that passes, one that's withheld and one th
   set_time_limit(120s)
   var heeled = List<(model.Layout, Bool)>(), crushed = 0
   for seed in 0..150 {
-    sketch = model.sketch_with_face(seed)
+    sketch = sketches.with_face(seed)
     is_given = check_against_model(sketch)
     report = unwrapped(report_for(sketch))
     if report.contains("heel") {
@@ -328,14 +330,14 @@ test "the model's faces reach a heel that passes, one that's withheld and one th
 }
 
 test "no printed torque runs a shank into a tapped layer" (seed: u32) {
-  _ = check_against_model(model.sketch_with_tapped_layer(seed))
+  _ = check_against_model(sketches.with_tapped_layer(seed))
 }
 
 test "the model's tapped layers refuse a shank, limit a torque and withhold one" {
   set_time_limit(120s)
   var refused = 0, limited = 0, withheld = 0, with_nut = 0
   for seed in 0..150 {
-    sketch = model.sketch_with_tapped_layer(seed)
+    sketch = sketches.with_tapped_layer(seed)
     is_given = check_against_model(sketch)
     report = unwrapped(report_for(sketch))
     if report.contains("shank is longer") { refused += 1 }
@@ -350,7 +352,7 @@ test "the model's tapped layers refuse a shank, limit a torque and withhold one"
 }
 
 test "the report agrees with the model of a joint that has a house torque" (seed: u32) {
-  _ = check_against_model(model.sketch_with_house_torque(seed))
+  _ = check_against_model(sketches.with_house_torque(seed))
 }
 
 // Returns the settings that pass, the safe forces, and all that follows the clamping forces.
@@ -365,7 +367,7 @@ fn beside_the_torque(report: Str, symbol: Str) -> (List<F64>, Text, Text) {
 test "a house torque changes only the torque, or adds only the reason why it isn't used" (
   seed: u32,
 ) {
-  sketch = model.sketch_with_house_torque(seed)
+  sketch = sketches.with_house_torque(seed)
   (with_house, without) = (report_for(sketch), report_for(Sketch { ..sketch, house: none }))
   if with_house.contains("(house torque)") {
     symbol = sketch.wrench.unit.symbol
@@ -382,7 +384,7 @@ test "the model's house torques are taken, converted, unsafe and missing from th
   set_time_limit(120s)
   var taken = List<(model.Unit, model.Unit)>(), reasons = ""
   for seed in 0..300 {
-    sketch = model.sketch_with_house_torque(seed)
+    sketch = sketches.with_house_torque(seed)
     if not check_against_model(sketch) { continue }
 
     if report_for(sketch).contains("(house torque)") {
@@ -402,7 +404,7 @@ test "the model's house torques are taken, converted, unsafe and missing from th
 }
 
 test "a pull that crushes two layers however light the tightening names one of them" {
-  sketch = model.sketch(131_113)
+  sketch = sketches.plain(131_113)
   expect report_for(sketch).contains("However light the tightening, layer 2 (soft) is crushed")
   expect not check_against_model(sketch)
 }
@@ -411,7 +413,7 @@ test "the model's joints reach every kind of wrench and layout, every failure an
   set_time_limit(120s)
   var reports = "", given = List<Sketch>()
   for seed in 0..200 {
-    sketch = model.sketch(seed)
+    sketch = sketches.plain(seed)
     if check_against_model(sketch) { given.push(sketch) }
     reports += unwrapped(report_for(sketch))
   }
