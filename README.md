@@ -1,27 +1,49 @@
 # torque
 
-Gives each bolted joint in an assembly manual one tightening torque, a crosswise tightening order,
-and the failure that sets each of its limits. If no setting of the joint's wrench passes, the entry
-is withheld and the conflict is explained.
+This command is for technical writers who need one defensible tightening torque for each bolted
+joint in an assembly manual. An engineer describes the joints in a JSON file: their bolts, clamped
+layers, friction, loads and temperatures. For each joint, the command prints an entry with a torque
+that its wrench can be set to, a crosswise tightening order, and the failure that sets each of its
+limits. If no setting of the wrench is safe, it withholds the torque and explains why.
+
+## Try it
+
+Build the program, and run it on the example:
 
     stet build
     tmp/main examples/conveyor.json
 
 The report begins with this table. [examples/conveyor.txt](examples/conveyor.txt) has all of it.
 
+    Torque table
+    ============
     Joint          Bolts        Wrench        Torque  Settings that pass
     Motor bracket  4 × M10 8.8  TW-100        32 N·m  23 N·m to 40 N·m
     Gearbox cover  6 × M6 8.8   TW-25        6.5 N·m  5 N·m to 9.5 N·m
     Guard hinge    2 × M6 8.8   Preset kit  withheld  none
 
-The torque is the fastener's [house torque](#the-house-torque), if it has one that the joint can
-take. Otherwise it's the setting nearest the middle of all the torques that pass, and the higher of
-two that are as near. That counts torques that the wrench doesn't have, so it needn't be the middle
-of "Settings that pass". No round uses a part torque, which might not pass: the first is "snug", with
-no number, and the next uses the lowest setting that passes.
+After the report, it prints this line on standard error, and exits with 1:
 
-With no file, it reads standard input. It exits with 0 if every joint has a torque, 1 if any is
-withheld, 2 if the file is refused, and 3 if the output couldn't be written.
+    torque: 1 of 3 entries withheld
+
+**Nothing has gone wrong, and the report is complete.** The example shows a withheld entry on
+purpose: none of the preset kit's three settings suits the guard hinge. Add 72.5 to that wrench's
+`presets`, and every joint gets a torque.
+
+The command exits with 0 if every joint has a torque, 1 if any is withheld, 2 if the file is refused,
+and 3 if the output couldn't be written. If you name no file, it reads standard input.
+
+## The torque
+
+A joint's **limits** are the least and the greatest safe clamping force that the program works out
+for it. A torque **passes** if it stays within them, whichever way the wrench errs, at all four
+extremes of friction.
+
+The entry gives the fastener's [house torque](#the-house-torque), if it has one that the joint can
+take. Otherwise it gives the setting nearest the middle of all the torques that pass, and the higher
+of two that are as near. That counts torques that the wrench doesn't have, so it needn't be the
+middle of "Settings that pass". No round uses a part torque, which might not pass: the first is
+"snug", with no number, and the next uses the lowest setting that passes.
 
 ## The file
 
@@ -170,7 +192,8 @@ It borrows from VDI 2230, but isn't a full check to that standard.
 3. The **least** safe force keeps the joint closed, and lets friction carry the shear at every bolt.
 4. The **greatest** keeps the bolt's tension and twist within its yield strength, during tightening
    and in service, crushes no layer, and doesn't run the nut or a tapped hole into the shank. The
-   twist is that of a fully plastic section, in service as in tightening.
+   twist is that of a fully plastic section. All of it counts during tightening, and **half of it
+   counts in service,** as in VDI 2230.
 5. A setting passes if it stays between those when the wrench errs either way, at all four
    combinations of the lowest and highest friction in the thread and under the head.
 
@@ -179,82 +202,63 @@ lock nut's drag or for parts at different temperatures.
 
 ## What's proved, and what's tested
 
-A joint's **limits** are the least and the greatest safe clamping force that the program works out
-for it. A torque **passes** if it stays within them, whichever way the wrench errs, at all four
-extremes of friction. The proofs show that the torques keep to the limits. That the limits are right
-for the joint is partly proved, and partly only tested.
+These rules are proved of each joint's entry, before it's printed:
+1. **Every torque is a setting of the joint's wrench, and passes.** No setting that passes is left
+   out of the range.
+2. **An entry is withheld only if no setting passes,** and then it names the true kind of conflict.
+   The exception is a row or a single bolt, which may be withheld for a load that it can't resist.
+   With a face, that can only be a single bolt that's said to spin.
+3. **Each round has every bolt exactly once.** The last is at the chosen torque, and none goes past it.
+4. **The house torque is chosen whenever it's exactly a setting, and passes.** An entry that gives
+   another torque has a true reason why, and no other entry has one.
 
-**Proved of each joint's entry, before it's printed:**
-- Each torque is a setting of the joint's wrench, and passes.
-- No setting that passes is left out of the range.
-- An entry is withheld only if no setting passes, and then it names the true kind of conflict. The
-  exception is a row or a single bolt, which may be withheld for a load that it can't resist. With a
-  face, that can only be a single bolt that's said to spin.
-- Each round has every bolt exactly once, the last is at the chosen torque, and none goes past it.
-- The fastener's house torque is chosen whenever it's exactly a setting of the wrench, and passes.
-- An entry that gives any other torque has a reason, and it's true: the house torque misses the least
-  force, goes past the greatest, or passes and isn't a setting. No other entry has one.
+**That the limits are right for the joint is partly proved, and partly only tested.** The proofs take
+the mechanics as given, so a slip there could make every limit wrong, or withhold every entry, and
+leave them true. They're about runs that finish, and don't rule out a crash.
 
-**Proved of the steps that lead to it:**
-- A joint keeps the bolts, hole, `outer_mm`, layers, loads, friction, temperatures and assumptions
-  that were read from the file, and has the wrench, fastener and materials that it names. So it has
-  its own fastener's house torque, and no other's.
-- Each load has a force or a moment, and `slip_faces` is 1 or is less than the number of layers.
-- The first row of the bolt's material, and of each layer's, is at 25 °C or below, or is no warmer
-  than the joint's `assembly` and `min`.
-- A joint has a face just when the file gave one, and then every head fits on it.
-- Where the last layer counts as tapped, a shank that's longer than the other layers is refused.
-  Given the springs, no force up to the limit on travel draws it into that layer.
-- The ring that a layer bears on is no wider than `outer_mm`, no wider than any two bolts are apart,
-  and no wider than twice any bolt's distance from the face's outline.
-- A load has a heel just when there's a face and the load tips a row or a single bolt.
-- The least force is the most that any bolt needs, under any load, at any temperature that's tried.
-  That's enough to keep the seal and carry the shear, and a newton less isn't.
-- The greatest force is the lowest of the separate limits for tightening, for the thread's travel,
-  and for the bolt and each layer at each temperature that's tried.
-- Given a strength, and the force that heat and a load add, the formulas for those limits take a
-  layer or a bolt just to that strength. That they're given the right figures is only tested, and so
-  is the formula for a bolt that cooling has slackened.
-- Unless the house torque is taken, no setting is nearer than the chosen one to the middle of all the
-  torques that pass.
-- The text that's made for a heading has "(house torque)" just when its torque is exactly the
-  fastener's, in whatever unit.
+The steps that lead to an entry are proved this far:
+- **The file.** A joint keeps the bolts, hole, `outer_mm`, layers, loads, friction, temperatures and
+  assumptions that were read, and has the wrench, fastener and materials that it names. Each load
+  has a force or a moment, and `slip_faces` is 1 or is less than the number of layers. Each of its
+  materials has a first row at 25 °C or below, or no warmer than its `assembly` and `min`. Reading
+  the text, copying the materials' figures and the face's corners, and refusing other mistakes are
+  only tested.
+- **Room for each bolt.** A joint has a face just when the file gave one, and then every head fits
+  on it. A layer's ring is no wider than `outer_mm`, than any two bolts are apart, or than twice any
+  bolt's distance from the outline. The distances are only tested, and so is whether a head fits or
+  overlaps, and that giving a face to a joint with no heel never makes another setting pass.
+- **Loads.** A load has a heel just when there's a face and the load tips a row or a single bolt.
+  The rest is only tested: what counts as a row, tipping or spinning, each share and heel, that they
+  balance the load, that the heel is inside the face, and what each bolt and layer bears of it.
+- **The limits.** The least force is the most that any bolt needs, under any load, at any
+  temperature that's tried. It keeps the seal and carries the shear, and a newton less doesn't. The
+  greatest is the lowest of the limits for tightening, for the thread's travel, and for the bolt and
+  each layer at each temperature that's tried. Given a strength and what heat and a load add, their
+  formulas take a layer or a bolt just to that strength, unless cooling has slackened the bolt. That
+  case is only tested, as are the figures that go in: the temperatures, springs, settling, thermal
+  growth, hardest pull, strengths, twist, a nut's travel, `load_factor` and `yield_use`.
+- **Tapped holes.** A shank that's longer than the layers above a tapped one is refused. Given the
+  springs, no force up to the limit on travel draws it into that layer. Which layers count as tapped
+  is only tested.
+- **The choice.** Unless the house torque is taken, no setting is nearer than the chosen one to the
+  middle of all the torques that pass. The force that a unit of torque makes is only tested, and so
+  is the rule that friction between its extremes passes too.
+- **The report.** The text that's made for a heading has "(house torque)" just when its torque is
+  exactly the fastener's. All that's printed is only tested: that every joint is there, that each
+  figure, unit, mark and reason is the entry's, that it gives one final torque, and that a house
+  torque changes nothing else. So are the failure, bolt, load and temperature that are named for a
+  limit, which layouts are circles, the order being crosswise, and the exit code.
 
 The formulas for force are proved to within 0.01 N, or one part in a million for a bolt's strength.
 That's within wide ranges that src/limits.stet gives, such as forces of up to 10⁹ N. A shank's travel
 is proved to within a millionth of a millimetre.
 
-**Where the proofs stop.** They're about runs that finish, and don't rule out a crash. They take the
-mechanics as given, so a slip there could make every limit wrong, or withhold every entry, and leave
-them true. These are only tested:
-- Which failure is named for a limit, such as slipping or opening, and at which bolt, load and
-  temperature.
-- That `load_factor` and `yield_use` are applied, and that the greatest force allows for the hardest
-  pull and for heat.
-- The size of each bolt's share, that the shares balance the load, whether bolts are in a row, and
-  which loads tip or spin a row or a single bolt.
-- The distances between bolts and to the face's outline, and so whether a head fits or overlaps.
-- Which layers count as tapped.
-- A heel's direction, lever and push, that it lies inside the face and balances the load with the
-  shares, and how much of it each bolt and layer is given.
-- That giving a face to a joint with no heel never makes another setting pass.
-- The springs, settling, thermal growth, the strength and twist of a bolt, what a layer's ring can
-  bear, how far a nut can travel, and the force that a unit of torque makes.
-- Which temperatures are tried, and that friction between its extremes passes too.
-- Reading the file, copying its materials' figures and its face's corners, and refusing its other
-  mistakes, such as a dent.
-- All that's printed: that every joint in the file is there, that each figure, unit, mark and reason
-  is the entry's, and that the table, the heading, the rounds and the clamping forces give the same
-  torque.
-- That a house torque changes nothing else in the report.
-- Which layouts are circles, the order being crosswise, and the exit code.
-
 The tests use textbook formulas, and a separate model that goes forward from a torque to its
-stresses. The model makes up joints with every unit, kind of wrench, kind of load, layout and
-assumption, with and without a face, a tapped layer or a house torque. It judges the printed torques,
-headings, reasons, rounds, limits, failures, forces, shares, heels and kind of conflict. It follows
-the same method, so it can't show that the method suits a real joint. The order is tried on circles
-of every count from 5 to 150.
+stresses. The model judges the printed reports of made-up joints, with every kind of wrench, load,
+layout and assumption. It follows the same method, so it can't show that the method suits a real
+joint. The order is tried on circles of every count from 5 to 150.
 
-**Checked as the program runs:** each number in the file is within its range, no material is asked
-about a temperature that its rows don't stand for, no limit is NaN, and no heel pulls.
+As it runs, the program checks that each number in the file is within its range, that no material is
+asked about a temperature that its rows don't stand for, that no limit is NaN, and that no heel pulls.
+
+To check all of this yourself, run `stet prove --thorough` and `stet test --thorough --scripts`.
