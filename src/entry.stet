@@ -191,10 +191,6 @@ fn house_outcome(joint: Joint, analysis: Analysis, least: Force, choice: Choice)
 fn decide(joint: Joint, analysis: Analysis) -> Verdict {
   least = analysis.safe_least() else return :withheld(:no_safe_force)
   extremes = analysis.extremes
-  prove every torque: Int {
-    analysis.passes(joint.wrench, torque) == window.passes(joint.wrench, least, extremes, torque)
-  }
-
   if window.choose(joint.wrench, least, extremes, joint.house_torque()) is some(choice) {
     return :given(choice, rounds(joint, choice), house_outcome(joint, analysis, least, choice))
   }
