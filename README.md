@@ -236,7 +236,8 @@ The steps that lead to an entry are proved this far:
   each layer at each temperature that's tried. Given a strength and what heat and a load add, their
   formulas take a layer or a bolt just to that strength, unless cooling has slackened the bolt. That
   case is only tested, as are the figures that go in: the temperatures, springs, settling, thermal
-  growth, hardest pull, strengths, twist, a nut's travel, `load_factor` and `yield_use`.
+  growth, hardest pull, strengths, twist, what a ring can bear, a nut's travel, `load_factor` and
+  `yield_use`.
 - **Tapped holes.** A shank that's longer than the layers above a tapped one is refused. Given the
   springs, no force up to the limit on travel draws it into that layer. Which layers count as tapped
   is only tested.
